@@ -42,13 +42,19 @@ pub fn Sharing.allows(self, donor: Model, taker: Model) -> Bool {
   }
 }
 
-const hundredth_of_an_hour = 36s
+const micros_per_hundredth_hour = 36_000_000
 
-// Rounds down, so that a unit which is a second short of a target doesn't meet it.
-pub fn hours_in(time: Duration) -> Hours {
-  require time >= 0s
+// Adds up times, and then rounds down, so that a unit which is a second short of a target misses
+// it.
+pub fn total_hours<T>(items: [T], time: pure fn(T) -> Duration) -> Hours {
+  claim result.units == items.sum(item => time(item).micros()) * 100 / 1h.micros()
 
-  claim result.units * 36_000_000 <= time.micros() < (result.units + 1) * 36_000_000
+  var micros: i128 = 0
+  for at, item in items {
+    invariant micros == items[..at].sum(done => time(done).micros())
 
-  Hours.units(time / hundredth_of_an_hour)
+    micros += time(item).micros()
+  }
+
+  Hours.units(Int(micros / micros_per_hundredth_hour))
 }

@@ -21,7 +21,7 @@ test "credit comes only from the capacities that the test allows" {
 }
 
 test "hours are never rounded up" {
-  expect hours_in(1000h) == 1000
-  expect hours_in(1000h - 1us) == 999.99
-  expect hours_in(90m) == 1.5
+  expect total_hours([1000h], time => time) == 1000
+  expect total_hours([1000h - 1us], time => time) == 999.99
+  expect total_hours([90m], time => time) == 1.5
 }
