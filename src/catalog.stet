@@ -1,0 +1,109 @@
+// The models, what they have to pass, and how their designs have changed.
+// Each method either accepts its record, or fails with a Refusal and changes nothing.
+import ./designs { Change, Design, Impacts }
+import ./plan { Model, Requirement }
+import ./refusals { Refusal }
+import ./register { Register, check_name }
+
+// A model took `change` as part of `revision`. One revision may bring several changes.
+pub data Release { change: Change, revision: Text, at: Moment }
+
+pub data Product { model: Model, first_revision: Text, releases: List<Release> = [] }
+
+pub type Catalog {
+  pub readonly products: Register<Product>,
+  pub readonly requirements: List<Requirement> = [],
+  pub readonly impacts: Impacts = Impacts {},
+  pub readonly changes: Register<Change>,
+  now: Moment,
+}
+
+// Records that are dated after `now` will be refused.
+pub fn Catalog.new(now: Moment) -> Catalog {
+  Catalog { products: Register.new(:model), changes: Register.new(:change), now }
+}
+
+// A mistyped year would otherwise hide a change, a fault or a failure from today's report.
+pub fn Catalog.check_past(self, at: Moment) {
+  if at > @now { fail Refusal.in_the_future }
+}
+
+pub fn Catalog.check_test(self, test: Str) {
+  if not @requirements.any(known => known.test == test) { fail Refusal.unknown(:test, test) }
+}
+
+pub fn Catalog.add_model(edit self, model: Model, first_revision: Str) {
+  check_name(:family, model.family)
+  check_name(:revision, first_revision)
+  if model.capacity_gb <= 0 { fail Refusal.bad_capacity }
+  @products.add(model.name, Product { model, first_revision })
+}
+
+pub fn Catalog.add_requirement(edit self, requirement: Requirement) {
+  Requirement { family, test, full, conditional, .. } = requirement
+  check_name(:test, test)
+  if not @products.entries.any((_, product) => product.model.family == family) {
+    fail Refusal.unknown(:family, family)
+  }
+
+  if @requirements.any(known => known.family == family and known.test == test) {
+    fail Refusal.duplicate(:test, test)
+  }
+
+  if full.hours.units.checked_mul(full.samples) is none { fail Refusal.target_too_large }
+  if conditional is some(early) and (early.samples > full.samples or early.hours > full.hours) {
+    fail Refusal.checkpoint_above_target
+  }
+
+  @requirements.push(requirement)
+}
+
+// Adds a row to the table of what invalidates what. With no test, it only declares the kind.
+pub fn Catalog.add_impact(edit self, kind: Str, test: Str?) {
+  check_name(:kind, kind)
+  if test is some(name) { @check_test(name) }
+  edit tests = @impacts.tests_by_kind.get_or_insert(kind, Set())
+  if test is some(name) { tests.add(name) }
+}
+
+// Releases may be added in any order. Their times say which revision follows which.
+pub fn Catalog.add_release(edit self, model: Str, release: Release) {
+  change = release.change
+  @check_past(release.at)
+  if not @impacts.tests_by_kind.has(change.kind) { fail Refusal.unknown(:kind, change.kind) }
+  @products.get(model).check_release(release)
+  match @changes.entries.get(change.id) {
+    some(known) => if known != change { fail Refusal.change_has_two_kinds(change.id) }
+    none => @changes.add(change.id, change)
+  }
+
+  @products.get(model).releases.push(release)
+}
+
+fn Product.check_release(self, release: Release) {
+  revision = release.revision
+  check_name(:revision, revision)
+  if revision == @first_revision { fail Refusal.change_in_first_revision(revision) }
+  for other in @releases {
+    if other.change.id == release.change.id { fail Refusal.duplicate(:change, other.change.id) }
+    if other.revision == revision {
+      if other.at != release.at { fail Refusal.revision_has_two_times(revision) }
+    } else if other.at == release.at {
+      fail Refusal.revisions_tie(other.revision, revision)
+    }
+  }
+}
+
+pub fn Product.revision_at(self, at: Moment) -> Text {
+  released = @releases.filter(release => release.at <= at)
+  released.max_by(release => release.at)?.revision else @first_revision
+}
+
+pub fn Product.design_at(self, at: Moment) -> Design {
+  claim every release in @releases { release.at > at or result.has(release.change) }
+  claim every change in result {
+    any release in @releases { release.change == change and release.at <= at }
+  }
+
+  @releases.filter(release => release.at <= at).map(release => release.change)
+}

@@ -1,0 +1,58 @@
+import ./helpers { hour, release, sample_catalog }
+import ./plan { Target }
+
+test "revisions follow their times, and each has all the changes so far" {
+  var sample = sample_catalog()
+  sample.add_release("small", release("ECO-3", "label", "C", 20))
+  sample.add_release("small", release("ECO-1", "firmware", "B", 10))
+  sample.add_release("small", release("ECO-2", "case", "B", 10))
+  small = sample.products.get("small")
+  expect [9, 10, 19, 20].map(n => small.revision_at(hour(n))) == ["A", "B", "B", "C"]
+  expect [9, 10, 19, 20].map(n => small.design_at(hour(n)).size) == [0, 2, 2, 3]
+  expect sample.products.get("large").revision_at(hour(20)) == "A"
+}
+
+test "a model needs a new name and a capacity" {
+  var sample = sample_catalog()
+  model = Model { name: "Small", family: "atlas", capacity_gb: 1 }
+  expect sample.add_model(model, "A") fails :duplicate(:model, "Small")
+  expect sample.add_model(Model { ..model, capacity_gb: 0 }, "A") fails :bad_capacity
+}
+
+test "a requirement that could be lost or misread is refused" {
+  var sample = sample_catalog()
+  heat = Requirement { family: "atlas", test: "heat", full: Target { samples: 2, hours: 10 } }
+  expect sample.add_requirement(Requirement { ..heat, family: "altas" }) fails :unknown(:family, _)
+  expect sample.add_requirement(Requirement { ..heat, test: "wear" }) fails :duplicate(:test, _)
+
+  huge = Target { samples: Int.max_value(), hours: 1 }
+  expect sample.add_requirement(Requirement { ..heat, full: huge }) fails :target_too_large
+
+  conditional = each(Target { samples: 3, hours: 1 }, Target { samples: 1, hours: 11 })
+  expect sample.add_requirement(Requirement { ..heat, conditional }) fails :checkpoint_above_target
+}
+
+test "the table of impacts can't name a test that nobody requires" {
+  var sample = sample_catalog()
+  expect sample.add_impact("nand", "ware") fails :unknown(:test, "ware")
+  expect not sample.impacts.tests_by_kind.has("nand")
+}
+
+// Both models are at revision B since hour 10: the small one by ECO-1, and the large one by ECO-2.
+fn change_small(id: Str, kind: Str, revision: Str, at: Int) {
+  var sample = sample_catalog()
+  sample.add_release("small", release("ECO-1", "firmware", "B", 10))
+  sample.add_release("large", release("ECO-2", "case", "B", 10))
+  sample.add_release("small", release(id, kind, revision, at))
+}
+
+test "a change that leaves a model's history unclear is refused" {
+  expect change_small("ECO-2", "case", "C", 1000) succeeds
+  expect change_small("ECO-3", "paint", "C", 20) fails :unknown(:kind, "paint")
+  expect change_small("ECO-3", "case", "C", 1001) fails :in_the_future
+  expect change_small("ECO-3", "case", "A", 20) fails :change_in_first_revision("A")
+  expect change_small("ECO-3", "case", "B", 20) fails :revision_has_two_times("B")
+  expect change_small("ECO-3", "case", "C", 10) fails :revisions_tie("B", "C")
+  expect change_small("ECO-1", "firmware", "C", 20) fails :duplicate(:change, "ECO-1")
+  expect change_small("ECO-2", "label", "C", 20) fails :change_has_two_kinds("ECO-2")
+}

@@ -1,0 +1,47 @@
+// The reasons to refuse a record. Guessing at what one meant could qualify a drive by mistake.
+
+pub type Subject =
+  | model
+  | family
+  | test
+  | kind
+  | change
+  | revision
+  | unit
+  | equipment
+  | run
+  | failure
+
+pub type Refusal =
+  | bad_name(Subject)
+  | unknown(Subject, Text)
+  | duplicate(Subject, Text)
+  | in_the_future
+  | bad_capacity
+  | bad_target
+  | target_too_large
+  | checkpoint_above_target
+  | change_has_two_kinds(Text)
+  | revision_has_two_times(Text)
+  | revisions_tie(Text, Text)
+  | change_in_first_revision(Text)
+
+Refusal is Shown {
+  fn text(self) -> Text {
+    match self {
+      :bad_name(subject) => "the {subject.name} is blank, or has a control character"
+      :unknown(subject, name) => "unknown {subject.name} \"{name}\""
+      :duplicate(subject, name) => "{subject.name} \"{name}\" is listed twice"
+      :in_the_future => "the time is in the future"
+      :bad_capacity => "the capacity must be above 0"
+      :bad_target => "a target needs both samples and hours, each above 0"
+      :target_too_large => "samples times hours is too large to count"
+      :checkpoint_above_target => "the conditional target asks for more than the full one"
+      :change_has_two_kinds(change) => "change \"{change}\" already has another kind"
+      :revision_has_two_times(name) => "revision \"{name}\" already has another time"
+      :revisions_tie(one, other) => "revisions \"{one}\" and \"{other}\" have the same time"
+      :change_in_first_revision(name) =>
+        "\"{name}\" is the first revision, so no change leads to it"
+    }
+  }
+}
