@@ -107,3 +107,15 @@ pub fn Product.design_at(self, at: Moment) -> Design {
 
   @releases.filter(release => release.at <= at).map(release => release.change)
 }
+
+// Returns none for the first revision, which has always existed.
+pub fn Product.released_at(self, revision: Str) -> Moment? {
+  if revision == @first_revision { return none }
+  release = @releases.first_where(known => known.revision == revision)
+    else fail Refusal.unknown(:revision, revision)
+  release.at
+}
+
+pub fn Product.design_of(self, revision: Str) -> Design {
+  if @released_at(revision) is some(at) { @design_at(at) } else { [] }
+}

@@ -13,6 +13,7 @@ pub data Investigation { at: Moment, finding: Finding, fix: Change? = none }
 pub data Failure {
   id: Text,
   at: Moment,
+  run: Text,
   test: Text,
   unit: Text,
   model: Model,

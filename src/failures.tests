@@ -15,6 +15,7 @@ fn blocked(investigations: [Investigation], design: [Change] = [], as_of: Int = 
   failure = Failure {
     id: "F1",
     at: hour(10),
+    run: "R1",
     test: "wear",
     unit: "U1",
     model: failed,

@@ -1,5 +1,6 @@
 import ./catalog { Catalog, Release }
 import ./designs { Change }
+import ./ledger { Ledger, Run }
 import ./plan { Model, Requirement, Target }
 
 // Tests count time in hours from the start of 2026.
@@ -33,4 +34,23 @@ pub fn sample_catalog() -> Catalog {
   sample.add_impact("case", "shock")
   sample.add_impact("label", none)
   sample
+}
+
+// Units S1 to S3 are small and L1 to L3 are large. The equipment is an oven and a rack.
+pub fn sample_ledger(take sample: Catalog) -> Ledger {
+  var lab = Ledger(sample)
+  for n in 1..=3 {
+    lab.add_unit("S{n}", "small")
+    lab.add_unit("L{n}", "large")
+  }
+
+  lab.add_equipment("oven")
+  lab.add_equipment("rack")
+  lab
+}
+
+// Returns a run in the oven, with an id such as "S1 wear 0".
+pub fn run(unit: Str, test: Str, start: Int, end: Int, revision: Str = "A") -> Run {
+  id = "{unit} {test} {start}"
+  Run { id, unit, revision, test, equipment: "oven", start: hour(start), end: hour(end) }
 }

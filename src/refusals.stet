@@ -25,6 +25,14 @@ pub type Refusal =
   | revision_has_two_times(Text)
   | revisions_tie(Text, Text)
   | change_in_first_revision(Text)
+  | ends_before_start
+  | run_before_revision(Text)
+  | runs_overlap(Text)
+  | failure_before_run
+  | finding_before_failure
+  | findings_tie
+  | fix_needs_no_retest(fix: Text, test: Text)
+  | fix_was_in_failed_unit(Text)
 
 Refusal is Shown {
   fn text(self) -> Text {
@@ -42,6 +50,16 @@ Refusal is Shown {
       :revisions_tie(one, other) => "revisions \"{one}\" and \"{other}\" have the same time"
       :change_in_first_revision(name) =>
         "\"{name}\" is the first revision, so no change leads to it"
+      :ends_before_start => "the end is before the start"
+      :run_before_revision(name) => "the run starts before revision \"{name}\" existed"
+      :runs_overlap(other) => "the unit was already on this test then, in run \"{other}\""
+      :failure_before_run => "the failure is before the start of its run"
+      :finding_before_failure => "the finding is before its failure"
+      :findings_tie => "the failure already has a finding at that time"
+      :fix_needs_no_retest(fix, test) =>
+        "\"{fix}\" can't be the fix, since it doesn't affect test \"{test}\""
+      :fix_was_in_failed_unit(fix) =>
+        "\"{fix}\" can't be the fix, since the unit that failed had it"
     }
   }
 }

@@ -1,0 +1,146 @@
+// The lab's logs, each checked against the catalog and the other logs.
+// Each method either accepts its record, or fails with a Refusal and changes nothing. A record has
+// to come after those that it names, but needn't be in order of time.
+import ./catalog { Catalog }
+import ./designs { Change, Design }
+import ./downtime { Downtime, Outage }
+import ./failures { Failure, Finding, Investigation }
+import ./plan { Model }
+import ./refusals { Refusal }
+import ./register { Register }
+
+// One unit's stay on one test. It names the revision, since a unit can be reflashed or reworked.
+pub data Run {
+  id: Text,
+  unit: Text,
+  revision: Text,
+  test: Text,
+  equipment: Text,
+  start: Moment,
+  end: Moment,
+}
+
+// All the runs of one test on one revision of one model. Either all count for a model, or none do.
+pub data Batch { model: Model, design: Design, test: Text, runs: List<Run> = [] }
+
+data BatchKey { model: Text, revision: Text, test: Text }
+data RunPosition { batch: Int, run: Int }
+
+pub type Ledger {
+  pub readonly catalog: Catalog,
+  pub readonly batches: List<Batch> = [],
+  pub readonly equipment: Register<Downtime>,
+  pub readonly failures: Register<Failure>,
+  unit_models: Register<Text>,
+  runs: Register<RunPosition>,
+  batch_positions: Map<BatchKey, Int> = Map(),
+  // For each unit and test, this has the runs in order of time.
+  schedules: Map<(Text, Text), List<RunPosition>> = Map(),
+}
+
+pub fn Ledger.new(take catalog: Catalog) -> Ledger {
+  Ledger {
+    catalog,
+    equipment: Register.new(:equipment),
+    failures: Register.new(:failure),
+    unit_models: Register.new(:unit),
+    runs: Register.new(:run),
+  }
+}
+
+pub fn Ledger.add_unit(edit self, serial: Str, model: Str) {
+  @unit_models.add(serial, @catalog.products.get(model).model.name)
+}
+
+pub fn Ledger.add_equipment(edit self, name: Str) { @equipment.add(name, Downtime()) }
+
+pub fn Ledger.add_fault(edit self, equipment: Str, outage: Outage) {
+  @catalog.check_past(outage.start)
+  if outage.end is some(end) and end < outage.start { fail Refusal.ends_before_start }
+  @equipment.get(equipment).add(outage)
+}
+
+pub fn Ledger.add_run(edit self, take run: Run) {
+  product = @catalog.products.get(@unit_models.get(run.unit))
+  @catalog.check_test(run.test)
+  _ = @equipment.get(run.equipment)
+  @catalog.check_past(run.end)
+  if run.end < run.start { fail Refusal.ends_before_start }
+  if product.released_at(run.revision) is some(at) and run.start < at {
+    fail Refusal.run_before_revision(run.revision)
+  }
+
+  slot = @free_slot(run)
+  key = BatchKey { model: product.model.name, revision: run.revision, test: run.test }
+  position = match @batch_positions.get(key) {
+    some(batch) => RunPosition { batch, run: @batches[batch].runs.size }
+    none => RunPosition { batch: @batches.size, run: 0 }
+  }
+
+  @runs.add(run.id, position)
+  if position.batch == @batches.size {
+    @batch_positions[key] = position.batch
+    @batches.push(Batch {
+      model: product.model,
+      design: product.design_of(run.revision),
+      test: run.test,
+    })
+  }
+
+  @schedules.get_or_insert((run.unit, run.test), []).insert(slot, position)
+  @batches[position.batch].runs.push(run)
+}
+
+// Returns the run's place in its unit's schedule. An overlap would count the same hours twice.
+fn Ledger.free_slot(self, run: Run) -> Int {
+  schedule = @schedules.get((run.unit, run.test)) else return 0
+  slot = schedule.partition_point(position => @run_at(position).end <= run.start)
+  if schedule.get(slot) is some(next) and @run_at(next).start < run.end {
+    fail Refusal.runs_overlap(@run_at(next).id)
+  }
+
+  slot
+}
+
+fn Ledger.run_at(self, position: RunPosition) -> read Run {
+  @batches[position.batch].runs[position.run]
+}
+
+// A failure may be later than the end of its run, since some only show at a readout.
+pub fn Ledger.add_failure(edit self, id: Str, run_id: Str, at: Moment) {
+  position = @runs.get(run_id)
+  run = @run_at(position)
+  @catalog.check_past(at)
+  if at < run.start { fail Refusal.failure_before_run }
+  model = @batches[position.batch].model
+  @failures.add(id, Failure { id, at, run: run.id, test: run.test, unit: run.unit, model })
+}
+
+pub fn Ledger.add_investigation(
+  edit self,
+  failure_id: Str,
+  at: Moment,
+  finding: Finding,
+  fix_id: Str? = none,
+) {
+  failure = @failures.get(failure_id)
+  @catalog.check_past(at)
+  if at < failure.at { fail Refusal.finding_before_failure }
+  if failure.investigations.any(other => other.at == at) { fail Refusal.findings_tie }
+  fix = fix_id.map(id => @checked_fix(failure, id))
+  @failures.get(failure_id).investigations.push(Investigation { at, finding, fix })
+}
+
+// These checks make sure that a model which takes the fix has to pass the test again.
+fn Ledger.checked_fix(self, failure: Failure, id: Str) -> Change {
+  fix = @catalog.changes.get(id)
+  if not @catalog.impacts.affects(fix, failure.test) {
+    fail Refusal.fix_needs_no_retest(fix: id, test: failure.test)
+  }
+
+  if @batches[@runs.get(failure.run).batch].design.has(fix) {
+    fail Refusal.fix_was_in_failed_unit(id)
+  }
+
+  fix
+}

@@ -1,0 +1,88 @@
+import ./helpers { hour, release, run, sample_catalog, sample_ledger }
+
+type Hour = Int where 0 <= it <= 12
+
+// The small model has had new firmware since hour 100, and a new label since hour 200.
+fn new_lab() -> Ledger {
+  var sample = sample_catalog()
+  sample.add_release("small", release("ECO-1", "firmware", "B", 100))
+  sample.add_release("small", release("ECO-2", "label", "C", 200))
+  sample_ledger(sample)
+}
+
+test "a unit belongs to one model, however its serial is typed" {
+  var lab = new_lab()
+  expect lab.add_unit(each("S1", "s1"), "large") fails :duplicate(:unit, _)
+  expect lab.add_unit("M1", "medium") fails :unknown(:model, "medium")
+}
+
+test "a run has to name things that exist, at a time that's possible" {
+  var lab = new_lab()
+  expect lab.add_run(run("S9", "wear", 0, 1)) fails :unknown(:unit, "S9")
+  expect lab.add_run(run("S1", "ware", 0, 1)) fails :unknown(:test, "ware")
+  expect lab.add_run(run("L1", "wear", 100, 101, "B")) fails :unknown(:revision, "B")
+  expect lab.add_run(Run { ..run("S1", "wear", 0, 1), equipment: "x" }) fails :unknown(
+    :equipment, _,
+  )
+  expect lab.add_run(run("S1", "wear", 2, 1)) fails :ends_before_start
+  expect lab.add_run(run("S1", "wear", 0, 1001)) fails :in_the_future
+  expect lab.add_run(run("S1", "wear", 99, 101, "B")) fails :run_before_revision("B")
+  expect lab.batches.is_empty()
+
+  lab.add_run(run("S1", "wear", 100, 1000, "B"))
+  expect lab.add_run(Run { ..run("L1", "wear", 0, 1), id: "S1 wear 100" }) fails :duplicate(:run, _)
+  expect lab.batches.size == 1
+}
+
+test "a unit may be on two different tests at once" {
+  var lab = new_lab()
+  lab.add_run(run("S1", "wear", 0, 10))
+  expect lab.add_run(run("S1", "shock", 0, 10)) succeeds
+}
+
+test "a run is refused just when it overlaps another" (spans: List<(Hour, Hour)>) {
+  var lab = new_lab(), accepted = List<(Int, Int)>()
+  for n, (one, other) in spans {
+    (start, end) = (min(one, other), max(one, other))
+    next = Run { ..run("S1", "wear", start, end), id: "R{n}" }
+    if accepted.any(((from, to)) => from < end and start < to) {
+      expect lab.add_run(next) fails :runs_overlap(_)
+    } else {
+      lab.add_run(next)
+      accepted.push((start, end))
+    }
+  }
+}
+
+test "a fault that would silently miss its runs is refused" {
+  var lab = new_lab()
+  expect lab.add_fault("Oven", Outage { start: hour(1), end: none }) fails :unknown(:equipment, _)
+  expect lab.add_fault("oven", Outage { start: hour(2), end: hour(1) }) fails :ends_before_start
+  expect lab.add_fault("oven", Outage { start: hour(1001), end: none }) fails :in_the_future
+}
+
+test "a failure follows its run, and a finding follows its failure" {
+  var lab = new_lab()
+  lab.add_run(run("S1", "wear", 10, 20))
+  expect lab.add_failure("F1", "R9", hour(15)) fails :unknown(:run, "R9")
+  expect lab.add_failure("F1", "S1 wear 10", hour(9)) fails :failure_before_run
+  expect lab.add_failure("F1", "S1 wear 10", hour(1001)) fails :in_the_future
+  lab.add_failure("F1", "S1 wear 10", hour(25))
+  expect lab.add_failure("F1", "S1 wear 10", hour(26)) fails :duplicate(:failure, "F1")
+
+  expect lab.add_investigation("F9", hour(30), :external) fails :unknown(:failure, "F9")
+  expect lab.add_investigation("F1", hour(24), :external) fails :finding_before_failure
+  expect lab.add_investigation("F1", hour(1001), :external) fails :in_the_future
+  lab.add_investigation("F1", hour(30), :unexplained)
+  expect lab.add_investigation("F1", hour(30), :external) fails :findings_tie
+}
+
+test "a fix has to be new to the failed unit, and has to force a retest" {
+  var lab = new_lab()
+  lab.add_run(run("S1", "wear", 100, 120, "B"))
+  lab.add_failure("F1", "S1 wear 100", hour(110))
+  at = hour(300)
+  expect lab.add_investigation("F1", at, :model_defect, "ECO-9") fails :unknown(:change, "ECO-9")
+  expect lab.add_investigation("F1", at, :model_defect, "ECO-1") fails :fix_was_in_failed_unit(_)
+  expect lab.add_investigation("F1", at, :model_defect, "ECO-2") fails :fix_needs_no_retest(_, _)
+}
