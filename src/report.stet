@@ -1,0 +1,146 @@
+// Says where each model stands, and what testing it still owes.
+import ./catalog { Product }
+import ./credit { Owed, UnitHours }
+import ./designs { Change }
+import ./failures { Blocker }
+import ./ledger { Ledger }
+import ./plan { Model, Requirement, Target }
+import ./replay { Results }
+
+pub type Status = blocked | conditionally_approved | qualified
+
+pub data Report { as_of: Moment, models: List<ModelReport> }
+
+pub data ModelReport { model: Text, revision: Text, status: Status, tests: List<TestReport> }
+
+pub data TestReport {
+  test: Text,
+  status: Status,
+  full: Progress,
+  conditional: Progress?,
+  samples: List<UnitHours>,  // This has every unit that counts, including unfinished ones.
+  blockers: List<Blocker>,
+}
+
+pub data Progress { target: Target, finished: Int, owed: Owed }
+
+pub fn assess(ledger: Ledger, as_of: Moment) -> Report {
+  spec products = ledger.catalog.products.entries.values()
+
+  claim result.models.size == products.size
+  claim every at, report in result.models { is_safe(report, products[at].model, ledger, as_of) }
+
+  results = replay.replay(ledger, as_of)
+  models = ledger.catalog.products.entries.values()
+    .map(product => assess_model(ledger, results, product, as_of))
+  Report { as_of, models }
+}
+
+// A model that may ship has no unexplained failure in any test that it relies on, and has enough
+// different units with enough hours in every one of them.
+spec fn is_safe(report: ModelReport, model: Model, ledger: Ledger, as_of: Moment) -> Bool {
+  report.model == model.name and every requirement in ledger.catalog.requirements {
+    if requirement.family == model.family and report.status != :blocked {
+      not has_unexplained_failure(ledger, requirement.test, as_of)
+        and any test in report.tests { supports(test, requirement, report.status) }
+    }
+  }
+}
+
+spec fn has_unexplained_failure(ledger: Ledger, test: Str, as_of: Moment) -> Bool {
+  any _, failure in ledger.failures.entries {
+    failure.test == test and failure.is_unexplained(as_of)
+  }
+}
+
+spec fn supports(report: TestReport, requirement: Requirement, status: Status) -> Bool {
+  is_enough = meets(report.samples, requirement.full)
+    or (status != :qualified
+      and requirement.conditional is some(early)
+      and meets(report.samples, early))
+  report.test == requirement.test and credit.has_each_unit_once(report.samples) and is_enough
+}
+
+spec fn meets(samples: [UnitHours], target: Target) -> Bool {
+  samples.count(sample => sample.hours >= target.hours) >= target.samples
+}
+
+fn assess_model(
+  ledger: Ledger,
+  results: [Results],
+  product: Product,
+  as_of: Moment,
+) -> ModelReport {
+  claim is_safe(result, product.model, ledger, as_of)
+
+  model = product.model
+  design = product.design_at(as_of)
+  tests = ledger.catalog.requirements
+    .filter(requirement => requirement.family == model.family)
+    .map(requirement => assess_test(ledger, results, requirement, model, design, as_of))
+  ModelReport {
+    model: model.name,
+    revision: product.revision_at(as_of),
+    status: worst_status(tests),
+    tests,
+  }
+}
+
+// With no requirements there's no evidence, so a forgotten plan can't qualify a model.
+fn worst_status(tests: [TestReport]) -> Status {
+  if tests.is_empty() or tests.any(test => test.status == :blocked) { return :blocked }
+  if tests.all(test => test.status == :qualified) { :qualified } else { :conditionally_approved }
+}
+
+fn assess_test(
+  ledger: Ledger,
+  results: [Results],
+  requirement: Requirement,
+  model: Model,
+  design: [Change],
+  as_of: Moment,
+) -> TestReport {
+  claim if has_unexplained_failure(ledger, requirement.test, as_of) { result.status == :blocked }
+  claim result.status == :blocked or supports(result, requirement, result.status)
+  claim (result.status == :qualified)
+    == (result.blockers.is_empty() and meets(result.samples, requirement.full))
+
+  usable = replay.usable_evidence(results, ledger.catalog.impacts, requirement, model, design)
+  samples = credit.samples_in(usable)
+  full = progress(samples, requirement.full)
+  conditional = requirement.conditional.map(target => progress(samples, target))
+
+  var blockers = List<Blocker>()
+  for _, failure in ledger.failures.entries {
+    if failure.test == requirement.test and failure.blocks(model, design, as_of) {
+      blockers.push(failure.blocker(as_of))
+    }
+  }
+
+  status = test_status(
+    not blockers.is_empty(),
+    full.is_met(),
+    conditional is some(early) and early.is_met(),
+  )
+  TestReport { test: requirement.test, status, full, conditional, samples, blockers }
+}
+
+table test_status(has_blocker: Bool, meets_full: Bool, meets_conditional: Bool) -> Status {
+  true  | _     | _     => :blocked
+  false | true  | _     => :qualified
+  false | false | true  => :conditionally_approved
+  false | false | false => :blocked
+}
+
+fn progress(samples: [UnitHours], target: Target) -> Progress {
+  claim result.is_met() == meets(samples, target)
+  claim result.is_met() == (result.owed.top_ups.is_empty() and result.owed.new_units == 0)
+
+  Progress {
+    target,
+    finished: credit.count_finished(samples, target),
+    owed: credit.owed(samples, target),
+  }
+}
+
+pub fn Progress.is_met(self) -> Bool { @finished >= @target.samples }
