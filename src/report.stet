@@ -1,4 +1,5 @@
 // Says where each model stands, and what testing it still owes.
+import ./audit { Audit }
 import ./catalog { Product }
 import ./credit { Owed, UnitHours }
 import ./designs { Change }
@@ -20,6 +21,7 @@ pub data TestReport {
   conditional: Progress?,
   samples: List<UnitHours>,  // This has every unit that counts, including unfinished ones.
   blockers: List<Blocker>,
+  audit: Audit,
 }
 
 pub data Progress { target: Target, finished: Int, owed: Owed }
@@ -122,7 +124,15 @@ fn assess_test(
     full.is_met(),
     conditional is some(early) and early.is_met(),
   )
-  TestReport { test: requirement.test, status, full, conditional, samples, blockers }
+  TestReport {
+    test: requirement.test,
+    status,
+    full,
+    conditional,
+    samples,
+    blockers,
+    audit: audit.explain(results, ledger.catalog.impacts, requirement, model, design),
+  }
 }
 
 table test_status(has_blocker: Bool, meets_full: Bool, meets_conditional: Bool) -> Status {

@@ -1,0 +1,47 @@
+// Explains a model's credit for one test: where it came from, and why other hours don't count.
+// Nothing here affects a model's status.
+import ./credit { Evidence }
+import ./designs { Change, Impacts }
+import ./plan { Hours, Model, Requirement, total_hours }
+import ./replay { Results }
+
+// An hour that's lost for several reasons is put under the first of them.
+pub data Audit {
+  shared_from: List<Text>,
+  invalidated_by: List<Text>,
+  hours_lost_to_faults: Hours,
+  hours_lost_to_changes: Hours,
+  hours_lost_to_failures: Hours,
+}
+
+pub fn explain(
+  all_results: [Results],
+  impacts: Impacts,
+  requirement: Requirement,
+  model: Model,
+  design: [Change],
+) -> Audit {
+  var usable = List<Evidence>(), voided = List<Evidence>()
+  var donors = Set<Text>(), change_ids = Set<Text>()
+  for results in all_results {
+    if not results.is_offered(requirement, model) or results.evidence.is_empty() { continue }
+    changes = impacts.invalidating(requirement.test, results.design, design)
+    if changes.is_empty() {
+      usable.extend(results.evidence)
+      if results.model != model { donors.add(results.model.name) }
+    } else {
+      voided.extend(results.evidence)
+      for change in changes { change_ids.add(change.id) }
+    }
+  }
+
+  failed_units = Set.of(usable.filter(run => run.has_failed).map(run => run.unit))
+  of_failed_units = usable.filter(run => failed_units.has(run.unit))
+  Audit {
+    shared_from: donors.keys().sorted(),
+    invalidated_by: change_ids.keys().sorted(),
+    hours_lost_to_faults: total_hours(usable + voided, run => run.faulty),
+    hours_lost_to_changes: total_hours(voided, run => run.sound),
+    hours_lost_to_failures: total_hours(of_failed_units, run => run.sound),
+  }
+}

@@ -1,0 +1,35 @@
+import ./downtime { Outage }
+import ./helpers { hour, release, run, sample_catalog, sample_ledger }
+import ./report { assess }
+
+fn audit_of_large_wear(as_of: Int) -> Audit {
+  var sample = sample_catalog()
+  for model in ["small", "large"] {
+    sample.add_release(model, release("ECO-1", "firmware", "B", 100))
+    sample.add_release(model, release("ECO-2", "label", "B", 100))
+  }
+
+  var lab = sample_ledger(sample)
+  lab.add_run(run("L1", "wear", 0, 80))
+  lab.add_run(run("S1", "wear", 100, 200, "B"))
+  lab.add_run(run("L2", "wear", 100, 120, "B"))
+  lab.add_run(run("L2", "wear", 150, 200, "B"))
+  lab.add_fault("oven", Outage { start: hour(70), end: hour(102) })
+  lab.add_failure("F1", "L2 wear 150", hour(160))
+  assess(lab, hour(as_of)).models[1].tests[0].audit
+}
+
+test "each lost hour is put down to one reason" {
+  expect audit_of_large_wear(500) == Audit {
+    shared_from: ["small"],
+    invalidated_by: ["ECO-1"],
+    hours_lost_to_faults: 14,
+    hours_lost_to_changes: 70,
+    hours_lost_to_failures: 28,
+  }
+}
+
+test "runs that haven't started aren't mentioned" {
+  early = audit_of_large_wear(50)
+  expect early.shared_from == [] and early.invalidated_by == []
+}
