@@ -54,3 +54,12 @@ pub fn run(unit: Str, test: Str, start: Int, end: Int, revision: Str = "A") -> R
   id = "{unit} {test} {start}"
   Run { id, unit, revision, test, equipment: "oven", start: hour(start), end: hour(end) }
 }
+
+const embedded_example = embed "../example/"
+
+// Returns the text of each file in example/, by its name.
+pub fn example_files() -> Map<Text, Text> {
+  var files = Map<Text, Text>()
+  for (name, contents) in embedded_example { files[name] = contents.utf8_lossy() }
+  files
+}

@@ -1,6 +1,7 @@
 // The lab's logs, each checked against the catalog and the other logs.
 // Each method either accepts its record, or fails with a Refusal and changes nothing. A record has
 // to come after those that it names, but needn't be in order of time.
+import csv
 import ./catalog { Catalog }
 import ./designs { Change, Design }
 import ./downtime { Downtime, Outage }
@@ -19,6 +20,8 @@ pub data Run {
   start: Moment,
   end: Moment,
 }
+
+pub Run is csv.Csv { id as "run" }
 
 // All the runs of one test on one revision of one model. Either all count for a model, or none do.
 pub data Batch { model: Model, design: Design, test: Text, runs: List<Run> = [] }

@@ -1,0 +1,4 @@
+equipment
+rack-1
+shaker
+oven

@@ -1,0 +1,6 @@
+kind,test
+nand,endurance
+nand,retention
+firmware,endurance
+enclosure,vibration
+label,

@@ -1,0 +1,127 @@
+// Reads the team's CSV files into a Ledger.
+import csv
+import ./catalog { Catalog, Release }
+import ./designs { Change }
+import ./downtime { Outage }
+import ./failures { Finding }
+import ./ledger { Ledger, Run }
+import ./plan { Hours, Model, Requirement, Sharing, Target }
+import ./refusals { Refusal }
+
+pub data BadSheet { file: Text, problem: Text }
+
+BadSheet is Shown {
+  fn text(self) -> Text { "{@file}: {@problem}" }
+}
+
+data ModelRow is csv.Csv { model: Text, family: Text, capacity_gb: Int, first_revision: Text }
+data ImpactRow is csv.Csv { kind: Text, test: Text? }
+data ChangeRow is csv.Csv { change: Text, kind: Text, model: Text, revision: Text, time: Moment }
+data UnitRow is csv.Csv { unit: Text, model: Text }
+data EquipmentRow is csv.Csv { equipment: Text }
+data FaultRow is csv.Csv { equipment: Text, start: Moment, end: Moment? }
+data FailureRow is csv.Csv { failure: Text, run: Text, time: Moment }
+data InvestigationRow is csv.Csv { failure: Text, time: Moment, finding: Finding, fix: Text? }
+
+data RequirementRow is csv.Csv {
+  family: Text,
+  test: Text,
+  samples: Int,
+  hours: Hours,
+  conditional_samples: Int?,
+  conditional_hours: Hours?,
+  sharing: Sharing,
+}
+
+// `read_file` is given a name such as "runs.csv", and returns that file's text.
+pub fn load<E>(now: Moment, read_file: fn(Str) -> Text fails E) -> Ledger {
+  var lab = Ledger(load_catalog(now, read_file))
+  each_row("units.csv", read_file, (row: UnitRow) => lab.add_unit(row.unit, row.model))
+  each_row("equipment.csv", read_file, (row: EquipmentRow) => lab.add_equipment(row.equipment))
+  each_row("runs.csv", read_file, (run: Run) => lab.add_run(run))
+  each_row("faults.csv", read_file, (row: FaultRow) => {
+    lab.add_fault(row.equipment, Outage { start: row.start, end: row.end })
+  })
+
+  each_row("failures.csv", read_file, (row: FailureRow) => {
+    lab.add_failure(row.failure, row.run, row.time)
+  })
+
+  each_row("investigations.csv", read_file, (row: InvestigationRow) => {
+    lab.add_investigation(row.failure, row.time, row.finding, row.fix)
+  })
+
+  lab
+}
+
+fn load_catalog<E>(now: Moment, read_file: fn(Str) -> Text fails E) -> Catalog {
+  var loaded = Catalog(now)
+  each_row("models.csv", read_file, (row: ModelRow) => {
+    model = Model { name: row.model, family: row.family, capacity_gb: row.capacity_gb }
+    loaded.add_model(model, row.first_revision)
+  })
+
+  each_row("requirements.csv", read_file, (row: RequirementRow) => {
+    loaded.add_requirement(row.requirement())
+  })
+
+  each_row("impacts.csv", read_file, (row: ImpactRow) => loaded.add_impact(row.kind, row.test))
+  each_row("changes.csv", read_file, (row: ChangeRow) => {
+    change = Change { id: row.change, kind: row.kind }
+    loaded.add_release(row.model, Release { change, revision: row.revision, at: row.time })
+  })
+
+  loaded
+}
+
+fn RequirementRow.requirement(self) -> Requirement {
+  conditional: Target? = match (@conditional_samples, @conditional_hours) {
+    (some(samples), some(hours)) => checked_target(samples, hours)
+    (none, none) => none
+    else => fail Refusal.bad_target
+  }
+
+  full = checked_target(@samples, @hours)
+  Requirement { family: @family, test: @test, full, conditional, sharing: @sharing }
+}
+
+fn checked_target(samples: Int, hours: Hours) -> Target {
+  if samples <= 0 or hours <= 0 { fail Refusal.bad_target }
+  Target { samples, hours }
+}
+
+fn each_row<Row: csv.Csv + Owned, E>(
+  file: Str,
+  read_file: fn(Str) -> Text fails E,
+  add: fn(Row) fails Refusal,
+) {
+  text = read_file(file)
+  parse_rows(text, add) catch e { fail BadSheet { file, problem: "{e}" } }
+}
+
+type RowProblem = missing_column(Text) | refused(Refusal, line: Int)
+
+RowProblem is Shown {
+  fn text(self) -> Text {
+    match self {
+      :missing_column(name) => "there's no column \"{name}\""
+      :refused(refusal, line) => "{refusal}, on line {line}"
+    }
+  }
+}
+
+fn parse_rows<Row: csv.Csv + Owned>(text: Str, add: fn(Row) fails Refusal) {
+  var reader = csv.named_reader(text, ',')
+  reader.rename_columns(name => name.trim().lower_ascii())
+
+  // This is checked even with no rows, so that a failed export isn't read as "no failures".
+  for name in csv.column_names<Row>() {
+    if not reader.names.has(name) { fail RowProblem.missing_column(name) }
+  }
+
+  while reader.next() {
+    if reader.row.all(cell => cell.is_blank()) { continue }
+    row = reader.decode<Row>(csv.RecordOptions { trim_cells: true })
+    add(row) catch refusal { fail RowProblem.refused(refusal, line: reader.line) }
+  }
+}
