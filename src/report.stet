@@ -1,4 +1,5 @@
 // Says where each model stands, and what testing it still owes.
+import json { Json }
 import ./audit { Audit }
 import ./catalog { Product }
 import ./credit { Owed, UnitHours }
@@ -10,7 +11,7 @@ import ./replay { Results }
 
 pub type Status = blocked | conditionally_approved | qualified
 
-pub data Report { as_of: Moment, models: List<ModelReport> }
+pub data Report is Json { as_of: Moment, models: List<ModelReport> }
 
 pub data ModelReport { model: Text, revision: Text, status: Status, tests: List<TestReport> }
 
