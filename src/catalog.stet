@@ -28,8 +28,8 @@ pub fn Catalog.check_past(self, at: Moment) {
   if at > @now { fail Refusal.in_the_future }
 }
 
-pub fn Catalog.check_test(self, test: Str) {
-  if not @requirements.any(known => known.test == test) { fail Refusal.unknown(:test, test) }
+pub fn Catalog.requires(self, family: Str, test: Str) -> Bool {
+  @requirements.any(known => known.family == family and known.test == test)
 }
 
 pub fn Catalog.add_model(edit self, model: Model, first_revision: Str) {
@@ -46,10 +46,7 @@ pub fn Catalog.add_requirement(edit self, requirement: Requirement) {
     fail Refusal.unknown(:family, family)
   }
 
-  if @requirements.any(known => known.family == family and known.test == test) {
-    fail Refusal.duplicate(:test, test)
-  }
-
+  if @requires(family, test) { fail Refusal.duplicate(:test, test) }
   if full.hours.units.checked_mul(full.samples) is none { fail Refusal.target_too_large }
   if conditional is some(early) and (early.samples > full.samples or early.hours > full.hours) {
     fail Refusal.checkpoint_above_target
@@ -61,7 +58,10 @@ pub fn Catalog.add_requirement(edit self, requirement: Requirement) {
 // Adds a row to the table of what invalidates what. With no test, it only declares the kind.
 pub fn Catalog.add_impact(edit self, kind: Str, test: Str?) {
   check_name(:kind, kind)
-  if test is some(name) { @check_test(name) }
+  if test is some(name) and not @requirements.any(known => known.test == name) {
+    fail Refusal.unknown(:test, name)
+  }
+
   edit tests = @impacts.tests_by_kind.get_or_insert(kind, Set())
   if test is some(name) { tests.add(name) }
 }

@@ -65,7 +65,9 @@ pub fn Ledger.add_fault(edit self, equipment: Str, outage: Outage) {
 
 pub fn Ledger.add_run(edit self, take run: Run) {
   product = @catalog.products.get(@unit_models.get(run.unit))
-  @catalog.check_test(run.test)
+
+  // A failure in such a run wouldn't appear in its own model's report.
+  if not @catalog.requires(product.model.family, run.test) { fail Refusal.not_required(run.test) }
   _ = @equipment.get(run.equipment)
   @catalog.check_past(run.end)
   if run.end < run.start { fail Refusal.ends_before_start }

@@ -19,7 +19,7 @@ test "a unit belongs to one model, however its serial is typed" {
 test "a run has to name things that exist, at a time that's possible" {
   var lab = new_lab()
   expect lab.add_run(run("S9", "wear", 0, 1)) fails :unknown(:unit, "S9")
-  expect lab.add_run(run("S1", "ware", 0, 1)) fails :unknown(:test, "ware")
+  expect lab.add_run(run("S1", "ware", 0, 1)) fails :not_required("ware")
   expect lab.add_run(run("L1", "wear", 100, 101, "B")) fails :unknown(:revision, "B")
   expect lab.add_run(Run { ..run("S1", "wear", 0, 1), equipment: "x" }) fails :unknown(
     :equipment, _,
@@ -32,6 +32,14 @@ test "a run has to name things that exist, at a time that's possible" {
   lab.add_run(run("S1", "wear", 100, 1000, "B"))
   expect lab.add_run(Run { ..run("L1", "wear", 0, 1), id: "S1 wear 100" }) fails :duplicate(:run, _)
   expect lab.batches.size == 1
+}
+
+test "a unit can't be logged on a test that only another family requires" {
+  var sample = sample_catalog()
+  sample.add_model(Model { name: "other", family: "borealis", capacity_gb: 1000 }, "A")
+  var lab = sample_ledger(sample)
+  lab.add_unit("B1", "other")
+  expect lab.add_run(run("B1", "wear", 0, 1)) fails :not_required("wear")
 }
 
 test "a unit may be on two different tests at once" {

@@ -25,6 +25,7 @@ pub type Refusal =
   | revision_has_two_times(Text)
   | revisions_tie(Text, Text)
   | change_in_first_revision(Text)
+  | not_required(Text)
   | ends_before_start
   | run_before_revision(Text)
   | runs_overlap(Text)
@@ -50,6 +51,7 @@ Refusal is Shown {
       :revisions_tie(one, other) => "revisions \"{one}\" and \"{other}\" have the same time"
       :change_in_first_revision(name) =>
         "\"{name}\" is the first revision, so no change leads to it"
+      :not_required(test) => "the unit's family has no requirement for test \"{test}\""
       :ends_before_start => "the end is before the start"
       :run_before_revision(name) => "the run starts before revision \"{name}\" existed"
       :runs_overlap(other) => "the unit was already on this test then, in run \"{other}\""
