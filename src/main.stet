@@ -2,7 +2,6 @@ import cli
 import io
 import json
 import system
-import time
 import ./render
 import ./report
 import ./sheets
@@ -11,7 +10,7 @@ import ./sheets
 data Options {
   folder: cli.File,  // the folder that has the CSV files
   // replay up to this time, such as 2026-03-01T00:00:00Z, and not up to now
-  as_of: time.Timestamp?,
+  as_of: Moment?,
   json: Bool,  // print the report as JSON
 }
 
@@ -33,7 +32,7 @@ fn main() -> u8 {
     }
   }
 
-  assessed = report.assess(lab, options.as_of?.moment() else now)
+  assessed = report.assess(lab, options.as_of else now)
   output = if options.json { json.encode(assessed) + "\n" } else { render.text(assessed) }
   io.with_stdout(add => add(output)) catch e {
     return report_error(3, "the output is incomplete: {e}")
