@@ -19,3 +19,23 @@
 4. Hours logged during an equipment fault count for nothing.
 5. A model gets credit from another only within its family, and only where the test allows it.
 6. No model is called qualified while it still owes testing.
+
+## Other rules
+- One refused record stops the whole report. A name that isn't listed is refused, and so are two
+  models, units, pieces of equipment, changes, runs or failures whose names differ only in case.
+- A time in the future is refused, apart from a fault's end and `--as-of`.
+- A run is refused if it starts before its revision existed, is of a test that its family doesn't
+  require, or overlaps another run of the same unit on the same test.
+- A model's revisions follow one another by time, with no branches or ties. A change has one kind.
+  Undoing a change is a new change, and doesn't bring credit back.
+- A unit may be reflashed to another revision, and may be a sample in several tests.
+- A unit's runs add up, and the total is rounded down to 0.01 h. Its spare hours help no other unit.
+- `from_larger` and `from_smaller` share nothing between two models of equal capacity.
+- A model whose family has no requirements is blocked.
+- A run stops earning at its first failure. A failure may be logged after its run has ended.
+- A failure stays unexplained until an investigation says otherwise, even if it came during an
+  equipment fault or on an old revision. Two findings on one failure can't have the same time.
+- A fix is refused unless it affects the failed test, and the failed unit didn't have it.
+- A unit that failed can be a sample again once a change has voided the run in which it failed.
+- The testing owed is the least that would do. It assumes that units which have started, including
+  another capacity's, can go back on test as they were.
