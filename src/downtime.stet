@@ -48,12 +48,17 @@ pub fn Downtime.sound_time(self, start: Moment, end: Moment) -> Duration {
 
     down = min(max(outage.start, reached), end)
     up = min(max(outage.end else end, down), end)
+
+    // Earlier outages are over by `reached`, and later ones don't start before `down`.
     proof sound_stretch(@outages, start.micros(), reached.micros(), down.micros())
+
+    // This outage covers everything from `down` to `up`.
     proof lost_stretch(@outages, outage, start.micros(), down.micros(), up.micros())
     sound += down - reached
     reached = up
   }
 
+  // No outage is left to cover the rest.
   proof sound_stretch(@outages, start.micros(), reached.micros(), end.micros())
   sound + (end - reached)
 }

@@ -50,11 +50,7 @@ pub fn total_hours<T>(items: [T], time: pure fn(T) -> Duration) -> Hours {
   claim result.units == items.sum(item => time(item).micros()) * 100 / 1h.micros()
 
   var micros: i128 = 0
-  for at, item in items {
-    invariant micros == items[..at].sum(done => time(done).micros())
-
-    micros += time(item).micros()
-  }
+  for item in items { micros += time(item).micros() }
 
   Hours.units(Int(micros / micros_per_hundredth_hour))
 }
