@@ -1,18 +1,22 @@
 // Compares the library with a slow model of the spec, on generated histories. The model lives
-// through each history as it happens, an hour at a time, and calls none of the library's rules.
+// through each history as it happens, a tick at a time, and calls none of the library's rules.
 import random
-import ./catalog { Catalog }
+import ./catalog { Catalog, Release }
+import ./designs { Change }
 import ./downtime { Outage }
 import ./failures { Finding }
-import ./helpers { hour, release }
+import ./helpers { hour }
 import ./ledger { Ledger, Run }
-import ./plan { Model, Requirement, Sharing, Target }
+import ./plan { Hours, Model, Requirement, Sharing, Target }
 import ./report { Status, TestReport, assess }
 
-// Models 0 to 2 are one family, in order of capacity, and model 3 is another.
+// Models 0 to 2 are one family, and model 3 is another.
 const model_count = 4
 const unit_count = 12
-const last_hour = 60
+const tick_count = 60
+
+// Whole hours land exactly on the targets, and the others just miss them or have to be rounded.
+const uneven_ticks = [1h, 1h, 1h, 1h - 1us, 1us, 20s, 30m, 97m]
 
 fn family_of(model: Int) -> Text {
   if model < 3 { "atlas" } else { "borealis" }
@@ -23,71 +27,123 @@ fn model_of(unit: Int) -> Int { unit % model_count }
 // There are two tests and four changes, which affect neither test, one, the other and both.
 fn affects(change: Int, test: Int) -> Bool { change == 3 or change == test + 1 }
 
-data Taken { model: Int, change: Int, revision: Int, at: Int }
+data Taken { model: Int, change: Int, revision: Int, at: Moment }
+data Fault { rig: Int, start: Moment, end: Moment? = none }
 
 data Stay {
   unit: Int,
   test: Int,
   rig: Int,
+  revision: Int,
   changes: List<Int>,
-  start: Int,
-  end: Int,
-  hours: Int = 0,
+  start: Moment,
+  end: Moment,
+  ticks_left: Int,
+  sound: Duration = 0s,
   has_stopped: Bool = false,
 }
 
-data Verdict { at: Int, finding: Finding, fix: Int? }
-data Breakage { stay: Int, at: Int, verdicts: List<Verdict> = [] }
+data Verdict { at: Moment, finding: Finding, fix: Int? }
+data Breakage { stay: Int, at: Moment, verdicts: List<Verdict> = [] }
 
 data World {
-  sharing: [Sharing; 2],
-  now: Int = 0,
+  capacities: List<Int>,
+  requirements: List<Requirement>,
+  has_whole_hours: Bool,
+  now: Moment,
   taken: List<Taken> = [],
   stays: List<Stay> = [],
-  faults: List<(Int, Int, Int)> = [],  // Each has a rig, a start and an end.
+  faults: List<Fault> = [],
   breakages: List<Breakage> = [],
 }
 
-data Outcome { status: Status, samples: Map<Text, Int>, blockers: List<Text>, owed_hours: Int }
+data Outcome { status: Status, samples: Map<Text, Hours>, blockers: List<Text>, owed_hours: Hours }
 
-fn World.changes_of(self, model: Int) -> List<Int> {
-  @taken.filter(step => step.model == model).map(step => step.change)
+fn draw_requirement(family: Str, test: Int, edit rng: random.Rng) -> Requirement {
+  full = Target { samples: 1 + rng.below(3), hours: Hours.units(200 + 50 * rng.below(9)) }
+  early = Target { samples: 1 + rng.below(full.samples), hours: Hours.units(100 << rng.below(2)) }
+  conditional: Target? = if rng.below(3) == 0 { none } else { early }
+  Requirement { family, test: "T{test}", full, conditional, sharing: Sharing.all[rng.below(4)] }
 }
 
-fn World.pass_an_hour(edit self) {
-  for edit stay in @stays {
-    is_faulty = @faults.any(((rig, start, end)) => rig == stay.rig and start <= @now < end)
-    if @now < stay.end and not stay.has_stopped and not is_faulty { stay.hours += 1 }
+fn World.new(edit rng: random.Rng) -> World {
+  var capacities = List<Int>(), requirements = List<Requirement>()
+  for _ in 0..model_count { capacities.push(1 + rng.below(3)) }
+  for family in ["atlas", "borealis"] {
+    for test in 0..2 {
+      if rng.below(6) > 0 { requirements.push(draw_requirement(family, test, edit rng)) }
+    }
   }
 
-  @now += 1
+  World { capacities, requirements, has_whole_hours: rng.below(3) == 0, now: hour(0) }
+}
+
+fn World.requirement(self, model: Int, test: Int) -> Requirement? {
+  @requirements.first_where(known => known.family == family_of(model) and known.test == "T{test}")
+}
+
+fn World.revision_of(self, model: Int) -> Int {
+  @taken.last_where(step => step.model == model)?.revision else 0
+}
+
+fn World.changes_in(self, model: Int, revision: Int) -> List<Int> {
+  @taken.filter(step => step.model == model and step.revision <= revision).map(step => step.change)
+}
+
+fn World.changes_of(self, model: Int) -> List<Int> { @changes_in(model, @revision_of(model)) }
+
+fn World.pass_time(edit self, tick: Duration) {
+  @now += tick
+  for edit stay in @stays {
+    if stay.ticks_left == 0 { continue }
+    stay.ticks_left -= 1
+    stay.end = @now
+    is_faulty = @faults.any(fault => fault.rig == stay.rig and fault.end is none)
+    if not stay.has_stopped and not is_faulty { stay.sound += tick }
+  }
 }
 
 fn World.start_run(edit self, edit rng: random.Rng) {
   (unit, test) = (rng.below(unit_count), rng.below(2))
-  if @stays.any(stay => stay.unit == unit and stay.test == test and stay.end > @now) { return }
-  var changes = @changes_of(model_of(unit))
-  if rng.below(6) == 0 { _ = changes.pop() }
+  model = model_of(unit)
+  if @requirement(model, test) is none { return }
+  if @stays.any(stay => stay.unit == unit and stay.test == test and stay.ticks_left > 0) { return }
+  var revision = @revision_of(model)
+  if rng.below(6) == 0 { revision = rng.below(revision + 1) }
   @stays.push(Stay {
     unit,
     test,
     rig: rng.below(2),
-    changes,
+    revision,
+    changes: @changes_in(model, revision),
     start: @now,
-    end: @now + rng.below(9),
+    end: @now,
+    ticks_left: rng.below(9),
   })
 }
 
 fn World.change_design(edit self, edit rng: random.Rng) {
-  change = rng.below(4)
+  var changes: List<Int> = [rng.below(4)]
+  if rng.below(3) == 0 { changes.push(rng.below(4)) }
   for model in 0..model_count {
-    changes = @changes_of(model)
-    if changes.has(change) or rng.below(3) == 0 { continue }
-    @taken.push(Taken { model, change, revision: changes.size + 1, at: @now })
+    revision = @revision_of(model) + 1
+    for change in changes {
+      if @changes_of(model).has(change) or rng.below(3) == 0 { continue }
+      @taken.push(Taken { model, change, revision, at: @now })
+    }
+  }
+}
+
+// A fault may be mended at once, or never.
+fn World.break_and_mend_rigs(edit self, edit rng: random.Rng) {
+  if rng.below(8) == 0 { @faults.push(Fault { rig: rng.below(2), start: @now }) }
+  for edit fault in @faults {
+    if fault.end is none and rng.below(4) == 0 { fault.end = @now }
   }
 }
 
 fn World.break_unit(edit self, edit rng: random.Rng) {
+  if @stays.is_empty() { return }
   stay = rng.below(@stays.size)
   @stays[stay].has_stopped = true
   @breakages.push(Breakage { stay, at: @now })
@@ -97,27 +153,40 @@ fn World.investigate(edit self, edit rng: random.Rng) {
   if @breakages.is_empty() { return }
   edit breakage = @breakages[rng.below(@breakages.size)]
   stay = @stays[breakage.stay]
-  fix = @taken.first_where(
-    step => affects(step.change, stay.test) and not stay.changes.has(step.change)
-  )
-  breakage.verdicts.push(Verdict { at: @now, finding: Finding.all[rng.below(4)], fix: fix?.change })
+  fixes =
+    @taken.filter(step => affects(step.change, stay.test) and not stay.changes.has(step.change))
+  fix = fixes.get(rng.below(fixes.size + 1))?.change
+  breakage.verdicts.push(Verdict { at: @now, finding: Finding.all[rng.below(4)], fix })
 }
 
 fn World.step(edit self, edit rng: random.Rng) {
-  @pass_an_hour()
+  @pass_time(if @has_whole_hours { 1h } else { uneven_ticks[rng.below(uneven_ticks.size)] })
   for _ in 0..3 { @start_run(edit rng) }
   if rng.below(12) == 0 { @change_design(edit rng) }
-  if rng.below(8) == 0 { @faults.push((rng.below(2), @now, @now + rng.below(6))) }
+  @break_and_mend_rigs(edit rng)
   if rng.below(20) == 0 { @break_unit(edit rng) }
   if rng.below(4) == 0 { @investigate(edit rng) }
 }
 
+// Returns the world as it was after every tenth tick. The last has the whole history.
+fn draw_history(seed: u64) -> List<World> {
+  var rng = random.new(seed)
+  var world = World(edit rng), snapshots = List<World>()
+  for tick in 1..=tick_count {
+    world.step(edit rng)
+    if tick % 10 == 0 { snapshots.push(world) }
+  }
+
+  snapshots
+}
+
 fn World.counts_for(self, stay: Stay, model: Int) -> Bool {
   donor = model_of(stay.unit)
-  may_share = match @sharing[stay.test] {
-    :own => donor == model
-    :from_larger => donor >= model
-    :from_smaller => donor <= model
+  requirement = @requirement(model, stay.test) else return false
+  may_share = donor == model or match requirement.sharing {
+    :own => false
+    :from_larger => @capacities[donor] > @capacities[model]
+    :from_smaller => @capacities[donor] < @capacities[model]
     :family => true
   }
 
@@ -126,17 +195,32 @@ fn World.counts_for(self, stay: Stay, model: Int) -> Bool {
   })
 }
 
-fn World.outcome(self, model: Int, test: Int) -> Outcome {
-  var samples = Map<Text, Int>(), blockers = List<Text>()
+fn rounded_down(time: Duration) -> Hours { Hours.units(time.seconds() / 36) }
+
+// Returns the hours that the units which are furthest along still lack.
+fn shortfall(samples: Map<Text, Hours>, target: Target) -> Hours {
+  best = (samples.values() + [0, 0, 0]).sorted().reversed()
+  best[..target.samples].sum(hours => target.hours - min(hours, target.hours))
+}
+
+// Returns none if the model doesn't need this test.
+fn World.outcome(self, model: Int, test: Int) -> Outcome? {
+  requirement = try @requirement(model, test)
+  var times = Map<Text, Duration>(), blockers = List<Text>()
   for stay in @stays {
-    if stay.test == test and stay.hours > 0 and @counts_for(stay, model) {
-      samples.get_or_insert("U{stay.unit}", 0) += stay.hours
+    if stay.test == test and @counts_for(stay, model) {
+      times.get_or_insert("U{stay.unit}", 0s) += stay.sound
     }
+  }
+
+  var samples = Map<Text, Hours>()
+  for unit, time in times {
+    if time >= 36s { samples[unit] = rounded_down(time) }
   }
 
   for n, breakage in @breakages {
     stay = @stays[breakage.stay]
-    verdict = breakage.verdicts.last() else Verdict { at: 0, finding: :unexplained, fix: none }
+    verdict = breakage.verdicts.last() else Verdict { at: @now, finding: :unexplained, fix: none }
     if stay.test != test or verdict.finding == :external { continue }
     if @counts_for(stay, model) { samples.swap_remove("U{stay.unit}") }
     has_defect = model == model_of(stay.unit)
@@ -145,39 +229,32 @@ fn World.outcome(self, model: Int, test: Int) -> Outcome {
     if verdict.finding == :unexplained or (has_defect and not has_fix) { blockers.push("F{n}") }
   }
 
-  // The full target is two units for six hours, and the conditional one is one unit for three.
-  best = (samples.values() + [0, 0]).sorted().reversed()
-  owed_hours = max(0, 6 - best[0]) + max(0, 6 - best[1])
+  owed_hours = shortfall(samples, requirement.full)
+  has_checkpoint = requirement.conditional is some(early) and shortfall(samples, early) == 0
   var status = Status.blocked
-  if blockers.is_empty() and best[0] >= 3 { status = :conditionally_approved }
+  if blockers.is_empty() and has_checkpoint { status = :conditionally_approved }
   if blockers.is_empty() and owed_hours == 0 { status = :qualified }
   Outcome { status, samples, blockers, owed_hours }
 }
 
 fn World.to_catalog(self) -> Catalog {
-  var built = Catalog(hour(1000))
-  for model in 0..model_count {
-    built.add_model(
-      Model { name: "M{model}", family: family_of(model), capacity_gb: model + 1 },
-      "0",
-    )
+  var built = Catalog(@now)
+  for model, capacity_gb in @capacities {
+    built.add_model(Model { name: "M{model}", family: family_of(model), capacity_gb }, "0")
   }
 
-  built.add_impact("K0", none)
-  (full, conditional) = (Target { samples: 2, hours: 6 }, Target { samples: 1, hours: 3 })
-  for test, sharing in @sharing {
-    for family in ["atlas", "borealis"] {
-      built.add_requirement(Requirement { family, test: "T{test}", full, conditional, sharing })
+  for requirement in @requirements { built.add_requirement(requirement) }
+  for change in 0..4 {
+    built.add_impact("K{change}", none)
+    for test in 0..2 {
+      is_required = @requirements.any(known => known.test == "T{test}")
+      if is_required and affects(change, test) { built.add_impact("K{change}", "T{test}") }
     }
-
-    for change in [test + 1, 3] { built.add_impact("K{change}", "T{test}") }
   }
 
   for step in reverse @taken {
-    built.add_release(
-      "M{step.model}",
-      release("C{step.change}", "K{step.change}", "{step.revision}", step.at),
-    )
+    change = Change { id: "C{step.change}", kind: "K{step.change}" }
+    built.add_release("M{step.model}", Release { change, revision: "{step.revision}", at: step.at })
   }
 
   built
@@ -192,62 +269,66 @@ fn World.to_ledger(self) -> Ledger {
     lab.add_run(Run {
       id: "R{n}",
       unit: "U{stay.unit}",
-      revision: "{stay.changes.size}",
+      revision: "{stay.revision}",
       test: "T{stay.test}",
       equipment: "E{stay.rig}",
-      start: hour(stay.start),
-      end: hour(stay.end),
+      start: stay.start,
+      end: stay.end,
     })
   }
 
-  for (rig, start, end) in reverse @faults {
-    lab.add_fault("E{rig}", Outage { start: hour(start), end: hour(end) })
+  for fault in reverse @faults {
+    lab.add_fault("E{fault.rig}", Outage { start: fault.start, end: fault.end })
   }
 
   for n, breakage in @breakages {
-    lab.add_failure("F{n}", "R{breakage.stay}", hour(breakage.at))
+    lab.add_failure("F{n}", "R{breakage.stay}", breakage.at)
     for verdict in reverse breakage.verdicts {
       fix = verdict.fix.map(change => "C{change}")
-      lab.add_investigation("F{n}", hour(verdict.at), verdict.finding, fix)
+      lab.add_investigation("F{n}", verdict.at, verdict.finding, fix)
     }
   }
 
   lab
 }
 
-fn whole(hours: plan.Hours) -> Int {
-  require hours.units % 100 == 0
-
-  hours.units / 100
-}
-
 fn outcome_in(test: TestReport) -> Outcome {
   Outcome {
     status: test.status,
-    samples: Map.of(test.samples, sample => (sample.unit, whole(sample.hours))),
+    samples: Map.of(test.samples, sample => (sample.unit, sample.hours)),
     blockers: test.blockers.map(blocker => blocker.failure),
-    owed_hours: whole(test.full.owed.unit_hours),
+    owed_hours: test.full.owed.unit_hours,
   }
 }
 
-test "replaying the logs to any hour gives what was true at that hour" (
-  seed: u64,
-  sharing: [Sharing; 2],
-) {
-  var world = World { sharing }, rng = random.new(seed), snapshots = List<World>()
-  while world.now < last_hour {
-    world.step(edit rng)
-    if world.now % 10 == 0 { snapshots.push(world) }
-  }
-
-  lab = world.to_ledger()
-  for past in snapshots {
-    models = assess(lab, hour(past.now)).models
+test "replaying the logs to any moment gives what was true at that moment" (seed: u64) {
+  history = draw_history(seed)
+  lab = history[history.size - 1].to_ledger()
+  for past in history {
+    models = assess(lab, past.now).models
     for model in 0..model_count {
-      expected = [0, 1].map(test => past.outcome(model, test))
+      expected = [0, 1].filter_map(test => past.outcome(model, test))
       expect models[model].tests.map(outcome_in) == expected
-      expect models[model].status
-        == Status.all.first_where(status => expected.any(test => test.status == status))
+      worst = Status.all.first_where(status => expected.any(test => test.status == status))
+      expect models[model].status == (worst else :blocked)
     }
+  }
+}
+
+// The comparison only says something about the cases that are drawn.
+test "the histories have the odd cases" {
+  var worlds = List<World>()
+  for seed in 0..20 { worlds += draw_history(u64(seed)).last_items(1) }
+
+  expect worlds.any(world => world.capacities[0] == world.capacities[1])
+  expect worlds.any(world => world.faults.any(fault => fault.end is none))
+  expect worlds.any(world => world.changes_of(0).size > world.revision_of(0))
+  expect worlds.any(world => world.requirements.any(known => known.conditional is none))
+  expect worlds.any(
+    world => world.requirement(0, 0) is none and world.requirement(3, 0) is not none
+  )
+  expect worlds.any(world => world.stays.any(stay => stay.sound.micros() % 36_000_000 != 0))
+  for status in Status.all {
+    expect worlds.any(world => world.outcome(0, 0)?.status == status)
   }
 }
