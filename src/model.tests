@@ -1,14 +1,16 @@
 // Compares the library with a slow model of the spec, on generated histories. The model lives
 // through each history as it happens, a tick at a time, and calls none of the library's rules.
 import random
+import ./audit { Audit }
 import ./catalog { Catalog, Release }
+import ./credit { Owed, UnitHours }
 import ./designs { Change }
 import ./downtime { Outage }
-import ./failures { Finding }
+import ./failures { Blocker, Finding }
 import ./helpers { hour }
 import ./ledger { Ledger, Run }
 import ./plan { Hours, Model, Requirement, Sharing, Target }
-import ./report { Status, TestReport, assess }
+import ./report { ModelReport, Progress, Status, TestReport, assess }
 
 // Models 0 to 2 are one family, and model 3 is another.
 const model_count = 4
@@ -40,6 +42,7 @@ data Stay {
   end: Moment,
   ticks_left: Int,
   sound: Duration = 0s,
+  faulty: Duration = 0s,
   has_stopped: Bool = false,
 }
 
@@ -56,8 +59,6 @@ data World {
   faults: List<Fault> = [],
   breakages: List<Breakage> = [],
 }
-
-data Outcome { status: Status, samples: Map<Text, Hours>, blockers: List<Text>, owed_hours: Hours }
 
 fn draw_requirement(family: Str, test: Int, edit rng: random.Rng) -> Requirement {
   full = Target { samples: 1 + rng.below(3), hours: Hours.units(200 + 50 * rng.below(9)) }
@@ -99,7 +100,8 @@ fn World.pass_time(edit self, tick: Duration) {
     stay.ticks_left -= 1
     stay.end = @now
     is_faulty = @faults.any(fault => fault.rig == stay.rig and fault.end is none)
-    if not stay.has_stopped and not is_faulty { stay.sound += tick }
+    if stay.has_stopped { continue }
+    if is_faulty { stay.faulty += tick } else { stay.sound += tick }
   }
 }
 
@@ -180,61 +182,144 @@ fn draw_history(seed: u64) -> List<World> {
   snapshots
 }
 
-fn World.counts_for(self, stay: Stay, model: Int) -> Bool {
+fn World.may_share(self, stay: Stay, model: Int) -> Bool {
   donor = model_of(stay.unit)
   requirement = @requirement(model, stay.test) else return false
-  may_share = donor == model or match requirement.sharing {
+  if donor == model { return true }
+  family_of(donor) == family_of(model) and match requirement.sharing {
     :own => false
     :from_larger => @capacities[donor] > @capacities[model]
     :from_smaller => @capacities[donor] < @capacities[model]
     :family => true
   }
+}
 
-  may_share and family_of(donor) == family_of(model) and [0, 1, 2, 3].all(change => {
-    not affects(change, stay.test) or stay.changes.has(change) == @changes_of(model).has(change)
+// Returns the changes that matter to the test, and that just one of the unit and the model has.
+fn World.differences(self, stay: Stay, model: Int) -> List<Int> {
+  [0, 1, 2, 3].filter(change => {
+    affects(change, stay.test) and stay.changes.has(change) != @changes_of(model).has(change)
   })
+}
+
+fn World.counts_for(self, stay: Stay, model: Int) -> Bool {
+  @may_share(stay, model) and @differences(stay, model).is_empty()
+}
+
+fn Breakage.verdict(self) -> Verdict {
+  @verdicts.last() else Verdict { at: @at, finding: :unexplained, fix: none }
+}
+
+fn World.has_failed(self, unit: Int, model: Int, test: Int) -> Bool {
+  @breakages.any(breakage => {
+    stay = @stays[breakage.stay]
+    is_own_fault = breakage.verdict().finding != :external
+    stay.unit == unit and stay.test == test and is_own_fault and @counts_for(stay, model)
+  })
+}
+
+fn World.blockers(self, model: Int, test: Int) -> List<Blocker> {
+  var blockers = List<Blocker>()
+  for n, breakage in @breakages {
+    stay = @stays[breakage.stay]
+    Verdict { finding, fix, .. } = breakage.verdict()
+    if stay.test != test or finding == :external { continue }
+    has_defect = model == model_of(stay.unit)
+      or (finding == :family_defect and family_of(model) == family_of(model_of(stay.unit)))
+    has_fix = fix is some(change) and @changes_of(model).has(change)
+    if finding == :unexplained or (has_defect and not has_fix) {
+      blockers.push(Blocker {
+        failure: "F{n}",
+        unit: "U{stay.unit}",
+        model: "M{model_of(stay.unit)}",
+        finding,
+        fix: fix.map(change => "C{change}"),
+      })
+    }
+  }
+
+  blockers
 }
 
 fn rounded_down(time: Duration) -> Hours { Hours.units(time.seconds() / 36) }
 
-// Returns the hours that the units which are furthest along still lack.
-fn shortfall(samples: Map<Text, Hours>, target: Target) -> Hours {
-  best = (samples.values() + [0, 0, 0]).sorted().reversed()
-  best[..target.samples].sum(hours => target.hours - min(hours, target.hours))
-}
+// Returns the samples in order of their names.
+fn World.samples(self, model: Int, test: Int) -> List<UnitHours> {
+  var samples = List<UnitHours>()
+  for unit in 0..unit_count {
+    var time = 0s
+    for stay in @stays {
+      if stay.unit == unit and stay.test == test and @counts_for(stay, model) { time += stay.sound }
+    }
 
-// Returns none if the model doesn't need this test.
-fn World.outcome(self, model: Int, test: Int) -> Outcome? {
-  requirement = try @requirement(model, test)
-  var times = Map<Text, Duration>(), blockers = List<Text>()
-  for stay in @stays {
-    if stay.test == test and @counts_for(stay, model) {
-      times.get_or_insert("U{stay.unit}", 0s) += stay.sound
+    if time >= 36s and not @has_failed(unit, model, test) {
+      samples.push(UnitHours { unit: "U{unit}", hours: rounded_down(time) })
     }
   }
 
-  var samples = Map<Text, Hours>()
-  for unit, time in times {
-    if time >= 36s { samples[unit] = rounded_down(time) }
+  samples.sorted_by(sample => sample.unit)
+}
+
+// Fills the target's places one at a time, each with the unit that's furthest along.
+fn progress(samples: [UnitHours], target: Target) -> Progress {
+  var queue = samples.sorted_by(sample => -sample.hours.units).reversed()
+  var owed = Owed { top_ups: [], new_units: 0, unit_hours: 0 }
+  for _ in 0..target.samples {
+    match queue.pop() {
+      some(best) => if best.hours < target.hours {
+        owed.top_ups.push(UnitHours { unit: best.unit, hours: target.hours - best.hours })
+        owed.unit_hours += target.hours - best.hours
+      }
+      none => {
+        owed.new_units += 1
+        owed.unit_hours += target.hours
+      }
+    }
   }
 
-  for n, breakage in @breakages {
-    stay = @stays[breakage.stay]
-    verdict = breakage.verdicts.last() else Verdict { at: @now, finding: :unexplained, fix: none }
-    if stay.test != test or verdict.finding == :external { continue }
-    if @counts_for(stay, model) { samples.swap_remove("U{stay.unit}") }
-    has_defect = model == model_of(stay.unit)
-      or (verdict.finding == :family_defect and family_of(model) == family_of(model_of(stay.unit)))
-    has_fix = verdict.fix is some(fix) and @changes_of(model).has(fix)
-    if verdict.finding == :unexplained or (has_defect and not has_fix) { blockers.push("F{n}") }
+  Progress { target, finished: samples.count(sample => sample.hours >= target.hours), owed }
+}
+
+fn World.audit(self, model: Int, test: Int) -> Audit {
+  var donors = List<Text>(), changes = List<Text>()
+  var faulty = 0s, voided = 0s, of_failed_units = 0s
+  for stay in @stays {
+    if stay.test != test or not @may_share(stay, model) { continue }
+    faulty += stay.faulty
+    if @counts_for(stay, model) {
+      if model_of(stay.unit) != model { donors.push_unique("M{model_of(stay.unit)}") }
+      if @has_failed(stay.unit, model, test) { of_failed_units += stay.sound }
+    } else {
+      for change in @differences(stay, model) { changes.push_unique("C{change}") }
+      voided += stay.sound
+    }
   }
 
-  owed_hours = shortfall(samples, requirement.full)
-  has_checkpoint = requirement.conditional is some(early) and shortfall(samples, early) == 0
+  Audit {
+    shared_from: donors.sorted(),
+    invalidated_by: changes.sorted(),
+    hours_lost_to_faults: rounded_down(faulty),
+    hours_lost_to_changes: rounded_down(voided),
+    hours_lost_to_failures: rounded_down(of_failed_units),
+  }
+}
+
+// Returns none if the model doesn't need this test.
+fn World.test_report(self, model: Int, test: Int) -> TestReport? {
+  requirement = try @requirement(model, test)
+  (samples, blockers) = (@samples(model, test), @blockers(model, test))
+  full = progress(samples, requirement.full)
+  conditional = requirement.conditional.map(target => progress(samples, target))
   var status = Status.blocked
-  if blockers.is_empty() and has_checkpoint { status = :conditionally_approved }
-  if blockers.is_empty() and owed_hours == 0 { status = :qualified }
-  Outcome { status, samples, blockers, owed_hours }
+  if blockers.is_empty() and conditional?.owed.unit_hours == 0 { status = :conditionally_approved }
+  if blockers.is_empty() and full.owed.unit_hours == 0 { status = :qualified }
+  audit = @audit(model, test)
+  TestReport { test: requirement.test, status, full, conditional, samples, blockers, audit }
+}
+
+fn World.model_report(self, model: Int) -> ModelReport {
+  tests = [0, 1].filter_map(test => @test_report(model, test))
+  status = Status.all.first_where(worst => tests.any(test => test.status == worst)) else :blocked
+  ModelReport { model: "M{model}", revision: "{@revision_of(model)}", status, tests }
 }
 
 fn World.to_catalog(self) -> Catalog {
@@ -292,25 +377,16 @@ fn World.to_ledger(self) -> Ledger {
   lab
 }
 
-fn outcome_in(test: TestReport) -> Outcome {
-  Outcome {
-    status: test.status,
-    samples: Map.of(test.samples, sample => (sample.unit, sample.hours)),
-    blockers: test.blockers.map(blocker => blocker.failure),
-    owed_hours: test.full.owed.unit_hours,
-  }
-}
-
 test "replaying the logs to any moment gives what was true at that moment" (seed: u64) {
   history = draw_history(seed)
   lab = history[history.size - 1].to_ledger()
   for past in history {
-    models = assess(lab, past.now).models
-    for model in 0..model_count {
-      expected = [0, 1].filter_map(test => past.outcome(model, test))
-      expect models[model].tests.map(outcome_in) == expected
-      worst = Status.all.first_where(status => expected.any(test => test.status == status))
-      expect models[model].status == (worst else :blocked)
+    var models = assess(lab, past.now).models
+    expect models.size == model_count
+    for n, edit model in models {
+      // Nothing says what order the samples come in.
+      for edit test in model.tests { test.samples.sort_by(sample => sample.unit) }
+      expect model == past.model_report(n)
     }
   }
 }
@@ -329,6 +405,6 @@ test "the histories have the odd cases" {
   )
   expect worlds.any(world => world.stays.any(stay => stay.sound.micros() % 36_000_000 != 0))
   for status in Status.all {
-    expect worlds.any(world => world.outcome(0, 0)?.status == status)
+    expect worlds.any(world => world.model_report(0).status == status)
   }
 }
