@@ -46,11 +46,39 @@ pub fn count_finished(samples: [UnitHours], target: Target) -> Int {
   samples.count(sample => sample.hours >= target.hours)
 }
 
+// Doing this testing would meet the target, with no unit and no hour to spare.
+pub spec fn Owed.is_enough(self, samples: [UnitHours], target: Target) -> Bool {
+  missing = max(0, target.samples - samples.count(sample => sample.hours >= target.hours))
+  @new_units >= 0
+    and @top_ups.size + @new_units == missing
+    and @unit_hours.units
+      == @top_ups.sum(top_up => top_up.hours.units) + @new_units * target.hours.units
+    and every top_up in @top_ups {
+      top_up.hours > 0 and any sample in samples {
+        sample.unit == top_up.unit and sample.hours.units + top_up.hours.units == target.hours.units
+      }
+    }
+}
+
+// An unfinished unit is passed over only for ones that are as far along, and never for a new one.
+pub spec fn Owed.uses_best_units(self, samples: [UnitHours], target: Target) -> Bool {
+  every sample in samples {
+    lacking = target.hours.units - sample.hours.units
+    lacking <= 0
+      or @top_ups.any(top_up => top_up.unit == sample.unit)
+      or (@new_units == 0 and @top_ups.all(top_up => top_up.hours.units <= lacking))
+  }
+}
+
 // Returns the least testing that would meet the target, by using the units that are furthest along.
 pub fn owed(samples: [UnitHours], target: Target) -> Owed {
-  claim result.top_ups.size + result.new_units
-    == max(0, target.samples - samples.count(sample => sample.hours >= target.hours))
-  claim result.new_units >= 0
+  claim result.is_enough(samples, target)
+  claim result.uses_best_units(samples, target)
+  claim if has_each_unit_once(samples) { has_each_unit_once(result.top_ups) }
+
+  // A target that isn't met never shows as "0 h owed".
+  claim (result.unit_hours > 0)
+    == (samples.count(sample => sample.hours >= target.hours) < target.samples)
 
   missing = max(0, target.samples - count_finished(samples, target))
   var top_ups = samples

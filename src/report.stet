@@ -8,6 +8,7 @@ import ./failures { Blocker }
 import ./ledger { Ledger }
 import ./plan { Model, Requirement, Target }
 import ./replay { Results }
+import ./rules { has_unexplained_failure, is_right, is_safe, meets, owes_nothing, supports }
 
 pub type Status = blocked | conditionally_approved | qualified
 
@@ -32,40 +33,13 @@ pub fn assess(ledger: Ledger, as_of: Moment) -> Report {
 
   claim result.models.size == products.size
   claim every at, report in result.models { is_safe(report, products[at].model, ledger, as_of) }
+  claim every at, report in result.models { is_right(report, products[at].model, ledger) }
+  claim every report in result.models { report.status != :qualified or owes_nothing(report) }
 
   results = replay.replay(ledger, as_of)
   models = ledger.catalog.products.entries.values()
     .map(product => assess_model(ledger, results, product, as_of))
   Report { as_of, models }
-}
-
-// A model that may ship has no unexplained failure in any test that it relies on, and has enough
-// different units with enough hours in every one of them.
-spec fn is_safe(report: ModelReport, model: Model, ledger: Ledger, as_of: Moment) -> Bool {
-  report.model == model.name and every requirement in ledger.catalog.requirements {
-    if requirement.family == model.family and report.status != :blocked {
-      not has_unexplained_failure(ledger, requirement.test, as_of)
-        and any test in report.tests { supports(test, requirement, report.status) }
-    }
-  }
-}
-
-spec fn has_unexplained_failure(ledger: Ledger, test: Str, as_of: Moment) -> Bool {
-  any _, failure in ledger.failures.entries {
-    failure.test == test and failure.is_unexplained(as_of)
-  }
-}
-
-spec fn supports(report: TestReport, requirement: Requirement, status: Status) -> Bool {
-  is_enough = meets(report.samples, requirement.full)
-    or (status != :qualified
-      and requirement.conditional is some(early)
-      and meets(report.samples, early))
-  report.test == requirement.test and credit.has_each_unit_once(report.samples) and is_enough
-}
-
-spec fn meets(samples: [UnitHours], target: Target) -> Bool {
-  samples.count(sample => sample.hours >= target.hours) >= target.samples
 }
 
 fn assess_model(
@@ -75,6 +49,8 @@ fn assess_model(
   as_of: Moment,
 ) -> ModelReport {
   claim is_safe(result, product.model, ledger, as_of)
+  claim is_right(result, product.model, ledger)
+  claim result.status != :qualified or owes_nothing(result)
 
   model = product.model
   design = product.design_at(as_of)
@@ -105,8 +81,7 @@ fn assess_test(
 ) -> TestReport {
   claim if has_unexplained_failure(ledger, requirement.test, as_of) { result.status == :blocked }
   claim result.status == :blocked or supports(result, requirement, result.status)
-  claim (result.status == :qualified)
-    == (result.blockers.is_empty() and meets(result.samples, requirement.full))
+  claim rules.follows_from_samples(result, requirement)
 
   usable = replay.usable_evidence(results, ledger.catalog.impacts, requirement, model, design)
   samples = credit.samples_in(usable)
@@ -146,6 +121,7 @@ table test_status(has_blocker: Bool, meets_full: Bool, meets_conditional: Bool) 
 fn progress(samples: [UnitHours], target: Target) -> Progress {
   claim result.is_met() == meets(samples, target)
   claim result.is_met() == (result.owed.top_ups.is_empty() and result.owed.new_units == 0)
+  claim if credit.has_each_unit_once(samples) { rules.shows_progress(result, samples, target) }
 
   Progress {
     target,

@@ -1,0 +1,78 @@
+// What a report has to say, in terms of the ledger's records. Only claims use this, and it has to
+// stay apart from the code that it judges.
+import ./credit { UnitHours }
+import ./ledger { Ledger }
+import ./plan { Model, Requirement, Target }
+import ./report { ModelReport, Progress, Status, TestReport }
+
+// A model that may ship has no unexplained failure in any test that it relies on, and has enough
+// different units with enough hours in every one of them.
+pub spec fn is_safe(report: ModelReport, model: Model, ledger: Ledger, as_of: Moment) -> Bool {
+  report.model == model.name and every requirement in ledger.catalog.requirements {
+    if requirement.family == model.family and report.status != :blocked {
+      not has_unexplained_failure(ledger, requirement.test, as_of)
+        and any test in report.tests { supports(test, requirement, report.status) }
+    }
+  }
+}
+
+pub spec fn has_unexplained_failure(ledger: Ledger, test: Str, as_of: Moment) -> Bool {
+  any _, failure in ledger.failures.entries {
+    failure.test == test and failure.is_unexplained(as_of)
+  }
+}
+
+pub spec fn supports(report: TestReport, requirement: Requirement, status: Status) -> Bool {
+  is_enough = meets(report.samples, requirement.full)
+    or (status != :qualified
+      and requirement.conditional is some(early)
+      and meets(report.samples, early))
+  report.test == requirement.test and credit.has_each_unit_once(report.samples) and is_enough
+}
+
+pub spec fn meets(samples: [UnitHours], target: Target) -> Bool {
+  samples.count(sample => sample.hours >= target.hours) >= target.samples
+}
+
+// The report has each test that the model's family requires, and the worst of their statuses.
+pub spec fn is_right(report: ModelReport, model: Model, ledger: Ledger) -> Bool {
+  required = ledger.catalog.requirements.filter(requirement => requirement.family == model.family)
+  has_tests = report.tests.size > 0
+  report.tests.size == required.size
+    and (every at, test in report.tests { follows_from_samples(test, required[at]) })
+    and (report.status == :qualified)
+      == (has_tests and report.tests.all(test => test.status == :qualified))
+    and (report.status != :blocked)
+      == (has_tests and report.tests.all(test => test.status != :blocked))
+}
+
+// The status and the testing owed are those that the samples and the blockers call for.
+pub spec fn follows_from_samples(report: TestReport, requirement: Requirement) -> Bool {
+  is_clear = report.blockers.size == 0
+  is_finished = meets(report.samples, requirement.full)
+  has_checkpoint = requirement.conditional is some(early) and meets(report.samples, early)
+  report.test == requirement.test
+    and (report.status == :qualified) == (is_clear and is_finished)
+    and (report.status != :blocked) == (is_clear and (is_finished or has_checkpoint))
+    and shows_progress(report.full, report.samples, requirement.full)
+    and match (report.conditional, requirement.conditional) {
+      (some(shown), some(target)) => shows_progress(shown, report.samples, target)
+      (none, none) => true
+      else => false
+    }
+}
+
+pub spec fn shows_progress(shown: Progress, samples: [UnitHours], target: Target) -> Bool {
+  shown.target == target
+    and shown.finished == samples.count(sample => sample.hours >= target.hours)
+    and shown.owed.is_enough(samples, target)
+    and shown.owed.uses_best_units(samples, target)
+    and credit.has_each_unit_once(shown.owed.top_ups)
+}
+
+pub spec fn owes_nothing(report: ModelReport) -> Bool {
+  every test in report.tests {
+    owed = test.full.owed
+    owed.top_ups.size == 0 and owed.new_units == 0 and owed.unit_hours == 0
+  }
+}
