@@ -99,7 +99,12 @@ pub fn Product.revision_at(self, at: Moment) -> Text {
   released.max_by(release => release.at)?.revision else @first_revision
 }
 
+pub spec fn Product.changes_by(self, at: Moment) -> [Change] {
+  @releases.filter(release => release.at <= at).map(release => release.change)
+}
+
 pub fn Product.design_at(self, at: Moment) -> Design {
+  claim result == @changes_by(at)
   claim every release in @releases { release.at > at or result.has(release.change) }
   claim every change in result {
     any release in @releases { release.change == change and release.at <= at }

@@ -46,8 +46,22 @@ pub spec fn Failure.is_unexplained(self, as_of: Moment) -> Bool {
   }
 }
 
+// The drive was found to be at fault, in a way that this model shares, and the model lacks the fix.
+pub spec fn Failure.is_open_defect(self, model: Model, design: [Change], as_of: Moment) -> Bool {
+  found = @conclusion(as_of)
+  is_shared = (found.finding == :model_defect and model == @model)
+    or (found.finding == :family_defect and model.family == @model.family)
+  @at <= as_of and is_shared and not design.any(change => found.fix == change)
+}
+
+pub spec fn Failure.stands_against(self, model: Model, design: [Change], as_of: Moment) -> Bool {
+  (@at <= as_of and @conclusion(as_of).finding == :unexplained)
+    or @is_open_defect(model, design, as_of)
+}
+
 // Says whether this blocks a model which relies on the failed test, and has this design.
 pub fn Failure.blocks(self, model: Model, design: [Change], as_of: Moment) -> Bool {
+  claim result == @stands_against(model, design, as_of)
   claim if @is_unexplained(as_of) { result }
   claim if @at > as_of or @conclusion(as_of).finding == :external { not result }
 

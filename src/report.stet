@@ -32,8 +32,8 @@ pub fn assess(ledger: Ledger, as_of: Moment) -> Report {
   spec products = ledger.catalog.products.entries.values()
 
   claim result.models.size == products.size
-  claim every at, report in result.models { is_safe(report, products[at].model, ledger, as_of) }
-  claim every at, report in result.models { is_right(report, products[at].model, ledger) }
+  claim every at, report in result.models { is_safe(report, products[at], ledger, as_of) }
+  claim every at, report in result.models { is_right(report, products[at], ledger, as_of) }
   claim every report in result.models { report.status != :qualified or owes_nothing(report) }
 
   results = replay.replay(ledger, as_of)
@@ -48,8 +48,8 @@ fn assess_model(
   product: Product,
   as_of: Moment,
 ) -> ModelReport {
-  claim is_safe(result, product.model, ledger, as_of)
-  claim is_right(result, product.model, ledger)
+  claim is_safe(result, product, ledger, as_of)
+  claim is_right(result, product, ledger, as_of)
   claim result.status != :qualified or owes_nothing(result)
 
   model = product.model
@@ -80,8 +80,13 @@ fn assess_test(
   as_of: Moment,
 ) -> TestReport {
   claim if has_unexplained_failure(ledger, requirement.test, as_of) { result.status == :blocked }
+  claim if rules.has_open_defect(ledger, requirement.test, model, design, as_of) {
+    result.status == :blocked
+  }
+
   claim result.status == :blocked or supports(result, requirement, result.status)
   claim rules.follows_from_samples(result, requirement)
+  claim rules.lists_blockers(result, model, design, ledger, as_of)
 
   usable = replay.usable_evidence(results, ledger.catalog.impacts, requirement, model, design)
   samples = credit.samples_in(usable)

@@ -1,16 +1,20 @@
 // What a report has to say, in terms of the ledger's records. Only claims use this, and it has to
 // stay apart from the code that it judges.
+import ./catalog { Product }
 import ./credit { UnitHours }
+import ./designs { Change }
 import ./ledger { Ledger }
 import ./plan { Model, Requirement, Target }
 import ./report { ModelReport, Progress, Status, TestReport }
 
-// A model that may ship has no unexplained failure in any test that it relies on, and has enough
-// different units with enough hours in every one of them.
-pub spec fn is_safe(report: ModelReport, model: Model, ledger: Ledger, as_of: Moment) -> Bool {
+// A model that may ship has no unexplained failure or open defect in any test that it relies on,
+// and has enough different units with enough hours in every one of them.
+pub spec fn is_safe(report: ModelReport, product: Product, ledger: Ledger, as_of: Moment) -> Bool {
+  model = product.model
   report.model == model.name and every requirement in ledger.catalog.requirements {
     if requirement.family == model.family and report.status != :blocked {
       not has_unexplained_failure(ledger, requirement.test, as_of)
+        and not has_open_defect(ledger, requirement.test, model, product.changes_by(as_of), as_of)
         and any test in report.tests { supports(test, requirement, report.status) }
     }
   }
@@ -19,6 +23,18 @@ pub spec fn is_safe(report: ModelReport, model: Model, ledger: Ledger, as_of: Mo
 pub spec fn has_unexplained_failure(ledger: Ledger, test: Str, as_of: Moment) -> Bool {
   any _, failure in ledger.failures.entries {
     failure.test == test and failure.is_unexplained(as_of)
+  }
+}
+
+pub spec fn has_open_defect(
+  ledger: Ledger,
+  test: Str,
+  model: Model,
+  design: [Change],
+  as_of: Moment,
+) -> Bool {
+  any _, failure in ledger.failures.entries {
+    failure.test == test and failure.is_open_defect(model, design, as_of)
   }
 }
 
@@ -35,15 +51,35 @@ pub spec fn meets(samples: [UnitHours], target: Target) -> Bool {
 }
 
 // The report has each test that the model's family requires, and the worst of their statuses.
-pub spec fn is_right(report: ModelReport, model: Model, ledger: Ledger) -> Bool {
+pub spec fn is_right(report: ModelReport, product: Product, ledger: Ledger, as_of: Moment) -> Bool {
+  (model, design) = (product.model, product.changes_by(as_of))
   required = ledger.catalog.requirements.filter(requirement => requirement.family == model.family)
   has_tests = report.tests.size > 0
   report.tests.size == required.size
-    and (every at, test in report.tests { follows_from_samples(test, required[at]) })
+    and (every at, test in report.tests {
+      follows_from_samples(test, required[at])
+        and lists_blockers(test, model, design, ledger, as_of)
+    })
     and (report.status == :qualified)
       == (has_tests and report.tests.all(test => test.status == :qualified))
     and (report.status != :blocked)
       == (has_tests and report.tests.all(test => test.status != :blocked))
+}
+
+// The blockers are the failures in this test that stand against the model, and no others.
+pub spec fn lists_blockers(
+  report: TestReport,
+  model: Model,
+  design: [Change],
+  ledger: Ledger,
+  as_of: Moment,
+) -> Bool {
+  report.blockers.map(blocker => blocker.failure)
+    == ledger.failures.entries.values()
+      .filter(
+        failure => failure.test == report.test and failure.stands_against(model, design, as_of)
+      )
+      .map(failure => failure.id)
 }
 
 // The status and the testing owed are those that the samples and the blockers call for.
