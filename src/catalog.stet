@@ -10,6 +10,14 @@ pub data Release { change: Change, revision: Text, at: Moment }
 
 pub data Product { model: Model, first_revision: Text, releases: List<Release> = [] }
 
+// Each revision after the first has one time, which no other has.
+pub spec fn Product.has_clear_history(self) -> Bool {
+  every one in @releases {
+    one.revision != @first_revision
+      and every other in @releases { (one.revision == other.revision) == (one.at == other.at) }
+  }
+}
+
 pub type Catalog {
   pub readonly products: Register<Product>,
   pub readonly requirements: List<Requirement> = [],
@@ -17,6 +25,9 @@ pub type Catalog {
   pub readonly changes: Register<Change>,
   now: Moment,
 }
+  claim every name, product in @products.entries {
+    product.model.name == name and product.has_clear_history()
+  }
 
 // Records that are dated after `now` will be refused.
 pub fn Catalog.new(now: Moment) -> Catalog {
@@ -33,6 +44,12 @@ pub fn Catalog.requires(self, family: Str, test: Str) -> Bool {
 }
 
 pub fn Catalog.add_model(edit self, model: Model, first_revision: Str) {
+  claim if succeeds {
+    @products.entries.get(model.name) == Product { model, first_revision }
+  }
+
+  claim if fails { identical(self, old self) }
+
   check_name(:family, model.family)
   check_name(:revision, first_revision)
   if model.capacity_gb <= 0 { fail Refusal.bad_capacity }
@@ -40,6 +57,9 @@ pub fn Catalog.add_model(edit self, model: Model, first_revision: Str) {
 }
 
 pub fn Catalog.add_requirement(edit self, requirement: Requirement) {
+  claim if succeeds { @requirements == old @requirements + [requirement] }
+  claim if fails { identical(self, old self) }
+
   Requirement { family, test, full, conditional, .. } = requirement
   check_name(:test, test)
   if not @products.entries.any((_, product) => product.model.family == family) {
@@ -57,6 +77,20 @@ pub fn Catalog.add_requirement(edit self, requirement: Requirement) {
 
 // Adds a row to the table of what invalidates what. With no test, it only declares the kind.
 pub fn Catalog.add_impact(edit self, kind: Str, test: Str?) {
+  // The row is added, and nothing else in the table changes.
+  claim if succeeds { @impacts.tests_by_kind.has(kind) }
+  claim if succeeds {
+    every other_kind: Text {
+      every other_test: Text {
+        @impacts.lists(other_kind, other_test)
+          == ((other_kind == kind and test == other_test)
+            or (old @impacts).lists(other_kind, other_test))
+      }
+    }
+  }
+
+  claim if fails { identical(self, old self) }
+
   check_name(:kind, kind)
   if test is some(name) and not @requirements.any(known => known.test == name) {
     fail Refusal.unknown(:test, name)
@@ -68,6 +102,15 @@ pub fn Catalog.add_impact(edit self, kind: Str, test: Str?) {
 
 // Releases may be added in any order. Their times say which revision follows which.
 pub fn Catalog.add_release(edit self, model: Str, release: Release) {
+  // Only this model takes the change.
+  claim every name, product in old @products.entries {
+    @products.entries.get(name) is some(after)
+      and after.releases
+        == product.releases + if succeeds and name == model { [release] } else { [] }
+  }
+
+  claim if fails { identical(self, old self) }
+
   change = release.change
   @check_past(release.at)
   if not @impacts.tests_by_kind.has(change.kind) { fail Refusal.unknown(:kind, change.kind) }
@@ -121,6 +164,15 @@ pub fn Product.released_at(self, revision: Str) -> Moment? {
   release.at
 }
 
+// A revision has its own changes, and those of the revisions before it.
+pub spec fn Product.changes_in(self, revision: Str) -> [Change] {
+  @releases
+    .filter(release => @releases.any(own => own.revision == revision and release.at <= own.at))
+    .map(release => release.change)
+}
+
 pub fn Product.design_of(self, revision: Str) -> Design {
+  claim if succeeds and @has_clear_history() { result == @changes_in(revision) }
+
   if @released_at(revision) is some(at) { @design_at(at) } else { [] }
 }

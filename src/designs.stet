@@ -9,6 +9,10 @@ pub type Design = List<Change>
 // The quality team's table: for each kind of change, the tests that it invalidates.
 pub data Impacts { tests_by_kind: Map<Text, Set<Text>> = Map() }
 
+pub spec fn Impacts.lists(self, kind: Str, test: Str) -> Bool {
+  @tests_by_kind.has(kind) and @tests_by_kind[kind].has(test)
+}
+
 pub fn Impacts.affects(self, change: Change, test: Str) -> Bool {
   // A kind that the table doesn't have is never taken to be harmless.
   claim result == (not @tests_by_kind.has(change.kind) or @tests_by_kind[change.kind].has(test))

@@ -7,6 +7,13 @@ pub type Register<T: Owned> {
   pub readonly entries: Map<Text, T>,
   folded_names: Set<Text>,
 }
+  claim every name, _ in @entries { @folded_names.has(unicode.name_key(name)) }
+  // No two names differ only in case.
+  claim every name, _ in @entries {
+    every other, _ in @entries {
+      other == name or unicode.name_key(other) != unicode.name_key(name)
+    }
+  }
 
 pub fn Register.new(subject: Subject) -> Register<T> {
   Register { subject, entries: Map(), folded_names: Set() }
@@ -14,6 +21,9 @@ pub fn Register.new(subject: Subject) -> Register<T> {
 
 // Names that differ only in case are duplicates, or "sn1" and "SN1" could be two samples.
 pub fn Register.add(edit self, name: Str, take entry: T) {
+  // An entry is never replaced.
+  claim if succeeds { not (old @entries).has(name) }
+
   check_name(@subject, name)
   if not @folded_names.add(unicode.name_key(name)) { fail Refusal.duplicate(@subject, name) }
   @entries[name] = entry
