@@ -40,6 +40,48 @@ pub type Ledger {
   // For each unit and test, this has the runs in order of time.
   schedules: Map<(Text, Text), List<RunPosition>> = Map(),
 }
+  // A unit's runs of one test never overlap, so their sum counts no hour twice.
+  claim has_no_overlaps(@batches)
+  // That holds because each run is in its unit's schedule.
+  claim every batch in @batches {
+    every run in batch.runs { run.start <= run.end }
+  }
+  claim every key, schedule in @schedules { is_schedule(schedule, key, @batches) }
+  claim every b, batch in @batches {
+    every r, run in batch.runs {
+      @schedules.get((run.unit, run.test)) is some(schedule)
+        and schedule.any(position => position.batch == b and position.run == r)
+    }
+  }
+
+pub spec fn Run.overlaps(self, other: Run) -> Bool {
+  @unit == other.unit and @test == other.test and @start < other.end and other.start < @end
+}
+
+pub spec fn has_no_overlaps(batches: [Batch]) -> Bool {
+  every b, batch in batches {
+    every r, run in batch.runs {
+      every c, other_batch in batches {
+        every s, other in other_batch.runs { (b == c and r == s) or not run.overlaps(other) }
+      }
+    }
+  }
+}
+
+spec fn RunPosition.find_in(self, batches: [Batch]) -> Run? {
+  (try batches.get(@batch)).runs.get(@run)
+}
+
+// Every run is of this unit and test, and ends before the later ones start.
+spec fn is_schedule(schedule: [RunPosition], key: (Text, Text), batches: [Batch]) -> Bool {
+  every at, position in schedule {
+    position.find_in(batches) is some(run)
+      and (run.unit, run.test) == key
+      and every before in 0..at {
+        schedule[before].find_in(batches) is some(earlier) and earlier.end <= run.start
+      }
+  }
+}
 
 pub fn Ledger.new(take catalog: Catalog) -> Ledger {
   Ledger {
