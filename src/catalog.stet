@@ -28,6 +28,7 @@ pub type Catalog {
   claim every name, product in @products.entries {
     product.model.name == name and product.has_clear_history()
   }
+  claim every id, change in @changes.entries { change.id == id }
 
 // Records that are dated after `now` will be refused.
 pub fn Catalog.new(now: Moment) -> Catalog {

@@ -2,7 +2,7 @@
 // Each method either accepts its record, or fails with a Refusal and changes nothing. A record has
 // to come after those that it names, but needn't be in order of time.
 import csv
-import ./catalog { Catalog }
+import ./catalog { Catalog, Product }
 import ./designs { Change, Design }
 import ./downtime { Downtime, Outage }
 import ./failures { Failure, Finding, Investigation }
@@ -40,12 +40,10 @@ pub type Ledger {
   // For each unit and test, this has the runs in order of time.
   schedules: Map<(Text, Text), List<RunPosition>> = Map(),
 }
-  // A unit's runs of one test never overlap, so their sum counts no hour twice.
-  claim has_no_overlaps(@batches)
-  // That holds because each run is in its unit's schedule.
   claim every batch in @batches {
     every run in batch.runs { run.start <= run.end }
   }
+  // Each run is in its unit's schedule, where it ends before the next one starts.
   claim every key, schedule in @schedules { is_schedule(schedule, key, @batches) }
   claim every b, batch in @batches {
     every r, run in batch.runs {
@@ -53,6 +51,58 @@ pub type Ledger {
         and schedule.any(position => position.batch == b and position.run == r)
     }
   }
+  // Each run is filed under its own test, its unit's model and its revision's design.
+  claim every batch in @batches {
+    every run in batch.runs {
+      run.test == batch.test
+        and @equipment.entries.has(run.equipment)
+        and @unit_models.entries.get(run.unit) == batch.model.name
+        and is_design_of(batch, run.revision, @catalog)
+    }
+  }
+  claim every key, at in @batch_positions {
+    @batches.get(at) is some(batch)
+      and batch.model.name == key.model
+      and batch.test == key.test
+      and is_design_of(batch, key.revision, @catalog)
+  }
+  // An id names just one run.
+  claim every id, position in @runs.entries { position.find_in(@batches)?.id == id }
+  claim every b, batch in @batches {
+    every r, run in batch.runs {
+      @runs.entries.get(run.id) is some(position) and position.batch == b and position.run == r
+    }
+  }
+  // A failure has the test, the unit and the model of the run that it names.
+  claim every id, failure in @failures.entries {
+    failure.id == id
+      and @runs.entries.get(failure.run) is some(position)
+      and position.find_in(@batches) is some(run)
+      and (failure.test, failure.unit) == (run.test, run.unit)
+      and failure.model == @batches[position.batch].model
+  }
+  claim every method {
+    if fails { identical(self, old self) }
+  }
+  // Only a log's own methods change it, so nothing that was accepted is lost.
+  claim every method { identical(@catalog, old @catalog) }
+  claim every method except [add_unit] { identical(@unit_models, old @unit_models) }
+  claim every method except [add_equipment, add_fault] { identical(@equipment, old @equipment) }
+  claim every method except [add_run] { @batches == old @batches }
+  claim every method except [add_failure, add_investigation] { identical(@failures, old @failures) }
+
+pub spec fn Ledger.all_runs(self) -> [Run] { runs_in(@batches) }
+pub spec fn runs_in(batches: [Batch]) -> [Run] { batches.flat_map(batch => batch.runs) }
+
+pub spec fn Ledger.product_of(self, unit: Str) -> Product? {
+  @catalog.products.entries.get(try @unit_models.entries.get(unit))
+}
+
+spec fn is_design_of(batch: Batch, revision: Str, plan: Catalog) -> Bool {
+  plan.products.entries.get(batch.model.name) is some(product)
+    and batch.model == product.model
+    and batch.design == product.changes_in(revision)
+}
 
 pub spec fn Run.overlaps(self, other: Run) -> Bool {
   @unit == other.unit and @test == other.test and @start < other.end and other.start < @end
@@ -67,6 +117,9 @@ pub spec fn has_no_overlaps(batches: [Batch]) -> Bool {
     }
   }
 }
+
+// A unit's runs of one test never overlap, so their sum counts no hour twice.
+pub proof fn runs_never_overlap(ledger: Ledger) { claim has_no_overlaps(ledger.batches) }
 
 spec fn RunPosition.find_in(self, batches: [Batch]) -> Run? {
   (try batches.get(@batch)).runs.get(@run)
@@ -83,6 +136,13 @@ spec fn is_schedule(schedule: [RunPosition], key: (Text, Text), batches: [Batch]
   }
 }
 
+spec fn fits_at(slot: Int, run: Run, schedule: [RunPosition], batches: [Batch]) -> Bool {
+  0 <= slot <= schedule.size and every at, position in schedule {
+    position.find_in(batches) is some(other)
+      and if at < slot { other.end <= run.start } else { run.end <= other.start }
+  }
+}
+
 pub fn Ledger.new(take catalog: Catalog) -> Ledger {
   Ledger {
     catalog,
@@ -94,18 +154,37 @@ pub fn Ledger.new(take catalog: Catalog) -> Ledger {
 }
 
 pub fn Ledger.add_unit(edit self, serial: Str, model: Str) {
+  claim if succeeds { @product_of(serial)?.model.name == model }
+
   @unit_models.add(serial, @catalog.products.get(model).model.name)
 }
 
-pub fn Ledger.add_equipment(edit self, name: Str) { @equipment.add(name, Downtime()) }
+pub fn Ledger.add_equipment(edit self, name: Str) {
+  claim every known, before in old @equipment.entries { @equipment.entries.get(known) == before }
+
+  @equipment.add(name, Downtime())
+}
 
 pub fn Ledger.add_fault(edit self, equipment: Str, outage: Outage) {
+  // The fault is kept for this equipment alone, and no other fault is lost.
+  claim if succeeds { @equipment.entries.has(equipment) }
+  claim every name, before in old @equipment.entries {
+    @equipment.entries.get(name) is some(after) and every other: Outage {
+      after.outages.has(other)
+        == (before.outages.has(other) or (succeeds and name == equipment and other == outage))
+    }
+  }
+
   @catalog.check_past(outage.start)
   if outage.end is some(end) and end < outage.start { fail Refusal.ends_before_start }
   @equipment.get(equipment).add(outage)
 }
 
 pub fn Ledger.add_run(edit self, take run: Run) {
+  claim if succeeds {
+    is_permutation(@all_runs(), (old self).all_runs() + [old run])
+  }
+
   product = @catalog.products.get(@unit_models.get(run.unit))
 
   // A failure in such a run wouldn't appear in its own model's report.
@@ -135,11 +214,27 @@ pub fn Ledger.add_run(edit self, take run: Run) {
   }
 
   @schedules.get_or_insert((run.unit, run.test), []).insert(slot, position)
-  @batches[position.batch].runs.push(run)
+  push_run(edit @batches, position.batch, run)
+
+  // The new run is where its position says, and the others haven't moved.
+  prove position.find_in(@batches) == old run
+  prove every other: RunPosition {
+    other.find_in(old @batches) is none or other.find_in(@batches) == other.find_in(old @batches)
+  }
+}
+
+fn push_run(edit batches: List<Batch>, at: Int, take run: Run) {
+  claim is_permutation(runs_in(batches), runs_in(old batches) + [old run])
+
+  batches[at].runs.push(run)
 }
 
 // Returns the run's place in its unit's schedule. An overlap would count the same hours twice.
 fn Ledger.free_slot(self, run: Run) -> Int {
+  claim if succeeds {
+    fits_at(result, run, @schedules.get((run.unit, run.test)) else [], @batches)
+  }
+
   schedule = @schedules.get((run.unit, run.test)) else return 0
   slot = schedule.partition_point(position => @run_at(position).end <= run.start)
   if schedule.get(slot) is some(next) and @run_at(next).start < run.end {
@@ -155,6 +250,16 @@ fn Ledger.run_at(self, position: RunPosition) -> read Run {
 
 // A failure may be later than the end of its run, since some only show at a readout.
 pub fn Ledger.add_failure(edit self, id: Str, run_id: Str, at: Moment) {
+  // A new failure has no explanation, and no other failure is lost.
+  claim if succeeds {
+    @failures.entries.get(id) is some(added)
+      and added.run == run_id
+      and added.at == at
+      and added.investigations.is_empty()
+  }
+
+  claim every name, before in old @failures.entries { @failures.entries.get(name) == before }
+
   position = @runs.get(run_id)
   run = @run_at(position)
   @catalog.check_past(at)
@@ -170,6 +275,20 @@ pub fn Ledger.add_investigation(
   finding: Finding,
   fix_id: Str? = none,
 ) {
+  // The finding is kept for this failure alone.
+  claim if succeeds {
+    @failures.entries.get(failure_id)?.investigations.last() is some(added)
+      and (added.at, added.finding) == (at, finding)
+      and added.fix?.id == fix_id
+      and (old @failures.entries).get(failure_id) is some(before)
+      and @failures.entries.get(failure_id)
+        == Failure { ..before, investigations: before.investigations + [added] }
+  }
+
+  claim every name, before in old @failures.entries {
+    name == failure_id or @failures.entries.get(name) == before
+  }
+
   failure = @failures.get(failure_id)
   @catalog.check_past(at)
   if at < failure.at { fail Refusal.finding_before_failure }
