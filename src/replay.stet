@@ -1,24 +1,63 @@
 // Replays the logs up to a moment, and finds the evidence that each model may use.
 import ./credit { Evidence }
 import ./designs { Change, Design, Impacts }
-import ./downtime { Downtime, sound_microseconds }
+import ./downtime { Downtime, Outage, sound_microseconds }
 import ./failures { Failure }
 import ./ledger { Ledger, Run }
 import ./plan { Model, Requirement }
+import ./rules
 
 // What a batch of runs has shown.
 pub data Results { model: Model, design: Design, test: Text, evidence: List<Evidence> }
 
+// Each batch has its results, with evidence for each of its runs that has started.
+pub spec fn is_replay(all_results: [Results], ledger: Ledger, as_of: Moment) -> Bool {
+  all_results.size == ledger.batches.size and every at, batch in ledger.batches {
+    results = all_results[at]
+    (results.model, results.design, results.test) == (batch.model, batch.design, batch.test)
+      and rules.shows(results.evidence, batch.runs.filter(run => run.start <= as_of), ledger, as_of)
+  }
+}
+
 pub fn replay(ledger: Ledger, as_of: Moment) -> List<Results> {
+  claim is_replay(result, ledger, as_of)
+
   failures_by_run = ledger.failures.entries.values().group_by(failure => failure.run)
   ledger.batches.map(batch => {
-    evidence = batch.runs.filter_map(run => {
-      downtime = ledger.equipment.entries[run.equipment]
-      evidence_of(run, downtime, failures_by_run.get(run.id) else [], as_of)
-    })
-
+    evidence = evidence_in(batch.runs, ledger, failures_by_run, as_of)
     Results { model: batch.model, design: batch.design, test: batch.test, evidence }
   })
+}
+
+// Matches each run with the faults of its equipment, and with its own failures.
+fn evidence_in(
+  runs: [Run],
+  ledger: Ledger,
+  failures_by_run: Map<Text, List<Failure>>,
+  as_of: Moment,
+) -> List<Evidence> {
+  proved require every run in runs {
+    (failures_by_run.get(run.id) else [])
+      == ledger.failures.entries.values().filter(failure => failure.run == run.id)
+  }
+
+  claim rules.shows(result, runs.filter(run => run.start <= as_of), ledger, as_of)
+
+  var found = List<Evidence>()
+  for at, run in runs {
+    invariant rules.shows(found, runs[..at].filter(done => done.start <= as_of), ledger, as_of)
+
+    downtime = ledger.equipment.entries[run.equipment]
+    failures = failures_by_run.get(run.id) else []
+    evidence = evidence_of(run, downtime, failures, as_of) else continue
+    prove rules.shows_run(evidence, run, ledger, as_of) by {
+      sound_time_is_earned(run, failures, ledger, as_of)
+    }
+
+    found.push(evidence)
+  }
+
+  found
 }
 
 // Returns none if the run hasn't started. `failures` are those of this run.
@@ -26,6 +65,9 @@ fn evidence_of(run: Run, downtime: Downtime, failures: [Failure], as_of: Moment)
   claim (result is none) == (as_of < run.start)
   claim if result is some(evidence) {
     evidence.unit == run.unit
+      and evidence.has_failed == failures.any(
+        failure => failure.at <= as_of and failure.conclusion(as_of).finding != :external
+      )
       and evidence.sound.micros() == sound_microseconds(
         downtime.outages,
         run.start.micros(),
@@ -82,4 +124,41 @@ pub fn usable_evidence(
   }
 
   usable
+}
+
+// The sound time up to a run's cutoff is just the time that the rules say it has earned.
+proof fn sound_time_is_earned(run: Run, failures: [Failure], ledger: Ledger, as_of: Moment) {
+  require ledger.equipment.entries.has(run.equipment)
+  require failures == ledger.failures.entries.values().filter(failure => failure.run == run.id)
+
+  spec outages = ledger.equipment.entries[run.equipment].outages
+  spec stop = cutoff(run, failures, as_of).micros()
+
+  claim sound_microseconds(outages, run.start.micros(), stop)
+    == rules.earned_microseconds(run, ledger, as_of)
+
+  earned_so_far(run, outages, stop, run.end.micros(), ledger, as_of)
+}
+
+proof fn earned_so_far(
+  run: Run,
+  outages: [Outage],
+  stop: Int,
+  to: Int,
+  ledger: Ledger,
+  as_of: Moment,
+) {
+  spec start = run.start.micros()
+
+  require every microsecond in start..to {
+    rules.earns(run, microsecond, ledger, as_of)
+      == (microsecond < stop and not outages.any(outage => outage.covers(microsecond)))
+  }
+
+  decreases to - start
+
+  claim sound_microseconds(outages, start, min(stop, to))
+    == range_list(start, to).count(microsecond => rules.earns(run, microsecond, ledger, as_of))
+
+  if start < to { earned_so_far(run, outages, stop, to - 1, ledger, as_of) }
 }

@@ -1,9 +1,9 @@
 // What a report has to say, in terms of the ledger's records. Only claims use this, and it has to
 // stay apart from the code that it judges.
 import ./catalog { Product }
-import ./credit { UnitHours }
+import ./credit { Evidence, UnitHours }
 import ./designs { Change }
-import ./ledger { Ledger }
+import ./ledger { Ledger, Run }
 import ./plan { Model, Requirement, Target }
 import ./report { ModelReport, Progress, Status, TestReport }
 
@@ -111,4 +111,38 @@ pub spec fn owes_nothing(report: ModelReport) -> Bool {
     owed = test.full.owed
     owed.top_ups.size == 0 and owed.new_units == 0 and owed.unit_hours == 0
   }
+}
+
+// A run earns each microsecond that's past, unless its equipment was faulty or it had failed.
+pub spec fn earns(run: Run, microsecond: Int, ledger: Ledger, as_of: Moment) -> Bool {
+  run.start.micros() <= microsecond < min(run.end, as_of).micros()
+    and ledger.equipment.entries.get(run.equipment) is some(downtime)
+    and not downtime.outages.any(outage => outage.covers(microsecond))
+    and every _, failure in ledger.failures.entries {
+      failure.run != run.id or microsecond < failure.at.micros()
+    }
+}
+
+pub spec fn earned_microseconds(run: Run, ledger: Ledger, as_of: Moment) -> Int {
+  range_list(run.start.micros(), run.end.micros())
+    .count(microsecond => earns(run, microsecond, ledger, as_of))
+}
+
+// The run has had a failure, which hasn't been put down to the equipment or the handling.
+pub spec fn has_failed(run: Run, ledger: Ledger, as_of: Moment) -> Bool {
+  any _, failure in ledger.failures.entries {
+    failure.run == run.id and failure.at <= as_of and failure.conclusion(as_of).finding != :external
+  }
+}
+
+// Each piece of evidence is what the ledger says of the run in the same position.
+pub spec fn shows(evidence: [Evidence], runs: [Run], ledger: Ledger, as_of: Moment) -> Bool {
+  evidence.size == runs.size
+    and every at, run in runs { shows_run(evidence[at], run, ledger, as_of) }
+}
+
+pub spec fn shows_run(evidence: Evidence, run: Run, ledger: Ledger, as_of: Moment) -> Bool {
+  evidence.unit == run.unit
+    and evidence.sound.micros() == earned_microseconds(run, ledger, as_of)
+    and evidence.has_failed == has_failed(run, ledger, as_of)
 }
