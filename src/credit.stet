@@ -27,13 +27,39 @@ pub spec fn is_earned(sample: UnitHours, evidence: [Evidence]) -> Bool {
     and sample.hours.units == own.sum(run => run.sound.micros()) / 36_000_000
 }
 
+// The unit has earned some hours, and hasn't failed.
+pub spec fn has_credit(unit: Str, evidence: [Evidence]) -> Bool {
+  own = evidence.filter(run => run.unit == unit)
+  not own.any(run => run.has_failed) and own.sum(run => run.sound.micros()) >= 36_000_000
+}
+
+pub spec fn leaves_none_out(samples: [UnitHours], evidence: [Evidence]) -> Bool {
+  every run in evidence {
+    not has_credit(run.unit, evidence) or samples.any(sample => sample.unit == run.unit)
+  }
+}
+
 // Returns one sample for each unit that has earned any hours.
 pub fn samples_in(evidence: [Evidence]) -> List<UnitHours> {
   claim has_each_unit_once(result)
-  claim every sample in result { is_earned(sample, evidence) }
+  claim every sample in result { sample.hours > 0 and is_earned(sample, evidence) }
+  claim leaves_none_out(result, evidence)
 
   var samples = List<UnitHours>()
-  for unit, runs in evidence.group_by(run => run.unit) {
+  runs_by_unit = evidence.group_by(run => run.unit)
+  for unit, runs in runs_by_unit {
+    // Each unit that's done has its sample, and no other unit has one yet.
+    invariant has_each_unit_once(samples)
+    invariant every sample in samples {
+      not _rest.has(sample.unit) and sample.hours > 0 and is_earned(sample, evidence)
+    }
+
+    invariant every done, _ in runs_by_unit {
+      _rest.has(done)
+        or not has_credit(done, evidence)
+        or samples.any(sample => sample.unit == done)
+    }
+
     if runs.any(run => run.has_failed) { continue }
     hours = total_hours(runs, run => run.sound)
     if hours > 0 { samples.push(UnitHours { unit, hours }) }

@@ -98,6 +98,18 @@ pub fn Results.is_offered(self, requirement: Requirement, model: Model) -> Bool 
   @test == requirement.test and requirement.sharing.allows(@model, model)
 }
 
+pub spec fn Results.is_usable(
+  self,
+  impacts: Impacts,
+  requirement: Requirement,
+  model: Model,
+  design: [Change],
+) -> Bool {
+  @test == requirement.test
+    and requirement.sharing.allows(@model, model)
+    and impacts.carries(requirement.test, @design, design)
+}
+
 pub fn usable_evidence(
   all_results: [Results],
   impacts: Impacts,
@@ -108,11 +120,7 @@ pub fn usable_evidence(
   // A model gets the runs of this test that it may share and that no change has voided, once each.
   claim result
     == all_results
-      .filter(
-        results => results.test == requirement.test
-          and requirement.sharing.allows(results.model, model)
-          and impacts.carries(requirement.test, results.design, design)
-      )
+      .filter(results => results.is_usable(impacts, requirement, model, design))
       .flat_map(results => results.evidence)
 
   var usable = List<Evidence>()

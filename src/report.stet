@@ -1,12 +1,13 @@
 // Says where each model stands, and what testing it still owes.
+part proofs/report
+
 import json { Json }
 import ./audit { Audit }
 import ./catalog { Product }
-import ./credit { Owed, UnitHours }
-import ./designs { Change }
+import ./credit { Evidence, Owed, UnitHours }
 import ./failures { Blocker }
-import ./ledger { Ledger }
-import ./plan { Model, Requirement, Target }
+import ./ledger { Ledger, Run }
+import ./plan { Requirement, Target }
 import ./replay { Results }
 import ./rules { has_unexplained_failure, is_right, is_safe, meets, owes_nothing, supports }
 
@@ -48,15 +49,16 @@ fn assess_model(
   product: Product,
   as_of: Moment,
 ) -> ModelReport {
+  proved require replay.is_replay(results, ledger, as_of)
+
   claim is_safe(result, product, ledger, as_of)
   claim is_right(result, product, ledger, as_of)
   claim result.status != :qualified or owes_nothing(result)
 
   model = product.model
-  design = product.design_at(as_of)
   tests = ledger.catalog.requirements
     .filter(requirement => requirement.family == model.family)
-    .map(requirement => assess_test(ledger, results, requirement, model, design, as_of))
+    .map(requirement => assess_test(ledger, results, requirement, product, as_of))
   ModelReport {
     model: model.name,
     revision: product.revision_at(as_of),
@@ -75,21 +77,33 @@ fn assess_test(
   ledger: Ledger,
   results: [Results],
   requirement: Requirement,
-  model: Model,
-  design: [Change],
+  product: Product,
   as_of: Moment,
 ) -> TestReport {
+  proved require replay.is_replay(results, ledger, as_of)
+
+  spec changes = product.changes_by(as_of)
+  spec runs = rules.counted_runs(requirement, product, ledger, as_of)
+
   claim if has_unexplained_failure(ledger, requirement.test, as_of) { result.status == :blocked }
-  claim if rules.has_open_defect(ledger, requirement.test, model, design, as_of) {
+  claim if rules.has_open_defect(ledger, requirement.test, product.model, changes, as_of) {
     result.status == :blocked
   }
 
   claim result.status == :blocked or supports(result, requirement, result.status)
   claim rules.follows_from_samples(result, requirement)
-  claim rules.lists_blockers(result, model, design, ledger, as_of)
+  claim rules.lists_blockers(result, product.model, changes, ledger, as_of)
+  claim rules.are_samples_of(result.samples, runs, ledger, as_of)
 
+  model = product.model
+  design = product.design_at(as_of)
   usable = replay.usable_evidence(results, ledger.catalog.impacts, requirement, model, design)
+  prove rules.shows(usable, runs, ledger, as_of) by {
+    usable_runs_count(results, ledger.batches.size, requirement, product, ledger, as_of)
+  }
+
   samples = credit.samples_in(usable)
+  proof samples_follow_runs(samples, usable, runs, ledger, as_of)
   full = progress(samples, requirement.full)
   conditional = requirement.conditional.map(target => progress(samples, target))
 

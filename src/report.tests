@@ -1,5 +1,6 @@
 import ./downtime { Outage }
 import ./helpers { hour, release, run, sample_catalog, sample_ledger }
+import ./plan { Model }
 
 // By hour 100, the small model has done all the testing that both models need.
 fn tested_lab(sample: catalog.Catalog) -> Ledger {

@@ -57,7 +57,13 @@ pub spec fn is_right(report: ModelReport, product: Product, ledger: Ledger, as_o
   has_tests = report.tests.size > 0
   report.tests.size == required.size
     and (every at, test in report.tests {
-      follows_from_samples(test, required[at])
+      are_samples_of(
+        test.samples,
+        counted_runs(required[at], product, ledger, as_of),
+        ledger,
+        as_of,
+      )
+        and follows_from_samples(test, required[at])
         and lists_blockers(test, model, design, ledger, as_of)
     })
     and (report.status == :qualified)
@@ -145,4 +151,58 @@ pub spec fn shows_run(evidence: Evidence, run: Run, ledger: Ledger, as_of: Momen
   evidence.unit == run.unit
     and evidence.sound.micros() == earned_microseconds(run, ledger, as_of)
     and evidence.has_failed == has_failed(run, ledger, as_of)
+}
+
+// The run has started, is of this test, is on a unit whose credit the model may share, and is on a
+// design that differs from the model's by no change that affects the test.
+pub spec fn counts(
+  run: Run,
+  requirement: Requirement,
+  product: Product,
+  ledger: Ledger,
+  as_of: Moment,
+) -> Bool {
+  run.start <= as_of
+    and run.test == requirement.test
+    and ledger.product_of(run.unit) is some(donor)
+    and requirement.sharing.allows(donor.model, product.model)
+    and ledger.catalog.impacts.carries(
+      run.test,
+      donor.changes_in(run.revision),
+      product.changes_by(as_of),
+    )
+}
+
+pub spec fn counted_runs(
+  requirement: Requirement,
+  product: Product,
+  ledger: Ledger,
+  as_of: Moment,
+) -> [Run] {
+  ledger.all_runs().filter(run => counts(run, requirement, product, ledger, as_of))
+}
+
+// Returns the whole hundredths of an hour that a unit has earned in these runs. A unit that failed
+// in one has none.
+pub spec fn credit_of(unit: Str, runs: [Run], ledger: Ledger, as_of: Moment) -> Int {
+  own = runs.filter(run => run.unit == unit)
+  if own.any(run => has_failed(run, ledger, as_of)) { return 0 }
+  own.sum(run => earned_microseconds(run, ledger, as_of)) / 36_000_000
+}
+
+// The samples are the units that have credit from these runs, once each and with just that credit.
+pub spec fn are_samples_of(
+  samples: [UnitHours],
+  runs: [Run],
+  ledger: Ledger,
+  as_of: Moment,
+) -> Bool {
+  credit.has_each_unit_once(samples)
+    and (every sample in samples {
+      sample.hours > 0 and sample.hours.units == credit_of(sample.unit, runs, ledger, as_of)
+    })
+    and every run in runs {
+      credit_of(run.unit, runs, ledger, as_of) <= 0
+        or samples.any(sample => sample.unit == run.unit)
+    }
 }

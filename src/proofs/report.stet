@@ -1,0 +1,90 @@
+// Joins the steps that lead from the ledger's runs to a report's samples.
+part of report
+
+// In the first `count` batches, the evidence that a model may use is that of the runs which count
+// for it.
+proof fn usable_runs_count(
+  all_results: [Results],
+  count: Int,
+  requirement: Requirement,
+  product: Product,
+  ledger: Ledger,
+  as_of: Moment,
+) {
+  require replay.is_replay(all_results, ledger, as_of), 0 <= count <= ledger.batches.size
+  decreases count
+
+  spec impacts = ledger.catalog.impacts
+  spec design = product.changes_by(as_of)
+  spec usable = all_results[..count]
+    .filter(results => results.is_usable(impacts, requirement, product.model, design))
+    .flat_map(results => results.evidence)
+  spec counted = ledger.batches[..count]
+    .flat_map(batch => batch.runs)
+    .filter(run => rules.counts(run, requirement, product, ledger, as_of))
+
+  claim rules.shows(usable, counted, ledger, as_of)
+
+  if count > 0 {
+    usable_runs_count(all_results, count - 1, requirement, product, ledger, as_of)
+    runs = ledger.batches[count - 1].runs
+    is_usable = all_results[count - 1].is_usable(impacts, requirement, product.model, design)
+    prove every run in runs {
+      rules.counts(run, requirement, product, ledger, as_of) == (is_usable and run.start <= as_of)
+    }
+
+    prove runs.filter(run => rules.counts(run, requirement, product, ledger, as_of))
+      == if is_usable { runs.filter(run => run.start <= as_of) } else { [] }
+  }
+}
+
+proof fn samples_follow_runs(
+  samples: [UnitHours],
+  evidence: [Evidence],
+  runs: [Run],
+  ledger: Ledger,
+  as_of: Moment,
+) {
+  require rules.shows(evidence, runs, ledger, as_of)
+  require credit.has_each_unit_once(samples), credit.leaves_none_out(samples, evidence)
+  require every sample in samples { sample.hours > 0 and credit.is_earned(sample, evidence) }
+
+  claim rules.are_samples_of(samples, runs, ledger, as_of)
+
+  prove every sample in samples {
+    sample.hours.units == rules.credit_of(sample.unit, runs, ledger, as_of)
+  } by {
+    unit_totals_agree(sample.unit, evidence, runs, ledger, as_of)
+  }
+
+  prove every at, run in runs {
+    rules.credit_of(run.unit, runs, ledger, as_of) <= 0
+      or samples.any(sample => sample.unit == run.unit)
+  } by {
+    unit_totals_agree(run.unit, evidence, runs, ledger, as_of)
+    prove evidence[at].unit == run.unit
+  }
+}
+
+proof fn unit_totals_agree(
+  unit: Str,
+  evidence: [Evidence],
+  runs: [Run],
+  ledger: Ledger,
+  as_of: Moment,
+) {
+  require rules.shows(evidence, runs, ledger, as_of)
+  decreases runs.size
+
+  spec own_evidence = evidence.filter(run => run.unit == unit)
+  spec own_runs = runs.filter(run => run.unit == unit)
+
+  claim own_evidence.any(run => run.has_failed)
+    == own_runs.any(run => rules.has_failed(run, ledger, as_of))
+  claim own_evidence.sum(run => run.sound.micros())
+    == own_runs.sum(run => rules.earned_microseconds(run, ledger, as_of))
+
+  if runs.size > 0 {
+    unit_totals_agree(unit, evidence[..runs.size - 1], runs[..runs.size - 1], ledger, as_of)
+  }
+}
