@@ -1,12 +1,12 @@
 // Says where each model stands, and what testing it still owes.
-part proofs/report
+part proofs/clock, proofs/report
 
 import json { Json }
 import ./audit { Audit }
 import ./catalog { Product }
 import ./credit { Evidence, Owed, UnitHours }
 import ./failures { Blocker }
-import ./ledger { Ledger, Run }
+import ./ledger { Batch, Ledger, Run, has_no_overlaps, runs_in, runs_never_overlap }
 import ./plan { Requirement, Target }
 import ./replay { Results }
 import ./rules { has_unexplained_failure, is_right, is_safe, meets, owes_nothing, supports }
@@ -36,6 +36,9 @@ pub fn assess(ledger: Ledger, as_of: Moment) -> Report {
   claim every at, report in result.models { is_safe(report, products[at], ledger, as_of) }
   claim every at, report in result.models { is_right(report, products[at], ledger, as_of) }
   claim every report in result.models { report.status != :qualified or owes_nothing(report) }
+  claim every report in result.models {
+    every test in report.tests { rules.fits_on_the_clock(test, ledger, as_of) }
+  }
 
   results = replay.replay(ledger, as_of)
   models = ledger.catalog.products.entries.values()
@@ -54,6 +57,7 @@ fn assess_model(
   claim is_safe(result, product, ledger, as_of)
   claim is_right(result, product, ledger, as_of)
   claim result.status != :qualified or owes_nothing(result)
+  claim every test in result.tests { rules.fits_on_the_clock(test, ledger, as_of) }
 
   model = product.model
   tests = ledger.catalog.requirements
@@ -94,6 +98,9 @@ fn assess_test(
   claim rules.follows_from_samples(result, requirement)
   claim rules.lists_blockers(result, product.model, changes, ledger, as_of)
   claim rules.are_samples_of(result.samples, runs, ledger, as_of)
+  claim rules.fits_on_the_clock(result, ledger, as_of) by {
+    samples_fit(result, requirement, product, ledger, as_of)
+  }
 
   model = product.model
   design = product.design_at(as_of)

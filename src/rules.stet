@@ -119,6 +119,21 @@ pub spec fn owes_nothing(report: ModelReport) -> Bool {
   }
 }
 
+// No sample has more hours than have passed since its unit first went on that test.
+pub spec fn fits_on_the_clock(report: TestReport, ledger: Ledger, as_of: Moment) -> Bool {
+  every sample in report.samples {
+    every since: Moment {
+      if since <= as_of and starts_since(sample.unit, report.test, ledger, since) {
+        sample.hours.units * 36_000_000 <= as_of.micros() - since.micros()
+      }
+    }
+  }
+}
+
+pub spec fn starts_since(unit: Str, test: Str, ledger: Ledger, since: Moment) -> Bool {
+  every run in ledger.all_runs() { run.unit != unit or run.test != test or since <= run.start }
+}
+
 // A run earns each microsecond that's past, unless its equipment was faulty or it had failed.
 pub spec fn earns(run: Run, microsecond: Int, ledger: Ledger, as_of: Moment) -> Bool {
   run.start.micros() <= microsecond < min(run.end, as_of).micros()

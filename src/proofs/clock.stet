@@ -1,0 +1,118 @@
+// Shows that no hour is counted twice, however a unit's runs were logged.
+part of report
+
+proof fn samples_fit(
+  report: TestReport,
+  requirement: Requirement,
+  product: Product,
+  ledger: Ledger,
+  as_of: Moment,
+) {
+  spec runs = rules.counted_runs(requirement, product, ledger, as_of)
+
+  require report.test == requirement.test, rules.are_samples_of(report.samples, runs, ledger, as_of)
+
+  claim rules.fits_on_the_clock(report, ledger, as_of)
+
+  prove every sample in report.samples {
+    every since: Moment {
+      if since <= as_of and rules.starts_since(sample.unit, report.test, ledger, since) {
+        sample.hours.units * 36_000_000 <= as_of.micros() - since.micros()
+      }
+    }
+  } by {
+    credit_fits(sample.unit, requirement, product, ledger, as_of, since)
+  }
+}
+
+proof fn credit_fits(
+  unit: Str,
+  requirement: Requirement,
+  product: Product,
+  ledger: Ledger,
+  as_of: Moment,
+  since: Moment,
+) {
+  require since <= as_of
+  require rules.starts_since(unit, requirement.test, ledger, since)
+
+  spec counted = rules.counted_runs(requirement, product, ledger, as_of)
+
+  claim rules.credit_of(unit, counted, ledger, as_of) * 36_000_000
+    <= as_of.micros() - since.micros()
+
+  own = counted.filter(run => run.unit == unit)
+  all_runs_are_apart(ledger.batches)
+  runs_never_overlap(ledger)
+  prove are_apart(counted)
+  prove are_apart(own)
+  stays_fit(own, since.micros(), as_of.micros())
+  prove every run in own {
+    rules.earned_microseconds(run, ledger, as_of) <= time_before(run, as_of.micros())
+  } by {
+    earned_at_most(run, run.end.micros(), ledger, as_of)
+  }
+
+  sum_le(
+    own,
+    run => rules.earned_microseconds(run, ledger, as_of),
+    run => time_before(run, as_of.micros()),
+  )
+}
+
+spec fn are_apart(runs: [Run]) -> Bool {
+  every at, run in runs {
+    every before in 0..at { not runs[before].overlaps(run) }
+  }
+}
+
+spec fn time_before(run: Run, limit: Int) -> Int {
+  max(0, min(run.end.micros(), limit) - run.start.micros())
+}
+
+proof fn all_runs_are_apart(batches: [Batch]) {
+  decreases batches.size
+
+  claim if has_no_overlaps(batches) { are_apart(runs_in(batches)) }
+
+  if batches.size > 0 { all_runs_are_apart(batches[..batches.size - 1]) }
+}
+
+proof fn earned_at_most(run: Run, to: Int, ledger: Ledger, as_of: Moment) {
+  decreases to - run.start.micros()
+
+  claim range_list(run.start.micros(), to)
+      .count(microsecond => rules.earns(run, microsecond, ledger, as_of))
+    <= max(0, min(to, as_of.micros()) - run.start.micros())
+
+  if run.start.micros() < to { earned_at_most(run, to - 1, ledger, as_of) }
+}
+
+// Each microsecond that passes is in at most one of the runs.
+proof fn stays_fit(runs: [Run], since: Int, limit: Int) {
+  require since <= limit, are_apart(runs)
+  require every run in runs {
+    since <= run.start.micros() and run.unit == runs[0].unit and run.test == runs[0].test
+  }
+
+  decreases limit - since
+
+  claim runs.sum(run => time_before(run, limit)) <= limit - since
+
+  if since < limit {
+    stays_fit(runs, since, limit - 1)
+    one_at_a_time(runs, limit)
+  }
+}
+
+proof fn one_at_a_time(runs: [Run], limit: Int) {
+  require are_apart(runs)
+  require every run in runs { run.unit == runs[0].unit and run.test == runs[0].test }
+  decreases runs.size
+
+  claim runs.sum(run => time_before(run, limit))
+    == runs.sum(run => time_before(run, limit - 1))
+      + if runs.any(run => run.start.micros() < limit <= run.end.micros()) { 1 } else { 0 }
+
+  if runs.size > 0 { one_at_a_time(runs[..runs.size - 1], limit) }
+}
