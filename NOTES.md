@@ -22,7 +22,8 @@
 
 ## Other rules
 - One refused record stops the whole report. A name that isn't listed is refused, and so are two
-  models, units, pieces of equipment, changes, runs or failures whose names differ only in case.
+  models, units, pieces of equipment, changes, runs or failures whose names differ only in case. So is
+  a family, a test or a kind of change that an earlier row spelled in another case.
 - A time in the future is refused, apart from a fault's end and `--as-of`.
 - A run is refused if it starts before its revision existed, is of a test that its family doesn't
   require, or overlaps another run of the same unit on the same test.

@@ -3,7 +3,7 @@
 import ./designs { Change, Design, Impacts }
 import ./plan { Model, Requirement }
 import ./refusals { Refusal }
-import ./register { Register, check_name }
+import ./register { Register, check_name, check_spelling }
 
 // A model took `change` as part of `revision`. One revision may bring several changes.
 pub data Release { change: Change, revision: Text, at: Moment }
@@ -52,6 +52,7 @@ pub fn Catalog.add_model(edit self, model: Model, first_revision: Str) {
   claim if fails { identical(self, old self) }
 
   check_name(:family, model.family)
+  check_spelling(:family, model.family, @products.entries.map((_, known) => known.model.family))
   check_name(:revision, first_revision)
   if model.capacity_gb <= 0 { fail Refusal.bad_capacity }
   @products.add(model.name, Product { model, first_revision })
@@ -63,6 +64,7 @@ pub fn Catalog.add_requirement(edit self, requirement: Requirement) {
 
   Requirement { family, test, full, conditional, .. } = requirement
   check_name(:test, test)
+  check_spelling(:test, test, @requirements.map(known => known.test))
   if not @products.entries.any((_, product) => product.model.family == family) {
     fail Refusal.unknown(:family, family)
   }
@@ -93,6 +95,7 @@ pub fn Catalog.add_impact(edit self, kind: Str, test: Str?) {
   claim if fails { identical(self, old self) }
 
   check_name(:kind, kind)
+  check_spelling(:kind, kind, @impacts.tests_by_kind.keys())
   if test is some(name) and not @requirements.any(known => known.test == name) {
     fail Refusal.unknown(:test, name)
   }

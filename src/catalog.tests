@@ -38,6 +38,21 @@ test "the table of impacts can't name a test that nobody requires" {
   expect not sample.impacts.tests_by_kind.has("nand")
 }
 
+// Otherwise a change or a failure would silently miss the rows that have the other spelling.
+test "a family, a test or a kind of change has one spelling" {
+  var sample = sample_catalog()
+  other = Model { name: "other", family: "Atlas", capacity_gb: 1 }
+  expect sample.add_model(other, "A") fails :spelled_two_ways(:family, "Atlas", "atlas")
+  sample.add_model(Model { ..other, family: "borealis" }, "A")
+
+  wear = Requirement { family: "borealis", test: "Wear", full: Target { samples: 1, hours: 1 } }
+  expect sample.add_requirement(wear) fails :spelled_two_ways(:test, "Wear", "wear")
+  expect sample.add_requirement(Requirement { ..wear, test: "wear" }) succeeds
+
+  expect sample.add_impact("FIRMWARE", "shock") fails :spelled_two_ways(:kind, _, "firmware")
+  expect sample.add_impact("firmware", "shock") succeeds
+}
+
 // Both models are at revision B since hour 10: the small one by ECO-1, and the large one by ECO-2.
 fn change_small(id: Str, kind: Str, revision: Str, at: Int) {
   var sample = sample_catalog()

@@ -16,6 +16,7 @@ pub type Refusal =
   | bad_name(Subject)
   | unknown(Subject, Text)
   | duplicate(Subject, Text)
+  | spelled_two_ways(Subject, name: Text, known: Text)
   | in_the_future
   | bad_capacity
   | bad_target
@@ -41,6 +42,8 @@ Refusal is Shown {
       :bad_name(subject) => "the {subject.name} is blank, or has a control character"
       :unknown(subject, name) => "unknown {subject.name} \"{name}\""
       :duplicate(subject, name) => "{subject.name} \"{name}\" is listed twice"
+      :spelled_two_ways(subject, name, known) =>
+        "{subject.name} \"{name}\" was spelled \"{known}\" before"
       :in_the_future => "the time is in the future"
       :bad_capacity => "the capacity must be above 0"
       :bad_target => "a target needs both samples and hours, each above 0"

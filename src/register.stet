@@ -39,3 +39,14 @@ pub fn check_name(subject: Subject, name: Str) {
     fail Refusal.bad_name(subject)
   }
 }
+
+// A name that many rows share has one spelling. If "NAND" and "nand" were two kinds of change, each
+// would leave the other's tests with their credit.
+pub fn check_spelling(subject: Subject, name: Str, known_names: [Text]) {
+  key = unicode.name_key(name)
+  for known in known_names {
+    if known != name and unicode.name_key(known) == key {
+      fail Refusal.spelled_two_ways(subject, name, known)
+    }
+  }
+}

@@ -38,6 +38,8 @@ test "an empty file isn't an empty log" {
 test "a bad row is reported with its file and line" {
   expect problem_adding("units.csv", "a1-001,atlas-2tb")
     == `units.csv: unit "a1-001" is listed twice, on line 9`
+  expect problem_adding("impacts.csv", "NAND,vibration")
+    == `impacts.csv: kind "NAND" was spelled "nand" before, on line 7`
   expect problem_adding("failures.csv", "F3,R1,2062-01-15T00:00Z")
     == "failures.csv: the time is in the future, on line 4"
   expect problem_adding("failures.csv", "F3,R1,2026-01-15")
