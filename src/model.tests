@@ -7,10 +7,11 @@ import ./credit { Owed, UnitHours }
 import ./designs { Change }
 import ./downtime { Outage }
 import ./failures { Blocker, Finding }
-import ./helpers { hour }
+import ./helpers { example_files, hour }
 import ./ledger { Ledger, Run }
 import ./plan { Hours, Model, Requirement, Sharing, Target }
 import ./report { ModelReport, Progress, Status, TestReport, assess }
+import ./sheets
 
 // Models 0 to 2 are one family, and model 3 is another.
 const model_count = 4
@@ -322,6 +323,13 @@ fn World.model_report(self, model: Int) -> ModelReport {
   ModelReport { model: "M{model}", revision: "{@revision_of(model)}", status, tests }
 }
 
+// The table of impacts may only name a test that some family requires.
+fn World.affected_tests(self, change: Int) -> List<Int> {
+  [0, 1].filter(
+    test => affects(change, test) and @requirements.any(known => known.test == "T{test}")
+  )
+}
+
 fn World.to_catalog(self) -> Catalog {
   var built = Catalog(@now)
   for model, capacity_gb in @capacities {
@@ -331,10 +339,7 @@ fn World.to_catalog(self) -> Catalog {
   for requirement in @requirements { built.add_requirement(requirement) }
   for change in 0..4 {
     built.add_impact("K{change}", none)
-    for test in 0..2 {
-      is_required = @requirements.any(known => known.test == "T{test}")
-      if is_required and affects(change, test) { built.add_impact("K{change}", "T{test}") }
-    }
+    for test in @affected_tests(change) { built.add_impact("K{change}", "T{test}") }
   }
 
   for step in reverse @taken {
@@ -377,9 +382,50 @@ fn World.to_ledger(self) -> Ledger {
   lab
 }
 
-test "replaying the logs to any moment gives what was true at that moment" (seed: u64) {
-  history = draw_history(seed)
-  lab = history[history.size - 1].to_ledger()
+// Writes the same history as the team would, in CSV files.
+fn World.to_sheets(self) -> Map<Text, Text> {
+  var files = Map<Text, Text>()
+  for name, text in example_files() { files[name] = "{text.lines()[0]}\n" }
+  for model, capacity in @capacities {
+    files["models.csv"] += "M{model},{family_of(model)},{capacity},0\n"
+  }
+
+  for Requirement { family, test, full, conditional, sharing } in @requirements {
+    early = conditional.map(target => "{target.samples},{target.hours}") else ","
+    files["requirements.csv"] += "{family},{test},{full.samples},{full.hours},{early},{sharing.name}\n"
+  }
+
+  for change in 0..4 {
+    files["impacts.csv"] += "K{change},\n"
+    for test in @affected_tests(change) { files["impacts.csv"] += "K{change},T{test}\n" }
+  }
+
+  for Taken { model, change, revision, at } in @taken {
+    files["changes.csv"] += "C{change},K{change},M{model},{revision},{at}\n"
+  }
+
+  for unit in 0..unit_count { files["units.csv"] += "U{unit},M{model_of(unit)}\n" }
+  files["equipment.csv"] += "E0\nE1\n"
+  for n, Stay { unit, revision, test, rig, start, end, .. } in @stays {
+    files["runs.csv"] += "R{n},U{unit},{revision},T{test},E{rig},{start},{end}\n"
+  }
+
+  for Fault { rig, start, end } in @faults {
+    files["faults.csv"] += "E{rig},{start},{end.map(at => "{at}") else ""}\n"
+  }
+
+  for n, breakage in @breakages {
+    files["failures.csv"] += "F{n},R{breakage.stay},{breakage.at}\n"
+    for Verdict { at, finding, fix } in breakage.verdicts {
+      fix_id = fix.map(change => "C{change}") else ""
+      files["investigations.csv"] += "F{n},{at},{finding.name},{fix_id}\n"
+    }
+  }
+
+  files
+}
+
+fn expect_history(lab: Ledger, history: [World]) {
   for past in history {
     var models = assess(lab, past.now).models
     expect models.size == model_count
@@ -389,6 +435,18 @@ test "replaying the logs to any moment gives what was true at that moment" (seed
       expect model == past.model_report(n)
     }
   }
+}
+
+test "replaying the logs to any moment gives what was true at that moment" (seed: u64) {
+  history = draw_history(seed)
+  expect_history(history[history.size - 1].to_ledger(), history)
+}
+
+test "so does replaying them from CSV files" (seed: u64) {
+  history = draw_history(seed)
+  world = history[history.size - 1]
+  files = world.to_sheets()
+  expect_history(sheets.load(world.now, name => files[name]), history)
 }
 
 // The comparison only says something about the cases that are drawn.
