@@ -29,6 +29,13 @@ pub type Catalog {
     product.model.name == name and product.has_clear_history()
   }
   claim every id, change in @changes.entries { change.id == id }
+  claim every method {
+    if fails { identical(self, old self) }
+  }
+  // Only a table's own methods change it, so nothing that was accepted is lost.
+  claim every method except [add_model, add_release] { identical(@products, old @products) }
+  claim every method except [add_requirement] { @requirements == old @requirements }
+  claim every method except [add_impact] { identical(@impacts, old @impacts) }
 
 // Records that are dated after `now` will be refused.
 pub fn Catalog.new(now: Moment) -> Catalog {
@@ -45,11 +52,10 @@ pub fn Catalog.requires(self, family: Str, test: Str) -> Bool {
 }
 
 pub fn Catalog.add_model(edit self, model: Model, first_revision: Str) {
+  claim every name, before in old @products.entries { @products.entries.get(name) == before }
   claim if succeeds {
     @products.entries.get(model.name) == Product { model, first_revision }
   }
-
-  claim if fails { identical(self, old self) }
 
   check_name(:family, model.family)
   check_spelling(:family, model.family, @products.entries.map((_, known) => known.model.family))
@@ -60,7 +66,6 @@ pub fn Catalog.add_model(edit self, model: Model, first_revision: Str) {
 
 pub fn Catalog.add_requirement(edit self, requirement: Requirement) {
   claim if succeeds { @requirements == old @requirements + [requirement] }
-  claim if fails { identical(self, old self) }
 
   Requirement { family, test, full, conditional, .. } = requirement
   check_name(:test, test)
@@ -92,8 +97,6 @@ pub fn Catalog.add_impact(edit self, kind: Str, test: Str?) {
     }
   }
 
-  claim if fails { identical(self, old self) }
-
   check_name(:kind, kind)
   check_spelling(:kind, kind, @impacts.tests_by_kind.keys())
   if test is some(name) and not @requirements.any(known => known.test == name) {
@@ -107,13 +110,13 @@ pub fn Catalog.add_impact(edit self, kind: Str, test: Str?) {
 // Releases may be added in any order. Their times say which revision follows which.
 pub fn Catalog.add_release(edit self, model: Str, release: Release) {
   // Only this model takes the change.
+  claim if succeeds { (old @products.entries).has(model) }
   claim every name, product in old @products.entries {
     @products.entries.get(name) is some(after)
+      and (after.model, after.first_revision) == (product.model, product.first_revision)
       and after.releases
         == product.releases + if succeeds and name == model { [release] } else { [] }
   }
-
-  claim if fails { identical(self, old self) }
 
   change = release.change
   @check_past(release.at)

@@ -144,6 +144,8 @@ spec fn fits_at(slot: Int, run: Run, schedule: [RunPosition], batches: [Batch]) 
 }
 
 pub fn Ledger.new(take catalog: Catalog) -> Ledger {
+  claim identical(result.catalog, old catalog)
+
   Ledger {
     catalog,
     equipment: Register.new(:equipment),
@@ -154,6 +156,10 @@ pub fn Ledger.new(take catalog: Catalog) -> Ledger {
 }
 
 pub fn Ledger.add_unit(edit self, serial: Str, model: Str) {
+  claim every known, before in old @unit_models.entries {
+    @unit_models.entries.get(known) == before
+  }
+
   claim if succeeds { @product_of(serial)?.model.name == model }
 
   @unit_models.add(serial, @catalog.products.get(model).model.name)
