@@ -50,19 +50,16 @@ pub spec fn meets(samples: [UnitHours], target: Target) -> Bool {
   samples.count(sample => sample.hours >= target.hours) >= target.samples
 }
 
-// The report has each test that the model's family requires, and the worst of their statuses.
+// The report has each test that the model's family requires, with the samples and blockers that the
+// ledger gives it. The model has the worst of their statuses.
 pub spec fn is_right(report: ModelReport, product: Product, ledger: Ledger, as_of: Moment) -> Bool {
   (model, design) = (product.model, product.changes_by(as_of))
   required = ledger.catalog.requirements.filter(requirement => requirement.family == model.family)
   has_tests = report.tests.size > 0
   report.tests.size == required.size
     and (every at, test in report.tests {
-      are_samples_of(
-        test.samples,
-        counted_runs(required[at], product, ledger, as_of),
-        ledger,
-        as_of,
-      )
+      runs = counted_runs(required[at], product, ledger, as_of)
+      are_samples_of(test.samples, runs, ledger, as_of)
         and follows_from_samples(test, required[at])
         and lists_blockers(test, model, design, ledger, as_of)
     })

@@ -45,7 +45,8 @@ proof fn credit_fits(
   all_runs_are_apart(ledger.batches)
   runs_never_overlap(ledger)
   prove are_apart(counted)
-  prove are_apart(own)
+
+  // The unit's runs fit between `since` and `as_of`, and none earns more than its length.
   stays_fit(own, since.micros(), as_of.micros())
   prove every run in own {
     rules.earned_microseconds(run, ledger, as_of) <= time_before(run, as_of.micros())
@@ -66,6 +67,7 @@ spec fn are_apart(runs: [Run]) -> Bool {
   }
 }
 
+// Returns how many of the run's microseconds come before `limit`.
 spec fn time_before(run: Run, limit: Int) -> Int {
   max(0, min(run.end.micros(), limit) - run.start.micros())
 }
@@ -88,7 +90,7 @@ proof fn earned_at_most(run: Run, to: Int, ledger: Ledger, as_of: Moment) {
   if run.start.micros() < to { earned_at_most(run, to - 1, ledger, as_of) }
 }
 
-// Each microsecond that passes is in at most one of the runs.
+// Runs that don't overlap can't add up to more than the time that has passed.
 proof fn stays_fit(runs: [Run], since: Int, limit: Int) {
   require since <= limit, are_apart(runs)
   require every run in runs {
@@ -105,6 +107,7 @@ proof fn stays_fit(runs: [Run], since: Int, limit: Int) {
   }
 }
 
+// One more microsecond adds at most one to the total.
 proof fn one_at_a_time(runs: [Run], limit: Int) {
   require are_apart(runs)
   require every run in runs { run.unit == runs[0].unit and run.test == runs[0].test }

@@ -29,6 +29,8 @@ proof fn usable_runs_count(
     usable_runs_count(all_results, count - 1, requirement, product, ledger, as_of)
     runs = ledger.batches[count - 1].runs
     is_usable = all_results[count - 1].is_usable(impacts, requirement, product.model, design)
+
+    // The ledger files each run under its own model and design, so a batch counts as a whole.
     prove every run in runs {
       rules.counts(run, requirement, product, ledger, as_of) == (is_usable and run.start <= as_of)
     }
@@ -38,6 +40,7 @@ proof fn usable_runs_count(
   }
 }
 
+// What samples_in claims of the evidence is then true of the runs.
 proof fn samples_follow_runs(
   samples: [UnitHours],
   evidence: [Evidence],
