@@ -81,6 +81,16 @@ pub type Ledger {
       and (failure.test, failure.unit) == (run.test, run.unit)
       and failure.model == @batches[position.batch].model
   }
+  // Only one finding can be the latest, and a fix always voids the run that failed.
+  claim every _, failure in @failures.entries {
+    every at, given in failure.investigations {
+      failure.investigations[..at].all(other => other.at != given.at)
+        and (if given.fix is some(fix) {
+          @catalog.impacts.affects(fix, failure.test)
+            and not @batches[@runs.entries[failure.run].batch].design.has(fix)
+        })
+    }
+  }
   claim every method {
     if fails { identical(self, old self) }
   }
@@ -227,6 +237,16 @@ pub fn Ledger.add_run(edit self, take run: Run) {
   prove every other: RunPosition {
     other.find_in(old @batches) is none or other.find_in(@batches) == other.find_in(old @batches)
   }
+
+  // No other run is new, and each old id still names the same position.
+  prove every b, batch in @batches {
+    every r, other in batch.runs {
+      (b == position.batch and r == position.run) or (old @batches).get(b)?.runs.get(r) == other
+    }
+  }
+
+  prove every id, known in old @runs.entries { @runs.entries.get(id) == known }
+  prove @runs.entries.get((old run).id) == position
 }
 
 fn push_run(edit batches: List<Batch>, at: Int, take run: Run) {
