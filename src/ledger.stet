@@ -176,6 +176,10 @@ pub fn Ledger.add_unit(edit self, serial: Str, model: Str) {
 }
 
 pub fn Ledger.add_equipment(edit self, name: Str) {
+  claim if succeeds {
+    @equipment.entries.has(name) and @equipment.entries[name].outages.is_empty()
+  }
+
   claim every known, before in old @equipment.entries { @equipment.entries.get(known) == before }
 
   @equipment.add(name, Downtime())
