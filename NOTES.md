@@ -8,6 +8,9 @@
   checkpoint of samples and hours. A test with no checkpoint has to be finished.
 - **What follows a failure that is explained, and is the drive's fault?** We keep the model, or its
   whole family, blocked until it takes the change that the investigation names as the fix.
+- **May a capacity use credit from one that has a `model_defect`?** We say yes, from the units that
+  didn't fail, since the finding clears the other models. So a model can be qualified wholly on the
+  runs of one that's blocked. Should the defect end that sharing?
 - **May capacities share credit once their designs differ?** We say not for a test that the
   difference affects. So a change to one capacity alone ends its sharing for those tests, in both
   directions, until the others take the same change.

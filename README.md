@@ -93,22 +93,40 @@ fn main() {
 ```
 
 ## What's proved, and what's tested
-Proved of the library's final report (src/report.stet):
-- A model is blocked while the ledger has an unexplained failure in any test that it requires.
-- A model is qualified only if, for every test that it requires, the report lists enough different
-  units with enough hours each. The same goes for conditional approval, with the lower targets.
+**Proved of the report** that `report.assess` returns, for every ledger and moment (src/rules.stet):
+- A run counts for a model just when it's of the same test, on a unit that the model may share, and
+  on a design that differs by no change that affects the test. Credit never leaves its family.
+- A run earns exactly its time up to that moment or its first failure, less its equipment's faults.
+- The samples are the units that have earned at least 0.01 h in the runs that count, once each, with
+  the sum of those hours rounded down. A unit that failed in one of those runs is left out, unless
+  the failure was found to be external.
+- No sample has more hours than have passed since its unit first went on that test.
+- The failures that block a model are just those in the table above. So an unexplained one blocks
+  every model that requires the test, and a family defect blocks each of the family's models that
+  lacks the fix.
+- A model is qualified, or conditionally approved, just when it has requirements, nothing blocks it,
+  and its samples meet the targets for that status. A qualified model owes nothing.
+- The testing owed would meet its target, with no unit or hour to spare. It tops up the units that
+  are furthest along, once each, before it asks for new ones, and its total is the sum of those
+  hours. That holds for both the full and the conditional target.
 
-Proved of the steps that work out those hours:
-- A change removes earlier credit for the tests that it affects, and for no others. A model is given
-  just the runs that survive this and that it may share (src/designs.stet, src/replay.stet).
-- Credit is shared only within a family, in the direction that the test allows (src/plan.stet).
-- A run earns exactly its time outside the faults that it's matched with, and nothing after a
-  failure that it's matched with (src/downtime.stet, src/replay.stet).
-- A unit is at most one sample, with the hours of its own runs (src/credit.stet).
+**Proved of the records** (src/catalog.stet, src/ledger.stet):
+- A record that's accepted is kept, and never replaces or removes another. One that's refused
+  changes nothing.
+- A unit's runs of one test never overlap, and no two units' names differ only in case.
+- A run is filed under its own test, its unit's model and its revision's design. A failure has its
+  run's test, unit and model.
+- A fix affects the failed test and wasn't in the unit that failed, so taking it voids that run.
 
-The rest is only tested. That includes matching runs with their faults, failures and designs,
-joining the steps, blocking for a known defect, the hours owed, and that a model which deserves
-approval gets it. Those are compared with an hour-by-hour model on generated histories. Example
-tests cover the CSV files, the hours not counted, and the printed report.
+The proofs start at the `add_` methods and stop at the `Report`. They cover the calls that return,
+and don't rule out a panic.
 
-Each record is checked as it's added, such as that a unit's runs of one test don't overlap.
+**Only tested:**
+- Against a slow model, on generated histories that go in through both the library and CSV files:
+  that valid records are accepted, reading the files, the hours not counted and where credit came
+  from, a blocker's details, the revision's name, and the order of the units to top up. The model
+  also checks the rest of the report.
+- By examples: the printed and JSON reports, the command's options, and its exit codes apart from 3.
+
+**Checked as each record is added,** and tested by examples: the other refusals in NOTES.md, such as
+an unknown name, a time in the future, or a test that's spelled two ways.
