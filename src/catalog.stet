@@ -87,6 +87,7 @@ pub fn Catalog.add_requirement(edit self, requirement: Requirement) {
 pub fn Catalog.add_impact(edit self, kind: Str, test: Str?) {
   // The row is added, and nothing else in the table changes.
   claim if succeeds { @impacts.tests_by_kind.has(kind) }
+  claim every known, _ in old @impacts.tests_by_kind { @impacts.tests_by_kind.has(known) }
   claim if succeeds {
     every other_kind: Text {
       every other_test: Text {
