@@ -60,3 +60,14 @@ test "a damaged file never causes a panic" (which: u8, position: u16, new_byte: 
   if new_byte is some(byte) { damaged[index] = byte } else { damaged.truncate(index) }
   _ = problem_with(file, damaged.utf8_lossy())
 }
+
+test "a name that only looks like an earlier one is refused" {
+  expect problem_adding("units.csv", "A1-001\u{200b},atlas-1tb").contains("is listed twice")
+  expect problem_adding("units.csv", "A1\u{2011}001,atlas-1tb").contains("is listed twice")
+  expect problem_adding("impacts.csv", "\u{feff}nand,vibration").contains(`spelled "nand" before`)
+}
+
+test "a model's revision has one spelling" {
+  expect problem_adding("changes.csv", "ECO-13,firmware,atlas-1tb,a,2026-04-01T00:00Z")
+    == `changes.csv: revision "a" was spelled "A" before, on line 6`
+}
