@@ -24,9 +24,10 @@
 6. No model is called qualified while it still owes testing.
 
 ## Other rules
-- One refused record stops the whole report. A name that isn't listed is refused, and so are two
-  models, units, pieces of equipment, changes, runs or failures whose names differ only in case. So is
-  a family, a test or a kind of change that an earlier row spelled in another case.
+- One refused record stops the whole report. A name that isn't listed is refused.
+- A name is refused if it looks like an earlier one of its sort: if they differ only in case, in
+  invisible characters, in the width of a character, or in the kind of dash or space. Letters that
+  merely resemble each other, such as O and 0 or a Latin and a Cyrillic A, make different names.
 - A time in the future is refused, apart from a fault's end and `--as-of`.
 - A run is refused if it starts before its revision existed, is of a test that its family doesn't
   require, or overlaps another run of the same unit on the same test.

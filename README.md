@@ -113,7 +113,7 @@ fn main() {
 **Proved of the records** (src/catalog.stet, src/ledger.stet):
 - A record that's accepted is kept, and never replaces or removes another. One that's refused
   changes nothing.
-- A unit's runs of one test never overlap, and no two units' names differ only in case.
+- A unit's runs of one test never overlap, and no two units' names look alike.
 - A run is filed under its own test, its unit's model and its revision's design. A failure has its
   run's test, unit and model.
 - A fix affects the failed test and wasn't in the unit that failed, so taking it voids that run.

@@ -134,6 +134,7 @@ pub fn Catalog.add_release(edit self, model: Str, release: Release) {
 fn Product.check_release(self, release: Release) {
   revision = release.revision
   check_name(:revision, revision)
+  check_spelling(:revision, revision, @releases.map(other => other.revision) + [@first_revision])
   if revision == @first_revision { fail Refusal.change_in_first_revision(revision) }
   for other in @releases {
     if other.change.id == release.change.id { fail Refusal.duplicate(:change, other.change.id) }
