@@ -63,15 +63,13 @@ in `2026-03-01T08:00:00Z` or `2026-03-01T16:00:00+08:00`. Start from a copy of e
 | investigations.csv | failure, time, finding, *fix* | The fix is a change in changes.csv. |
 
 ## The library
-Fill a `Catalog` with the plan, and a `Ledger` with the logs, and then call `report.assess`. Each
-`add_` method fails with a `Refusal` if its record is unclear. Only src/main.stet uses files or the
-clock. This example is for a file in src/:
+Fill a `Catalog` with the plan, and a `Ledger` with the logs, and then call `assess`. Each `add_`
+method fails with a `Refusal` if its record is unclear. The library uses no files and no clock, and
+drivequal.stet lists what it offers. In your own project, run `stet add DIR lab/drivequal`, where
+DIR is this folder, and then write:
 
 ```stet
-import ./catalog { Catalog }
-import ./ledger { Ledger, Run }
-import ./plan { Model, Requirement, Target }
-import ./report
+import lab/drivequal { Catalog, Ledger, Model, Requirement, Run, Target }
 
 fn main() {
   end = Clock.now()
@@ -87,13 +85,13 @@ fn main() {
   run = Run { id: "R1", unit: "U1", revision: "A", test: "wear", equipment: "rack", start, end }
   lab.add_run(run)
 
-  model = report.assess(lab, as_of: end).models[0]
+  model = drivequal.assess(lab, as_of: end).models[0]
   Console.print("{model.status.name} {model.tests[0].full.owed.unit_hours}")  // blocked 140.00
 }
 ```
 
 ## What's proved, and what's tested
-**Proved of the report** that `report.assess` returns, for every ledger and moment (src/rules.stet):
+**Proved of the report** that `assess` returns, for every ledger and moment (src/rules.stet):
 - A run counts for a model just when it's of the same test, on a unit that the model may share, and
   on a design that differs by no change that affects the test. Credit never leaves its family.
 - A run earns exactly its time up to that moment or its first failure, less its equipment's faults.

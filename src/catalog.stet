@@ -19,10 +19,10 @@ pub spec fn Product.has_clear_history(self) -> Bool {
 }
 
 pub type Catalog {
-  pub readonly products: Register<Product>,
-  pub readonly requirements: List<Requirement> = [],
-  pub readonly impacts: Impacts = Impacts {},
-  pub readonly changes: Register<Change>,
+  internal readonly products: Register<Product>,
+  internal readonly requirements: List<Requirement> = [],
+  internal readonly impacts: Impacts = Impacts {},
+  internal readonly changes: Register<Change>,
   now: Moment,
 }
   claim every name, product in @products.entries {
@@ -43,15 +43,15 @@ pub fn Catalog.new(now: Moment) -> Catalog {
 }
 
 // A mistyped year would otherwise hide a change, a fault or a failure from today's report.
-pub fn Catalog.check_past(self, at: Moment) {
+internal fn Catalog.check_past(self, at: Moment) {
   if at > @now { fail Refusal.in_the_future }
 }
 
-pub fn Catalog.requires(self, family: Str, test: Str) -> Bool {
+internal fn Catalog.requires(self, family: Str, test: Str) -> Bool {
   @requirements.any(known => known.family == family and known.test == test)
 }
 
-pub fn Catalog.add_model(edit self, model: Model, first_revision: Str) {
+pub fn Catalog.add_model(edit self, model: Model, first_revision: Str) fails Refusal {
   claim every name, before in old @products.entries { @products.entries.get(name) == before }
   claim if succeeds {
     @products.entries.get(model.name) == Product { model, first_revision }
@@ -64,7 +64,7 @@ pub fn Catalog.add_model(edit self, model: Model, first_revision: Str) {
   @products.add(model.name, Product { model, first_revision })
 }
 
-pub fn Catalog.add_requirement(edit self, requirement: Requirement) {
+pub fn Catalog.add_requirement(edit self, requirement: Requirement) fails Refusal {
   claim if succeeds { @requirements == old @requirements + [requirement] }
 
   Requirement { family, test, full, conditional, .. } = requirement
@@ -84,7 +84,7 @@ pub fn Catalog.add_requirement(edit self, requirement: Requirement) {
 }
 
 // Adds a row to the table of what invalidates what. With no test, it only declares the kind.
-pub fn Catalog.add_impact(edit self, kind: Str, test: Str?) {
+pub fn Catalog.add_impact(edit self, kind: Str, test: Str?) fails Refusal {
   // The row is added, and nothing else in the table changes.
   claim if succeeds { @impacts.tests_by_kind.has(kind) }
   claim every known, _ in old @impacts.tests_by_kind { @impacts.tests_by_kind.has(known) }
@@ -109,7 +109,7 @@ pub fn Catalog.add_impact(edit self, kind: Str, test: Str?) {
 }
 
 // Releases may be added in any order. Their times say which revision follows which.
-pub fn Catalog.add_release(edit self, model: Str, release: Release) {
+pub fn Catalog.add_release(edit self, model: Str, release: Release) fails Refusal {
   // Only this model takes the change.
   claim if succeeds { (old @products.entries).has(model) }
   claim every name, product in old @products.entries {

@@ -30,10 +30,10 @@ data BatchKey { model: Text, revision: Text, test: Text }
 data RunPosition { batch: Int, run: Int }
 
 pub type Ledger {
-  pub readonly catalog: Catalog,
-  pub readonly batches: List<Batch> = [],
-  pub readonly equipment: Register<Downtime>,
-  pub readonly failures: Register<Failure>,
+  internal readonly catalog: Catalog,
+  internal readonly batches: List<Batch> = [],
+  internal readonly equipment: Register<Downtime>,
+  internal readonly failures: Register<Failure>,
   unit_models: Register<Text>,
   runs: Register<RunPosition>,
   batch_positions: Map<BatchKey, Int> = Map(),
@@ -101,10 +101,10 @@ pub type Ledger {
   claim every method except [add_run] { @batches == old @batches }
   claim every method except [add_failure, add_investigation] { identical(@failures, old @failures) }
 
-pub spec fn Ledger.all_runs(self) -> [Run] { runs_in(@batches) }
+internal spec fn Ledger.all_runs(self) -> [Run] { runs_in(@batches) }
 pub spec fn runs_in(batches: [Batch]) -> [Run] { batches.flat_map(batch => batch.runs) }
 
-pub spec fn Ledger.product_of(self, unit: Str) -> Product? {
+internal spec fn Ledger.product_of(self, unit: Str) -> Product? {
   @catalog.products.entries.get(try @unit_models.entries.get(unit))
 }
 
@@ -165,7 +165,7 @@ pub fn Ledger.new(take catalog: Catalog) -> Ledger {
   }
 }
 
-pub fn Ledger.add_unit(edit self, serial: Str, model: Str) {
+pub fn Ledger.add_unit(edit self, serial: Str, model: Str) fails Refusal {
   claim every known, before in old @unit_models.entries {
     @unit_models.entries.get(known) == before
   }
@@ -175,7 +175,7 @@ pub fn Ledger.add_unit(edit self, serial: Str, model: Str) {
   @unit_models.add(serial, @catalog.products.get(model).model.name)
 }
 
-pub fn Ledger.add_equipment(edit self, name: Str) {
+pub fn Ledger.add_equipment(edit self, name: Str) fails Refusal {
   claim if succeeds {
     @equipment.entries.has(name) and @equipment.entries[name].outages.is_empty()
   }
@@ -185,7 +185,7 @@ pub fn Ledger.add_equipment(edit self, name: Str) {
   @equipment.add(name, Downtime())
 }
 
-pub fn Ledger.add_fault(edit self, equipment: Str, outage: Outage) {
+pub fn Ledger.add_fault(edit self, equipment: Str, outage: Outage) fails Refusal {
   // The fault is kept for this equipment alone, and no other fault is lost.
   claim if succeeds { @equipment.entries.has(equipment) }
   claim every name, before in old @equipment.entries {
@@ -200,7 +200,7 @@ pub fn Ledger.add_fault(edit self, equipment: Str, outage: Outage) {
   @equipment.get(equipment).add(outage)
 }
 
-pub fn Ledger.add_run(edit self, take run: Run) {
+pub fn Ledger.add_run(edit self, take run: Run) fails Refusal {
   claim if succeeds {
     is_permutation(@all_runs(), (old self).all_runs() + [old run])
   }
@@ -279,7 +279,7 @@ fn Ledger.run_at(self, position: RunPosition) -> read Run {
 }
 
 // A failure may be later than the end of its run, since some only show at a readout.
-pub fn Ledger.add_failure(edit self, id: Str, run_id: Str, at: Moment) {
+pub fn Ledger.add_failure(edit self, id: Str, run_id: Str, at: Moment) fails Refusal {
   // A new failure has no explanation, and no other failure is lost.
   claim if succeeds {
     @failures.entries.get(id) is some(added)
@@ -304,7 +304,7 @@ pub fn Ledger.add_investigation(
   at: Moment,
   finding: Finding,
   fix_id: Str? = none,
-) {
+) fails Refusal {
   // The finding is kept for this failure alone.
   claim if succeeds {
     @failures.entries.get(failure_id)?.investigations.last() is some(added)

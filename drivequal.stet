@@ -1,0 +1,53 @@
+// Says how much test credit each drive model still has, and what testing it owes. Fill a Catalog
+// with the plan and a Ledger with the logs, and then call `assess`.
+pub module
+
+import ./src/audit
+import ./src/catalog
+import ./src/credit
+import ./src/designs
+import ./src/downtime
+import ./src/failures
+import ./src/ledger
+import ./src/plan
+import ./src/refusals
+import ./src/report
+
+// Returns where each model stood at `as_of`.
+pub fn assess(lab: Ledger, as_of: Moment) -> Report {
+  // So all that's claimed of that report holds for callers too.
+  claim result == report.assess(lab, as_of)
+
+  report.assess(lab, as_of)
+}
+
+// The plan.
+pub type Catalog = catalog.Catalog
+pub type Model = plan.Model
+pub type Requirement = plan.Requirement
+pub type Target = plan.Target
+pub type Hours = plan.Hours
+pub type Sharing = plan.Sharing
+pub type Release = catalog.Release
+pub type Change = designs.Change
+
+// The logs.
+pub type Ledger = ledger.Ledger
+pub type Run = ledger.Run
+pub type Outage = downtime.Outage
+pub type Finding = failures.Finding
+
+// Why an `add_` method refused its record.
+pub type Refusal = refusals.Refusal
+pub type Subject = refusals.Subject
+
+// The report.
+pub type Report = report.Report
+pub type ModelReport = report.ModelReport
+pub type TestReport = report.TestReport
+pub type Status = report.Status
+pub type Progress = report.Progress
+pub type Owed = credit.Owed
+pub type UnitHours = credit.UnitHours
+pub type Blocker = failures.Blocker
+pub type Audit = audit.Audit
