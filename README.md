@@ -124,7 +124,7 @@ and don't rule out a panic.
   that valid records are accepted, reading the files, the hours not counted and where credit came
   from, a blocker's details, the revision's name, and the order of the units to top up. The model
   also checks the rest of the report.
-- By examples: the printed and JSON reports, the command's options, and its exit codes apart from 3.
+- By examples: the printed and JSON reports, the command's options, and its exit codes.
 
 **Checked as each record is added,** and tested by examples: the other refusals in NOTES.md, such as
 an unknown name, a time in the future, or a test that's spelled two ways.

@@ -38,6 +38,12 @@ expect_lines 19 ': conditionally approved$'
 expect_lines 1 'owed to qualify: 480,000 h$'
 expect_lines 199 'owed to qualify: 4,000 h$'
 
+# A report that couldn't be written is an error, so that nobody acts on part of one.
+code=0
+"$PROGRAM" lab > /dev/full 2> out || code=$?
+[ "$code" = 3 ]
+expect_lines 1 'the output is incomplete'
+
 # A log that's missing is an error, and not an empty log.
 rm lab/failures.csv
 code=0
