@@ -1,7 +1,7 @@
 // Whatever it names, two spellings that a reader would take for one name are never both accepted.
 import random
-import ./helpers { hour, release, run, sample_catalog, sample_ledger }
-import ./ledger { Run }
+import ./helpers { hour, release, run, sample_catalog }
+import ./ledger { Ledger, Run }
 import ./plan { Model, Requirement, Target }
 import ./refusals { Refusal, Subject }
 
@@ -38,9 +38,11 @@ fn spell(name: [Int], edit rng: random.Rng) -> Text {
   spelling
 }
 
-// Adds a record under each name. Nothing but the names could get one refused.
+// Adds a record under each name. No name that's drawn can clash with those that are here already.
 fn add_named(subject: Subject, names: [Text]) {
-  var sample = sample_catalog(), lab = sample_ledger(sample_catalog())
+  var sample = sample_catalog(), lab = Ledger(sample_catalog())
+  for unit in ["S1", "S2"] { lab.add_unit(unit, "small") }
+  lab.add_equipment("oven")
   lab.add_run(run("S1", "wear", 0, 10))
   full = Target { samples: 1, hours: 1 }
   for n, name in names {
