@@ -11,6 +11,24 @@
 - **May a capacity use credit from one that has a `model_defect`?** We say yes, from the units that
   didn't fail, since the finding clears the other models. So a model can be qualified wholly on the
   runs of one that's blocked. Should the defect end that sharing?
+- **May a fix for a `model_defect` be retested on another capacity?** We say yes, where the test
+  allows sharing. So if a sibling has already passed with that change, the model qualifies the moment
+  that it takes the fix, though none of its own units has run with it. Should it need its own runs?
+- **What does a model owe while a defect blocks it?** We give what its present design lacks, which
+  may be "4 h more on S2" or nothing. But the fix will void all its credit for that test, so those
+  hours would be wasted. Should the report give what will be owed after the fix?
+- **What has a capacity that joins its family late got built in?** We take every first revision to
+  be the family's original design. So a new capacity can qualify on old runs that a change has voided
+  for its siblings, unless the team lists its changes as README.md says. Should a model have a date?
+- **Should a file list the kinds of change?** None does, so `nnad,endurance` in impacts.csv declares a
+  new kind, and a `nand` change then keeps its endurance credit. A test's cell that's left blank by
+  mistake does the same, even if the kind has other rows. Neither gives a warning.
+- **Should a cell be allowed to span lines?** We allow it, as CSV does, for a team's own notes. But
+  two stray quotes, such as ditto marks in a column of notes, then make the rows between them part of
+  one cell, and a failure there is lost without a warning.
+- **Should a run that's unlikely be refused?** We accept one that starts years too early on a first
+  revision, so a mistyped year can finish a sample. We also accept a unit that's on two tests at once
+  under different revisions, and credit both.
 - **May capacities share credit once their designs differ?** We say not for a test that the
   difference affects. So a change to one capacity alone ends its sharing for those tests, in both
   directions, until the others take the same change.
@@ -42,5 +60,6 @@
   equipment fault or on an old revision. Two findings on one failure can't have the same time.
 - A fix is refused unless it affects the failed test, and the failed unit didn't have it.
 - A unit that failed can be a sample again once a change has voided the run in which it failed.
-- The testing owed is the least that would do. It assumes that units which have started, including
-  another capacity's, can go back on test as they were.
+- The testing owed is the least that would meet the target on the model's present design. It assumes
+  that units which have started can go back on test as they were, including another capacity's and
+  one that has failed a different test.

@@ -62,6 +62,10 @@ in `2026-03-01T08:00:00Z` or `2026-03-01T16:00:00+08:00`. Start from a copy of e
 | failures.csv | failure, run, time | |
 | investigations.csv | failure, time, finding, *fix* | The fix is a change in changes.csv. |
 
+Every first revision is taken to be its family's original design. If a capacity was launched with
+some changes already in it, give it a made-up first revision, and list those changes under its real
+one. Otherwise it can take credit from runs on the old design.
+
 ## The library
 Fill a `Catalog` with the plan, and a `Ledger` with the logs, and then call `assess`. Each `add_`
 method fails with a `Refusal` if its record is unclear. The library uses no files and no clock, and
@@ -106,12 +110,14 @@ fn main() {
   and its samples meet the targets for that status. A qualified model owes nothing.
 - The testing owed would meet its target, with no unit or hour to spare. It tops up the units that
   are furthest along, once each, before it asks for new ones, and its total is the sum of those
-  hours. That holds for both the full and the conditional target.
+  hours. That holds for both the full and the conditional target. It's for the model's present
+  design, so it leaves out the retest that a fix will call for.
 
 **Proved of the records** (src/catalog.stet, src/ledger.stet):
 - A record that's accepted is kept, and never replaces or removes another. One that's refused
   changes nothing.
-- A unit's runs of one test never overlap, and no two units' names look alike.
+- A unit's runs of one test never overlap, and no unit is listed under two names that look alike.
+  Which names look alike is only tested, and two different serials are always two units.
 - A run is filed under its own test, its unit's model and its revision's design. A failure has its
   run's test, unit and model.
 - A fix affects the failed test and wasn't in the unit that failed, so taking it voids that run.
@@ -124,7 +130,9 @@ and don't rule out a panic.
   that valid records are accepted, reading the files, the hours not counted and where credit came
   from, a blocker's details, the revision's name, and the order of the units to top up. The model
   also checks the rest of the report.
-- By examples: the printed and JSON reports, the command's options, and its exit codes.
+- On generated spellings: that names which look alike are refused, and that others are accepted.
+- By examples: the printed and JSON reports, the command's options and exit codes, and using the
+  library from another project.
 
 **Checked as each record is added,** and tested by examples: the other refusals in NOTES.md, such as
-an unknown name, a time in the future, or a test that's spelled two ways.
+an unknown name or a time in the future.

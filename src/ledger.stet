@@ -327,7 +327,7 @@ pub fn Ledger.add_investigation(
   @failures.get(failure_id).investigations.push(Investigation { at, finding, fix })
 }
 
-// These checks make sure that a model which takes the fix has to pass the test again.
+// These checks make sure that taking the fix voids the run that failed.
 fn Ledger.checked_fix(self, failure: Failure, id: Str) -> Change {
   fix = @catalog.changes.get(id)
   if not @catalog.impacts.affects(fix, failure.test) {
