@@ -1,37 +1,15 @@
 # Notes
 
 ## Open questions
-- **Which models rely on a test?** We take the widest reading, which is the safest: every model that
-  is required to pass a test of that name, in any family, whether or not it shares credit. To keep
-  two families apart, give their tests different names. Should a failure stop at its own family?
-- **What earns conditional approval?** The spec doesn't say. We let each requirement give a lower
-  checkpoint of samples and hours. A test with no checkpoint has to be finished.
-- **What follows a failure that is explained, and is the drive's fault?** We keep the model, or its
-  whole family, blocked until it takes the change that the investigation names as the fix.
-- **May a capacity use credit from one that has a `model_defect`?** We say yes, from the units that
-  didn't fail, since the finding clears the other models. So a model can be qualified wholly on the
-  runs of one that's blocked. Should the defect end that sharing?
 - **May a fix for a `model_defect` be retested on another capacity?** We say yes, where the test
   allows sharing. So if a sibling has already passed with that change, the model qualifies the moment
   that it takes the fix, though none of its own units has run with it. Should it need its own runs?
 - **What does a model owe while a defect blocks it?** We give what its present design lacks, which
   may be "4 h more on S2" or nothing. But the fix will void all its credit for that test, so those
   hours would be wasted. Should the report give what will be owed after the fix?
-- **What has a capacity that joins its family late got built in?** We take every first revision to
-  be the family's original design. So a new capacity can qualify on old runs that a change has voided
-  for its siblings, unless the team lists its changes as README.md says. Should a model have a date?
-- **Should a file list the kinds of change?** None does, so `nnad,endurance` in impacts.csv declares a
-  new kind, and a `nand` change then keeps its endurance credit. A test's cell that's left blank by
-  mistake does the same, even if the kind has other rows. Neither gives a warning.
 - **Should a cell be allowed to span lines?** We allow it, as CSV does, for a team's own notes. But
   two stray quotes, such as ditto marks in a column of notes, then make the rows between them part of
   one cell, and a failure there is lost without a warning.
-- **Should a run that's unlikely be refused?** We accept one that starts years too early on a first
-  revision, so a mistyped year can finish a sample. We also accept a unit that's on two tests at once
-  under different revisions, and credit both.
-- **May capacities share credit once their designs differ?** We say not for a test that the
-  difference affects. So a change to one capacity alone ends its sharing for those tests, in both
-  directions, until the others take the same change.
 
 ## Rules that must always hold
 1. A change takes away my credit for the tests that it affects, and for no others.
@@ -42,6 +20,14 @@
 6. No model is called qualified while it still owes testing.
 
 ## Other rules
+- An unexplained failure blocks every family that requires a test of that name, whether or not it
+  shares credit. To keep two families apart, give their tests different names.
+- Conditional approval is a lower checkpoint of samples and hours. A test with no checkpoint has to
+  be finished.
+- A defect blocks its model, or each model in its family, until that model takes the fix.
+- A change to one capacity ends its sharing for the tests affected, in both directions, until the
+  others take the same change.
+- First revisions are the family's original design.
 - One refused record stops the whole report. A name that isn't listed is refused.
 - A name is refused if it looks like an earlier one of its sort: if they differ only in case, in
   invisible characters, in the width of a character, or in the kind of dash or space. Letters that

@@ -66,6 +66,12 @@ Every first revision is taken to be its family's original design. If a capacity 
 some changes already in it, give it a made-up first revision, and list those changes under its real
 one. Otherwise it can take credit from runs on the old design.
 
+These slips give no warning, and can qualify a model by mistake:
+- A misspelled kind or a missing row in impacts.csv keeps credit. No file lists the kinds, so
+  `nnad,endurance` declares a new one, and a `nand` change then keeps its endurance credit.
+- A run's mistyped year or revision may be credited. A run on a first revision may start at any
+  time in the past, and a unit may be on two tests at once under different revisions.
+
 ## The library
 Fill a `Catalog` with the plan, and a `Ledger` with the logs, and then call `assess`. Each `add_`
 method fails with a `Refusal` if its record is unclear. The library uses no files and no clock, and
