@@ -1,5 +1,5 @@
 // These tests run the real main on a simulated machine, with the example's files in lab/.
-import server/scenarios { CommandResult, run_command, start_command, write_file }
+import server/scenarios { CommandResult, read_file, run_command, start_command, write_file }
 import ./helpers { example_files }
 
 fn with_tool(scene: fn()) {
@@ -65,5 +65,106 @@ test "a reader that goes away ends the tool with 141" with scenarios {
     process = start_command("lab")
     process.close_output()
     expect process.wait_for_exit(1m) == 141
+  })
+}
+
+// Replaces the rows of these files, and empties the others. The only equipment is a rack.
+fn write_lab(rows: [(Str, [Str])]) {
+  for name, text in example_files() { write_file("lab/{name}", "{text.lines()[0]}\n") }
+  write_file("lab/equipment.csv", "equipment\nrack\n")
+  for (name, lines) in rows { add_rows(name, lines) }
+}
+
+fn add_rows(name: Str, lines: [Str]) {
+  before = read_file("lab/{name}") else panic("the lab has every file")
+  write_file("lab/{name}", before + lines.join("\n") + "\n")
+}
+
+// m2 fails wear, and takes the fix on January 31. m1 has passed with that change by January 22.
+fn write_lab_with_tested_sibling(finding: Str, last_day_of_s2: Int = 22) {
+  write_lab([
+    ("models.csv", ["m1,f,1000,A", "m2,f,2000,A"]),
+    ("requirements.csv", ["f,wear,2,240,,,family"]),
+    ("impacts.csv", ["firmware,wear"]),
+    (
+      "changes.csv",
+      [
+        "ECO-1,firmware,m1,B,2026-01-11T00:00Z",
+        "ECO-1,firmware,m2,B,2026-01-31T00:00Z",
+      ],
+    ),
+    ("units.csv", ["S1,m1", "S2,m1", "L1,m2", "L2,m2"]),
+    (
+      "runs.csv",
+      [
+        "R1,L1,A,wear,rack,2026-01-01T00:00Z,2026-01-05T00:00Z",
+        "R2,L2,A,wear,rack,2026-01-01T00:00Z,2026-01-10T00:00Z",
+        "R3,S1,B,wear,rack,2026-01-12T00:00Z,2026-01-22T00:00Z",
+        "R4,S2,B,wear,rack,2026-01-12T00:00Z,2026-01-{last_day_of_s2}T00:00Z",
+      ],
+    ),
+    ("failures.csv", ["F1,R1,2026-01-05T00:00Z"]),
+    ("investigations.csv", ["F1,2026-01-10T00:00Z,{finding},ECO-1"]),
+  ])
+}
+
+test "a model can't qualify on a fix that only its sibling ran" with scenarios {
+  with_tool(() => {
+    write_lab_with_tested_sibling("model_defect")
+    expect run_command("lab --as-of 2026-02-01T00:00:00Z").stdout == """
+      As of 2026-02-01T00:00:00Z
+
+      m1, revision B: qualified
+        wear: 2 of 2 samples at 240 h
+          not counted: 312 h on designs that differ by ECO-1
+
+      m2, revision B: blocked
+        wear: 0 of 2 samples at 240 h
+          owed to qualify: 480 h
+            2 more units for 240 h
+          not counted: 312 h on designs that differ by ECO-1
+
+      """
+  })
+}
+
+test "a model that had a defect passes on its own units, which others may count" with scenarios {
+  with_tool(() => {
+    write_lab_with_tested_sibling("model_defect")
+    add_rows("runs.csv", [
+      "R5,L1,B,wear,rack,2026-02-01T00:00Z,2026-02-11T00:00Z",
+      "R6,L2,B,wear,rack,2026-02-01T00:00Z,2026-02-11T00:00Z",
+    ])
+    expect run_command("lab --as-of 2026-02-12T00:00:00Z").stdout == """
+      As of 2026-02-12T00:00:00Z
+
+      m1, revision B: qualified
+        wear: 4 of 2 samples at 240 h, counting runs of m2
+          not counted: 312 h on designs that differ by ECO-1
+
+      m2, revision B: qualified
+        wear: 2 of 2 samples at 240 h
+          not counted: 312 h on designs that differ by ECO-1
+
+      """
+  })
+}
+
+test "a later finding of another sort restores a model's sharing" with scenarios {
+  with_tool(() => {
+    write_lab_with_tested_sibling("model_defect")
+    add_rows("investigations.csv", ["F1,2026-02-01T00:00Z,family_defect,ECO-1"])
+    expect run_command("lab --as-of 2026-02-02T00:00:00Z").stdout == """
+      As of 2026-02-02T00:00:00Z
+
+      m1, revision B: qualified
+        wear: 2 of 2 samples at 240 h
+          not counted: 312 h on designs that differ by ECO-1
+
+      m2, revision B: qualified
+        wear: 2 of 2 samples at 240 h, counting runs of m1
+          not counted: 312 h on designs that differ by ECO-1
+
+      """
   })
 }
