@@ -183,10 +183,20 @@ fn draw_history(seed: u64) -> List<World> {
   snapshots
 }
 
+fn World.has_own_defect(self, model: Int, test: Int) -> Bool {
+  @breakages.any(breakage => {
+    stay = @stays[breakage.stay]
+    model_of(stay.unit) == model
+      and stay.test == test
+      and breakage.verdict().finding == :model_defect
+  })
+}
+
 fn World.may_share(self, stay: Stay, model: Int) -> Bool {
   donor = model_of(stay.unit)
   requirement = @requirement(model, stay.test) else return false
   if donor == model { return true }
+  if @has_own_defect(model, stay.test) { return false }
   family_of(donor) == family_of(model) and match requirement.sharing {
     :own => false
     :from_larger => @capacities[donor] > @capacities[model]

@@ -9,7 +9,9 @@ import ./failures { Blocker }
 import ./ledger { Batch, Ledger, Run, has_no_overlaps, runs_in, runs_never_overlap }
 import ./plan { Requirement, Target }
 import ./replay { Results }
-import ./rules { has_unexplained_failure, is_right, is_safe, meets, owes_nothing, supports }
+import ./rules {
+  has_unexplained_failure, is_right, is_safe, meets, owes_nothing, passes_on_own_units, supports,
+}
 
 pub type Status = blocked | conditionally_approved | qualified
 
@@ -40,6 +42,10 @@ pub fn assess(ledger: Ledger, as_of: Moment) -> Report {
     every test in report.tests { rules.fits_on_the_clock(test, ledger, as_of) }
   }
 
+  claim every at, report in result.models {
+    every test in report.tests { passes_on_own_units(test, products[at].model, ledger, as_of) }
+  }
+
   results = replay.replay(ledger, as_of)
   models = ledger.catalog.products.entries.values()
     .map(product => assess_model(ledger, results, product, as_of))
@@ -58,6 +64,7 @@ fn assess_model(
   claim is_right(result, product, ledger, as_of)
   claim result.status != :qualified or owes_nothing(result)
   claim every test in result.tests { rules.fits_on_the_clock(test, ledger, as_of) }
+  claim every test in result.tests { passes_on_own_units(test, product.model, ledger, as_of) }
 
   model = product.model
   tests = ledger.catalog.requirements
@@ -98,6 +105,7 @@ fn assess_test(
   claim rules.follows_from_samples(result, requirement)
   claim rules.lists_blockers(result, product.model, changes, ledger, as_of)
   claim rules.are_samples_of(result.samples, runs, ledger, as_of)
+  claim passes_on_own_units(result, product.model, ledger, as_of)
   claim rules.fits_on_the_clock(result, ledger, as_of) by {
     samples_fit(result, requirement, product, ledger, as_of)
   }

@@ -38,6 +38,26 @@ pub spec fn has_open_defect(
   }
 }
 
+// The model has failed this test, and the latest finding is that its own design was at fault.
+pub spec fn has_own_defect(ledger: Ledger, test: Str, model: Model, as_of: Moment) -> Bool {
+  any _, failure in ledger.failures.entries {
+    (failure.test, failure.model) == (test, model)
+      and failure.at <= as_of
+      and failure.conclusion(as_of).finding == :model_defect
+  }
+}
+
+// Where a model has had a defect of its own, each of its samples is one of its own units.
+pub spec fn passes_on_own_units(
+  report: TestReport,
+  model: Model,
+  ledger: Ledger,
+  as_of: Moment,
+) -> Bool {
+  not has_own_defect(ledger, report.test, model, as_of)
+    or every sample in report.samples { ledger.product_of(sample.unit)?.model == model }
+}
+
 pub spec fn supports(report: TestReport, requirement: Requirement, status: Status) -> Bool {
   is_enough = meets(report.samples, requirement.full)
     or (status != :qualified
