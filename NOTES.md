@@ -1,9 +1,6 @@
 # Notes
 
 ## Open questions
-- **May a fix for a `model_defect` be retested on another capacity?** We say yes, where the test
-  allows sharing. So if a sibling has already passed with that change, the model qualifies the moment
-  that it takes the fix, though none of its own units has run with it. Should it need its own runs?
 - **What does a model owe while a defect blocks it?** We give what its present design lacks, which
   may be "4 h more on S2" or nothing. But the fix will void all its credit for that test, so those
   hours would be wasted. Should the report give what will be owed after the fix?
@@ -18,6 +15,7 @@
 4. Hours logged during an equipment fault count for nothing.
 5. A model gets credit from another only within its family, and only where the test allows it.
 6. No model is called qualified while it still owes testing.
+7. A model with a defect of its own passes that test only on its own units.
 
 ## Other rules
 - An unexplained failure blocks every family that requires a test of that name, whether or not it

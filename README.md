@@ -45,6 +45,10 @@ unit had the same changes as the model has, of those that affect the test.
 | `model_defect` | that model, until it takes the fix | no |
 | `family_defect` | each model in the family, until it takes the fix | no |
 
+While a failure's latest finding is `model_defect`, the model that failed treats that test's sharing
+as `own`, both before and after it takes the fix. Its other tests are unaffected, and other models
+may still count its sound units.
+
 ## The files
 All ten have to be there, with these columns. Cells in *italics* may be blank. Times need a zone, as
 in `2026-03-01T08:00:00Z` or `2026-03-01T16:00:00+08:00`. Start from a copy of example/.
@@ -104,6 +108,7 @@ fn main() {
 **Proved of the report** that `assess` returns, for every ledger and moment (src/rules.stet):
 - A run counts for a model just when it's of the same test, on a unit that the model may share, and
   on a design that differs by no change that affects the test. Credit never leaves its family.
+- A model with a defect of its own has only its own units as samples in that test.
 - A run earns exactly its time up to that moment or its first failure, less its equipment's faults.
 - The samples are the units that have earned at least 0.01 h in the runs that count, once each, with
   the sum of those hours rounded down. A unit that failed in one of those runs is left out, unless

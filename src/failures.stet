@@ -82,6 +82,11 @@ pub fn Failure.blocks(self, model: Model, design: [Change], as_of: Moment) -> Bo
   }
 }
 
+// This stays true after the model has taken the fix.
+pub fn Failure.is_own_defect(self, model: Model, as_of: Moment) -> Bool {
+  model == @model and @at <= as_of and @conclusion(as_of).finding == :model_defect
+}
+
 pub fn Failure.blocker(self, as_of: Moment) -> Blocker {
   conclusion = @conclusion(as_of)
   Blocker {

@@ -93,6 +93,23 @@ fn cutoff(run: Run, failures: [Failure], as_of: Moment) -> Moment {
   end
 }
 
+// Returns the requirement as it applies to this model. A model with a defect of its own takes no
+// credit in that test, since a sibling that never had the defect can't show that it's gone.
+pub fn requirement_for(
+  requirement: Requirement,
+  model: Model,
+  ledger: Ledger,
+  as_of: Moment,
+) -> Requirement {
+  claim result
+    == Requirement { ..requirement, sharing: rules.sharing_for(requirement, model, ledger, as_of) }
+
+  has_defect = ledger.failures.entries.any(
+    (_, failure) => failure.test == requirement.test and failure.is_own_defect(model, as_of)
+  )
+  if has_defect { Requirement { ..requirement, sharing: :own } } else { requirement }
+}
+
 // Says whether these results would count for the model, if the designs agreed.
 pub fn Results.is_offered(self, requirement: Requirement, model: Model) -> Bool {
   @test == requirement.test and requirement.sharing.allows(@model, model)

@@ -112,7 +112,8 @@ fn assess_test(
 
   model = product.model
   design = product.design_at(as_of)
-  usable = replay.usable_evidence(results, ledger.catalog.impacts, requirement, model, design)
+  applied = replay.requirement_for(requirement, model, ledger, as_of)
+  usable = replay.usable_evidence(results, ledger.catalog.impacts, applied, model, design)
   prove rules.shows(usable, runs, ledger, as_of) by {
     usable_runs_count(results, ledger.batches.size, requirement, product, ledger, as_of)
   }
@@ -141,7 +142,7 @@ fn assess_test(
     conditional,
     samples,
     blockers,
-    audit: audit.explain(results, ledger.catalog.impacts, requirement, model, design),
+    audit: audit.explain(results, ledger.catalog.impacts, applied, model, design),
   }
 }
 

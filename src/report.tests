@@ -60,6 +60,17 @@ test "after a defect, a model needs the fix and a retest, which may use the unit
   expect statuses(lab, 300) == [:qualified, :blocked]
 }
 
+test "a model's own defect ends its sharing in that test alone, from the finding on" {
+  var lab = tested_lab(sample_catalog())
+  lab.add_run(run("L1", "wear", 200, 210))
+  lab.add_failure("F1", "L1 wear 200", hour(210))
+  lab.add_investigation("F1", hour(300), :model_defect)
+  lab.add_investigation("F1", hour(400), each(:external, :unexplained, :family_defect))
+  finished =
+    [299, 300, 400].map(n => assess(lab, hour(n)).models[1].tests.map(test => test.full.finished))
+  expect finished == [[2, 1], [0, 1], [2, 1]]
+}
+
 test "a model with no requirements is blocked" {
   var sample = sample_catalog()
   sample.add_model(Model { name: "new", family: "borealis", capacity_gb: 1000 }, "A")

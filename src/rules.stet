@@ -4,7 +4,7 @@ import ./catalog { Product }
 import ./credit { Evidence, UnitHours }
 import ./designs { Change }
 import ./ledger { Ledger, Run }
-import ./plan { Model, Requirement, Target }
+import ./plan { Model, Requirement, Sharing, Target }
 import ./report { ModelReport, Progress, Status, TestReport }
 
 // A model that may ship has no unexplained failure or open defect in any test that it relies on,
@@ -185,6 +185,15 @@ pub spec fn shows_run(evidence: Evidence, run: Run, ledger: Ledger, as_of: Momen
     and evidence.has_failed == has_failed(run, ledger, as_of)
 }
 
+pub spec fn sharing_for(
+  requirement: Requirement,
+  model: Model,
+  ledger: Ledger,
+  as_of: Moment,
+) -> Sharing {
+  if has_own_defect(ledger, requirement.test, model, as_of) { :own } else { requirement.sharing }
+}
+
 // The run has started, is of this test, is on a unit whose credit the model may share, and is on a
 // design that differs from the model's by no change that affects the test.
 pub spec fn counts(
@@ -197,7 +206,7 @@ pub spec fn counts(
   run.start <= as_of
     and run.test == requirement.test
     and ledger.product_of(run.unit) is some(donor)
-    and requirement.sharing.allows(donor.model, product.model)
+    and sharing_for(requirement, product.model, ledger, as_of).allows(donor.model, product.model)
     and ledger.catalog.impacts.carries(
       run.test,
       donor.changes_in(run.revision),

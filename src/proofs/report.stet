@@ -16,8 +16,10 @@ proof fn usable_runs_count(
 
   spec impacts = ledger.catalog.impacts
   spec design = product.changes_by(as_of)
+  spec sharing = rules.sharing_for(requirement, product.model, ledger, as_of)
+  spec applied = Requirement { ..requirement, sharing }
   spec usable = all_results[..count]
-    .filter(results => results.is_usable(impacts, requirement, product.model, design))
+    .filter(results => results.is_usable(impacts, applied, product.model, design))
     .flat_map(results => results.evidence)
   spec counted = ledger.batches[..count]
     .flat_map(batch => batch.runs)
@@ -28,7 +30,7 @@ proof fn usable_runs_count(
   if count > 0 {
     usable_runs_count(all_results, count - 1, requirement, product, ledger, as_of)
     runs = ledger.batches[count - 1].runs
-    is_usable = all_results[count - 1].is_usable(impacts, requirement, product.model, design)
+    is_usable = all_results[count - 1].is_usable(impacts, applied, product.model, design)
 
     // The ledger files each run under its own model and design, so a batch counts as a whole.
     prove every run in runs {
