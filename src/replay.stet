@@ -101,8 +101,7 @@ pub fn requirement_for(
   ledger: Ledger,
   as_of: Moment,
 ) -> Requirement {
-  claim result
-    == Requirement { ..requirement, sharing: rules.sharing_for(requirement, model, ledger, as_of) }
+  claim result == rules.as_applied(requirement, model, ledger, as_of)
 
   has_defect = ledger.failures.entries.any(
     (_, failure) => failure.test == requirement.test and failure.is_own_defect(model, as_of)

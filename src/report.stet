@@ -5,9 +5,10 @@ import json { Json }
 import ./audit { Audit }
 import ./catalog { Product }
 import ./credit { Evidence, Owed, UnitHours }
+import ./designs { Change }
 import ./failures { Blocker }
 import ./ledger { Batch, Ledger, Run, has_no_overlaps, runs_in, runs_never_overlap }
-import ./plan { Requirement, Target }
+import ./plan { Model, Requirement, Target }
 import ./replay { Results }
 import ./rules {
   has_unexplained_failure, is_right, is_safe, meets, owes_nothing, passes_on_own_units, supports,
@@ -94,7 +95,8 @@ fn assess_test(
   proved require replay.is_replay(results, ledger, as_of)
 
   spec changes = product.changes_by(as_of)
-  spec runs = rules.counted_runs(requirement, product, ledger, as_of)
+  spec rule = rules.as_applied(requirement, product.model, ledger, as_of)
+  spec runs = rules.counted_runs(rule, product.model, changes, ledger, as_of)
 
   claim if has_unexplained_failure(ledger, requirement.test, as_of) { result.status == :blocked }
   claim if rules.has_open_defect(ledger, requirement.test, product.model, changes, as_of) {
@@ -107,19 +109,13 @@ fn assess_test(
   claim rules.are_samples_of(result.samples, runs, ledger, as_of)
   claim passes_on_own_units(result, product.model, ledger, as_of)
   claim rules.fits_on_the_clock(result, ledger, as_of) by {
-    samples_fit(result, requirement, product, ledger, as_of)
+    samples_fit(result, rule, product.model, changes, ledger, as_of)
   }
 
   model = product.model
   design = product.design_at(as_of)
   applied = replay.requirement_for(requirement, model, ledger, as_of)
-  usable = replay.usable_evidence(results, ledger.catalog.impacts, applied, model, design)
-  prove rules.shows(usable, runs, ledger, as_of) by {
-    usable_runs_count(results, ledger.batches.size, requirement, product, ledger, as_of)
-  }
-
-  samples = credit.samples_in(usable)
-  proof samples_follow_runs(samples, usable, runs, ledger, as_of)
+  samples = samples_on(design, ledger, results, applied, model, as_of)
   full = progress(samples, requirement.full)
   conditional = requirement.conditional.map(target => progress(samples, target))
 
@@ -144,6 +140,31 @@ fn assess_test(
     blockers,
     audit: audit.explain(results, ledger.catalog.impacts, applied, model, design),
   }
+}
+
+// Returns the samples that the model has in this test, if its design is `design`.
+fn samples_on(
+  design: [Change],
+  ledger: Ledger,
+  results: [Results],
+  requirement: Requirement,
+  model: Model,
+  as_of: Moment,
+) -> List<UnitHours> {
+  proved require replay.is_replay(results, ledger, as_of)
+
+  spec runs = rules.counted_runs(requirement, model, design, ledger, as_of)
+
+  claim rules.are_samples_of(result, runs, ledger, as_of)
+
+  usable = replay.usable_evidence(results, ledger.catalog.impacts, requirement, model, design)
+  prove rules.shows(usable, runs, ledger, as_of) by {
+    usable_runs_count(results, ledger.batches.size, requirement, model, design, ledger, as_of)
+  }
+
+  samples = credit.samples_in(usable)
+  proof samples_follow_runs(samples, usable, runs, ledger, as_of)
+  samples
 }
 
 table test_status(has_blocker: Bool, meets_full: Bool, meets_conditional: Bool) -> Status {

@@ -4,7 +4,7 @@ import ./catalog { Product }
 import ./credit { Evidence, UnitHours }
 import ./designs { Change }
 import ./ledger { Ledger, Run }
-import ./plan { Model, Requirement, Sharing, Target }
+import ./plan { Model, Requirement, Target }
 import ./report { ModelReport, Progress, Status, TestReport }
 
 // A model that may ship has no unexplained failure or open defect in any test that it relies on,
@@ -78,7 +78,8 @@ pub spec fn is_right(report: ModelReport, product: Product, ledger: Ledger, as_o
   has_tests = report.tests.size > 0
   report.tests.size == required.size
     and (every at, test in report.tests {
-      runs = counted_runs(required[at], product, ledger, as_of)
+      applied = as_applied(required[at], model, ledger, as_of)
+      runs = counted_runs(applied, model, design, ledger, as_of)
       are_samples_of(test.samples, runs, ledger, as_of)
         and follows_from_samples(test, required[at])
         and lists_blockers(test, model, design, ledger, as_of)
@@ -185,42 +186,42 @@ pub spec fn shows_run(evidence: Evidence, run: Run, ledger: Ledger, as_of: Momen
     and evidence.has_failed == has_failed(run, ledger, as_of)
 }
 
-pub spec fn sharing_for(
+// A model's own defect makes that test's sharing `own`.
+pub spec fn as_applied(
   requirement: Requirement,
   model: Model,
   ledger: Ledger,
   as_of: Moment,
-) -> Sharing {
-  if has_own_defect(ledger, requirement.test, model, as_of) { :own } else { requirement.sharing }
+) -> Requirement {
+  is_alone = has_own_defect(ledger, requirement.test, model, as_of)
+  Requirement { ..requirement, sharing: if is_alone { :own } else { requirement.sharing } }
 }
 
 // The run has started, is of this test, is on a unit whose credit the model may share, and is on a
-// design that differs from the model's by no change that affects the test.
+// design that differs from `design` by no change that affects the test.
 pub spec fn counts(
   run: Run,
   requirement: Requirement,
-  product: Product,
+  model: Model,
+  design: [Change],
   ledger: Ledger,
   as_of: Moment,
 ) -> Bool {
   run.start <= as_of
     and run.test == requirement.test
     and ledger.product_of(run.unit) is some(donor)
-    and sharing_for(requirement, product.model, ledger, as_of).allows(donor.model, product.model)
-    and ledger.catalog.impacts.carries(
-      run.test,
-      donor.changes_in(run.revision),
-      product.changes_by(as_of),
-    )
+    and requirement.sharing.allows(donor.model, model)
+    and ledger.catalog.impacts.carries(run.test, donor.changes_in(run.revision), design)
 }
 
 pub spec fn counted_runs(
   requirement: Requirement,
-  product: Product,
+  model: Model,
+  design: [Change],
   ledger: Ledger,
   as_of: Moment,
 ) -> [Run] {
-  ledger.all_runs().filter(run => counts(run, requirement, product, ledger, as_of))
+  ledger.all_runs().filter(run => counts(run, requirement, model, design, ledger, as_of))
 }
 
 // Returns the whole hundredths of an hour that a unit has earned in these runs. A unit that failed

@@ -4,11 +4,12 @@ part of report
 proof fn samples_fit(
   report: TestReport,
   requirement: Requirement,
-  product: Product,
+  model: Model,
+  design: [Change],
   ledger: Ledger,
   as_of: Moment,
 ) {
-  spec runs = rules.counted_runs(requirement, product, ledger, as_of)
+  spec runs = rules.counted_runs(requirement, model, design, ledger, as_of)
 
   require report.test == requirement.test, rules.are_samples_of(report.samples, runs, ledger, as_of)
 
@@ -21,14 +22,15 @@ proof fn samples_fit(
       }
     }
   } by {
-    credit_fits(sample.unit, requirement, product, ledger, as_of, since)
+    credit_fits(sample.unit, requirement, model, design, ledger, as_of, since)
   }
 }
 
 proof fn credit_fits(
   unit: Str,
   requirement: Requirement,
-  product: Product,
+  model: Model,
+  design: [Change],
   ledger: Ledger,
   as_of: Moment,
   since: Moment,
@@ -36,7 +38,7 @@ proof fn credit_fits(
   require since <= as_of
   require rules.starts_since(unit, requirement.test, ledger, since)
 
-  spec counted = rules.counted_runs(requirement, product, ledger, as_of)
+  spec counted = rules.counted_runs(requirement, model, design, ledger, as_of)
 
   claim rules.credit_of(unit, counted, ledger, as_of) * 36_000_000
     <= as_of.micros() - since.micros()

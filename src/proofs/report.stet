@@ -7,7 +7,8 @@ proof fn usable_runs_count(
   all_results: [Results],
   count: Int,
   requirement: Requirement,
-  product: Product,
+  model: Model,
+  design: [Change],
   ledger: Ledger,
   as_of: Moment,
 ) {
@@ -15,29 +16,27 @@ proof fn usable_runs_count(
   decreases count
 
   spec impacts = ledger.catalog.impacts
-  spec design = product.changes_by(as_of)
-  spec sharing = rules.sharing_for(requirement, product.model, ledger, as_of)
-  spec applied = Requirement { ..requirement, sharing }
   spec usable = all_results[..count]
-    .filter(results => results.is_usable(impacts, applied, product.model, design))
+    .filter(results => results.is_usable(impacts, requirement, model, design))
     .flat_map(results => results.evidence)
   spec counted = ledger.batches[..count]
     .flat_map(batch => batch.runs)
-    .filter(run => rules.counts(run, requirement, product, ledger, as_of))
+    .filter(run => rules.counts(run, requirement, model, design, ledger, as_of))
 
   claim rules.shows(usable, counted, ledger, as_of)
 
   if count > 0 {
-    usable_runs_count(all_results, count - 1, requirement, product, ledger, as_of)
+    usable_runs_count(all_results, count - 1, requirement, model, design, ledger, as_of)
     runs = ledger.batches[count - 1].runs
-    is_usable = all_results[count - 1].is_usable(impacts, applied, product.model, design)
+    is_usable = all_results[count - 1].is_usable(impacts, requirement, model, design)
 
     // The ledger files each run under its own model and design, so a batch counts as a whole.
     prove every run in runs {
-      rules.counts(run, requirement, product, ledger, as_of) == (is_usable and run.start <= as_of)
+      rules.counts(run, requirement, model, design, ledger, as_of)
+        == (is_usable and run.start <= as_of)
     }
 
-    prove runs.filter(run => rules.counts(run, requirement, product, ledger, as_of))
+    prove runs.filter(run => rules.counts(run, requirement, model, design, ledger, as_of))
       == if is_usable { runs.filter(run => run.start <= as_of) } else { [] }
   }
 }
