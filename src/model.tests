@@ -54,6 +54,8 @@ data World {
   capacities: List<Int>,
   requirements: List<Requirement>,
   has_whole_hours: Bool,
+  // Units fail often, and model 0 takes few changes, so that it waits for several fixes at once.
+  is_troubled: Bool,
   now: Moment,
   taken: List<Taken> = [],
   stays: List<Stay> = [],
@@ -68,7 +70,7 @@ fn draw_requirement(family: Str, test: Int, edit rng: random.Rng) -> Requirement
   Requirement { family, test: "T{test}", full, conditional, sharing: Sharing.all[rng.below(4)] }
 }
 
-fn World.new(edit rng: random.Rng) -> World {
+fn World.new(is_troubled: Bool, edit rng: random.Rng) -> World {
   var capacities = List<Int>(), requirements = List<Requirement>()
   for _ in 0..model_count { capacities.push(1 + rng.below(3)) }
   for family in ["atlas", "borealis"] {
@@ -77,7 +79,7 @@ fn World.new(edit rng: random.Rng) -> World {
     }
   }
 
-  World { capacities, requirements, has_whole_hours: rng.below(3) == 0, now: hour(0) }
+  World { capacities, requirements, has_whole_hours: rng.below(3) == 0, is_troubled, now: hour(0) }
 }
 
 fn World.requirement(self, model: Int, test: Int) -> Requirement? {
@@ -132,6 +134,7 @@ fn World.change_design(edit self, edit rng: random.Rng) {
     revision = @revision_of(model) + 1
     for change in changes {
       if @changes_of(model).has(change) or rng.below(3) == 0 { continue }
+      if @is_troubled and model == 0 and rng.below(4) > 0 { continue }
       @taken.push(Taken { model, change, revision, at: @now })
     }
   }
@@ -167,14 +170,14 @@ fn World.step(edit self, edit rng: random.Rng) {
   for _ in 0..3 { @start_run(edit rng) }
   if rng.below(12) == 0 { @change_design(edit rng) }
   @break_and_mend_rigs(edit rng)
-  if rng.below(20) == 0 { @break_unit(edit rng) }
-  if rng.below(4) == 0 { @investigate(edit rng) }
+  if rng.below(if @is_troubled { 4 } else { 20 }) == 0 { @break_unit(edit rng) }
+  if @is_troubled or rng.below(4) == 0 { @investigate(edit rng) }
 }
 
 // Returns the world as it was after every tenth tick. The last has the whole history.
-fn draw_history(seed: u64) -> List<World> {
+fn draw_history(seed: u64, is_troubled: Bool = false) -> List<World> {
   var rng = random.new(seed)
-  var world = World(edit rng), snapshots = List<World>()
+  var world = World(is_troubled, edit rng), snapshots = List<World>()
   for tick in 1..=tick_count {
     world.step(edit rng)
     if tick % 10 == 0 { snapshots.push(world) }
@@ -314,12 +317,44 @@ fn World.audit(self, model: Int, test: Int) -> Audit {
   }
 }
 
+// Returns the defects that block the model in this test.
+fn World.defects(self, model: Int, test: Int) -> List<Blocker> {
+  @blockers(model, test).filter(blocker => blocker.finding != :unexplained)
+}
+
+fn named_fixes(defects: [Blocker]) -> List<Int> {
+  [0, 1, 2, 3].filter(change => defects.any(defect => defect.fix == "C{change}"))
+}
+
+// Returns the world a moment later, when the model has taken these changes.
+fn World.after_taking(self, model: Int, changes: [Int]) -> World {
+  var later = World { ..self, now: @now + 1us }
+  for change in changes {
+    later.taken.push(Taken { model, change, revision: @revision_of(model) + 1, at: later.now })
+  }
+
+  later
+}
+
+// Returns none if no fix is known to void this test.
+fn World.samples_after_fixes(self, model: Int, test: Int) -> List<UnitHours>? {
+  if @defects(model, test).any(defect => defect.fix is none) { return List<UnitHours>() }
+  fixes = named_fixes(@defects(model, 0) + @defects(model, 1))
+  if not fixes.any(change => affects(change, test)) { return none }
+  @after_taking(model, fixes).samples(model, test)
+}
+
 // Returns none if the model doesn't need this test.
 fn World.test_report(self, model: Int, test: Int) -> TestReport? {
   requirement = try @requirement(model, test)
   (samples, blockers) = (@samples(model, test), @blockers(model, test))
-  full = progress(samples, requirement.full)
-  conditional = requirement.conditional.map(target => progress(samples, target))
+  var full = progress(samples, requirement.full)
+  var conditional = requirement.conditional.map(target => progress(samples, target))
+  if @samples_after_fixes(model, test) is some(left) {
+    full.owed_after_fix = progress(left, full.target).owed
+    if edit conditional is some(early) { early.owed_after_fix = progress(left, early.target).owed }
+  }
+
   var status = Status.blocked
   if blockers.is_empty() and conditional?.owed.unit_hours == 0 { status = :conditionally_approved }
   if blockers.is_empty() and full.owed.unit_hours == 0 { status = :qualified }
@@ -452,11 +487,37 @@ test "replaying the logs to any moment gives what was true at that moment" (seed
   expect_history(history[history.size - 1].to_ledger(), history)
 }
 
+test "so does replaying the logs of a lab that has many defects" (seed: u64) {
+  history = draw_history(seed, is_troubled: true)
+  expect_history(history[history.size - 1].to_ledger(), history)
+}
+
 test "so does replaying them from CSV files" (seed: u64) {
   history = draw_history(seed)
   world = history[history.size - 1]
   files = world.to_sheets()
   expect_history(sheets.load(world.now, name => files[name]), history)
+}
+
+fn targets_of(model: ModelReport) -> List<Progress> {
+  model.tests.map(test => test.full) + model.tests.filter_map(test => test.conditional)
+}
+
+// This compares two of the library's own reports, and takes the fixes from the first of them.
+test "a model that takes its named fixes owes just what the report said it would" (seed: u64) {
+  for world in draw_history(seed) + draw_history(seed, is_troubled: true) {
+    for n, before in assess(world.to_ledger(), world.now).models {
+      defects = before.tests
+        .flat_map(test => test.blockers)
+        .filter(blocker => blocker.finding != :unexplained)
+      if defects.is_empty() or defects.any(defect => defect.fix is none) { continue }
+      later = world.after_taking(n, named_fixes(defects))
+      after = assess(later.to_ledger(), later.now).models[n]
+      expect targets_of(after).map(shown => shown.owed)
+        == targets_of(before).map(shown => shown.owed_after_fix else shown.owed)
+      expect targets_of(after).all(shown => shown.owed_after_fix is none)
+    }
+  }
 }
 
 // The comparison only says something about the cases that are drawn.
@@ -475,4 +536,15 @@ test "the histories have the odd cases" {
   for status in Status.all {
     expect worlds.any(world => world.model_report(0).status == status)
   }
+}
+
+test "the troubled histories have the odd retests" {
+  var worlds = List<World>()
+  for seed in 0..20 { worlds += draw_history(u64(seed), is_troubled: true) }
+
+  defects = worlds.map(world => world.defects(0, 0) + world.defects(0, 1))
+  expect defects.any(open => named_fixes(open).size > 1)
+  expect defects.any(open => named_fixes(open).size > 0 and open.any(defect => defect.fix is none))
+  expect worlds.any(world => world.samples_after_fixes(0, 0) is some(left) and left.size > 0)
+  expect worlds.any(world => world.has_own_defect(1, 0) and world.defects(1, 0).is_empty())
 }

@@ -30,7 +30,13 @@ pub data TestReport {
   audit: Audit,
 }
 
-pub data Progress { target: Target, finished: Int, owed: Owed }
+pub data Progress {
+  target: Target,
+  finished: Int,
+  owed: Owed,
+  // This is given if a defect blocks the model, and the fix will void its credit for this test.
+  owed_after_fix: Owed? = none,
+}
 
 pub fn assess(ledger: Ledger, as_of: Moment) -> Report {
   spec products = ledger.catalog.products.entries.values()
@@ -106,6 +112,7 @@ fn assess_test(
   claim result.status == :blocked or supports(result, requirement, result.status)
   claim rules.follows_from_samples(result, requirement)
   claim rules.lists_blockers(result, product.model, changes, ledger, as_of)
+  claim rules.shows_retest(result, rule, product.model, changes, ledger, as_of)
   claim rules.are_samples_of(result.samples, runs, ledger, as_of)
   claim passes_on_own_units(result, product.model, ledger, as_of)
   claim rules.fits_on_the_clock(result, ledger, as_of) by {

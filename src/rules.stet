@@ -1,7 +1,7 @@
 // What a report has to say, in terms of the ledger's records. Only claims use this, and it has to
 // stay apart from the code that it judges.
 import ./catalog { Product }
-import ./credit { Evidence, UnitHours }
+import ./credit { Evidence, Owed, UnitHours }
 import ./designs { Change }
 import ./ledger { Ledger, Run }
 import ./plan { Model, Requirement, Target }
@@ -70,8 +70,8 @@ pub spec fn meets(samples: [UnitHours], target: Target) -> Bool {
   samples.count(sample => sample.hours >= target.hours) >= target.samples
 }
 
-// The report has each test that the model's family requires, with the samples and blockers that the
-// ledger gives it. The model has the worst of their statuses.
+// The report has each test that the model's family requires, with the samples, blockers and retest
+// that the ledger gives it. The model has the worst of their statuses.
 pub spec fn is_right(report: ModelReport, product: Product, ledger: Ledger, as_of: Moment) -> Bool {
   (model, design) = (product.model, product.changes_by(as_of))
   required = ledger.catalog.requirements.filter(requirement => requirement.family == model.family)
@@ -83,6 +83,7 @@ pub spec fn is_right(report: ModelReport, product: Product, ledger: Ledger, as_o
       are_samples_of(test.samples, runs, ledger, as_of)
         and follows_from_samples(test, required[at])
         and lists_blockers(test, model, design, ledger, as_of)
+        and shows_retest(test, applied, model, design, ledger, as_of)
     })
     and (report.status == :qualified)
       == (has_tests and report.tests.all(test => test.status == :qualified))
@@ -125,15 +126,65 @@ pub spec fn follows_from_samples(report: TestReport, requirement: Requirement) -
 pub spec fn shows_progress(shown: Progress, samples: [UnitHours], target: Target) -> Bool {
   shown.target == target
     and shown.finished == samples.count(sample => sample.hours >= target.hours)
-    and shown.owed.is_enough(samples, target)
-    and shown.owed.uses_best_units(samples, target)
-    and credit.has_each_unit_once(shown.owed.top_ups)
+    and is_least(shown.owed, samples, target)
+}
+
+pub spec fn is_least(owed: Owed, samples: [UnitHours], target: Target) -> Bool {
+  owed.is_enough(samples, target)
+    and owed.uses_best_units(samples, target)
+    and credit.has_each_unit_once(owed.top_ups)
+}
+
+// A test that has a defect with no fix yet will start again with no samples. Any other that a named
+// fix affects will have the samples of the design that has every named fix.
+pub spec fn shows_retest(
+  report: TestReport,
+  requirement: Requirement,
+  model: Model,
+  design: [Change],
+  ledger: Ledger,
+  as_of: Moment,
+) -> Bool {
+  fixes = named_fixes(model, design, ledger, as_of)
+  if lacks_a_fix(requirement.test, model, design, ledger, as_of) {
+    owes_after_fix(report, [])
+  } else if fixes.any(fix => ledger.catalog.impacts.affects(fix, requirement.test)) {
+    runs = counted_runs(requirement, model, design + fixes, ledger, as_of)
+    any samples: List<UnitHours> { are_samples_of(samples, runs, ledger, as_of) and owes_after_fix(report, samples) }
+  } else {
+    has_no_retest(report)
+  }
+}
+
+pub spec fn named_fixes(model: Model, design: [Change], ledger: Ledger, as_of: Moment) -> [Change] {
+  ledger.failures.entries.values()
+    .filter(failure => failure.is_open_defect(model, design, as_of))
+    .filter_map(failure => failure.conclusion(as_of).fix)
+}
+
+pub spec fn lacks_a_fix(test: Str, model: Model, design: [Change], ledger: Ledger, as_of: Moment) -> Bool {
+  any _, failure in ledger.failures.entries {
+    failure.test == test and failure.is_open_defect(model, design, as_of) and failure.conclusion(as_of).fix is none
+  }
+}
+
+pub spec fn owes_after_fix(report: TestReport, samples: [UnitHours]) -> Bool {
+  shows_owed_after_fix(report.full, samples)
+    and if report.conditional is some(early) { shows_owed_after_fix(early, samples) }
+}
+
+pub spec fn shows_owed_after_fix(shown: Progress, samples: [UnitHours]) -> Bool {
+  shown.owed_after_fix is some(owed) and is_least(owed, samples, shown.target)
+}
+
+pub spec fn has_no_retest(report: TestReport) -> Bool {
+  report.full.owed_after_fix is none and report.conditional?.owed_after_fix is none
 }
 
 pub spec fn owes_nothing(report: ModelReport) -> Bool {
   every test in report.tests {
     owed = test.full.owed
-    owed.top_ups.size == 0 and owed.new_units == 0 and owed.unit_hours == 0
+    owed.top_ups.size == 0 and owed.new_units == 0 and owed.unit_hours == 0 and has_no_retest(test)
   }
 }
 
