@@ -1,9 +1,6 @@
 # Notes
 
 ## Open questions
-- **What does a model owe while a defect blocks it?** We give what its present design lacks, which
-  may be "4 h more on S2" or nothing. But the fix will void all its credit for that test, so those
-  hours would be wasted. Should the report give what will be owed after the fix?
 - **Should a cell be allowed to span lines?** We allow it, as CSV does, for a team's own notes. But
   two stray quotes, such as ditto marks in a column of notes, then make the rows between them part of
   one cell, and a failure there is lost without a warning.
@@ -16,6 +13,8 @@
 5. A model gets credit from another only within its family, and only where the test allows it.
 6. No model is called qualified while it still owes testing.
 7. A model with a defect of its own passes that test only on its own units.
+8. When its fixes are named, a model that takes them owes just what the report said it would owe
+   after the fix.
 
 ## Other rules
 - An unexplained failure blocks every family that requires a test of that name, whether or not it
@@ -44,6 +43,6 @@
   equipment fault or on an old revision. Two findings on one failure can't have the same time.
 - A fix is refused unless it affects the failed test, and the failed unit didn't have it.
 - A unit that failed can be a sample again once a change has voided the run in which it failed.
-- The testing owed is the least that would meet the target on the model's present design. It assumes
-  that units which have started can go back on test as they were, including another capacity's and
-  one that has failed a different test.
+- The testing owed is the least that would meet the target, on the model's present design or after
+  the fix. It assumes that units which have started can go back on test as they were, including
+  another capacity's and one that has failed a different test.

@@ -49,6 +49,18 @@ While a failure's latest finding is `model_defect`, the model that failed treats
 as `own`, both before and after it takes the fix. Its other tests are unaffected, and other models
 may still count its sound units.
 
+While defects block a model, the report gives its testing owed **after the fix**:
+- In a test where one of those defects has no fix yet, that's the whole target, on new units. The
+  fix may add other tests once it's named.
+- In any other test that one of their named fixes affects, it's what the model would owe if it took
+  all of those fixes now. A sibling that has them may lessen that, where sharing allows.
+
+In those tests, the printed lines are headed "owed for conditional approval after the fix" and "owed
+to qualify after the fix", and a target that would be met has none. In JSON and the library, `full`
+and `conditional` have `owed_after_fix` there, beside `owed` and of the same shape. Statuses,
+samples, hours not counted and `owed` always describe the present design. An unexplained failure
+isn't a defect.
+
 ## The files
 All ten have to be there, with these columns. Cells in *italics* may be blank. Times need a zone, as
 in `2026-03-01T08:00:00Z` or `2026-03-01T16:00:00+08:00`. Start from a copy of example/.
@@ -121,8 +133,10 @@ fn main() {
   and its samples meet the targets for that status. A qualified model owes nothing.
 - The testing owed would meet its target, with no unit or hour to spare. It tops up the units that
   are furthest along, once each, before it asks for new ones, and its total is the sum of those
-  hours. That holds for both the full and the conditional target. It's for the model's present
-  design, so it leaves out the retest that a fix will call for.
+  hours. That holds for both the full and the conditional target.
+- The testing owed after the fix is given in just the tests described above, and never for a
+  qualified model. It's worked out in the same way, from the samples that would count if the design
+  had every named fix, or from none where a defect has no fix yet.
 
 **Proved of the records** (src/catalog.stet, src/ledger.stet):
 - A record that's accepted is kept, and never replaces or removes another. One that's refused
@@ -141,6 +155,8 @@ and don't rule out a panic.
   that valid records are accepted, reading the files, the hours not counted and where credit came
   from, a blocker's details, the revision's name, and the order of the units to top up. The model
   also checks the rest of the report.
+- On the same histories: that once its fixes are added to the records, a model owes just what the
+  earlier report said it would.
 - On generated spellings: that names which look alike are refused, and that others are accepted.
 - By examples: the printed and JSON reports, the command's options and exit codes, and using the
   library from another project.

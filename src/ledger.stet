@@ -66,6 +66,8 @@ pub type Ledger {
       and batch.test == key.test
       and is_design_of(batch, key.revision, @catalog)
   }
+  // Only a test that the model requires is run, so each failure is in its own model's report.
+  claim every batch in @batches { @catalog.requires(batch.model.family, batch.test) }
   // An id names just one run.
   claim every id, position in @runs.entries { position.find_in(@batches)?.id == id }
   claim every b, batch in @batches {

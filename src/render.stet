@@ -42,15 +42,16 @@ fn blocker_line(blocker: Blocker) -> Text {
 }
 
 fn owed_lines(purpose: Str, progress: Progress) -> List<Text> {
-  if progress.is_met() { return [] }
-  owed = progress.owed
+  owed = progress.owed_after_fix else progress.owed
+  if owed.unit_hours == 0 { return [] }
   var jobs = owed.top_ups.map(top_up => "{number(top_up.hours)} h more on {top_up.unit}")
   if owed.new_units > 0 {
     units = owed.new_units.with_noun("more unit", "more units")
     jobs.push("{units} for {number(progress.target.hours)} h")
   }
 
-  ["owed {purpose}: {number(owed.unit_hours)} h"] + indented(jobs)
+  when = if progress.owed_after_fix is none { "" } else { " after the fix" }
+  ["owed {purpose}{when}: {number(owed.unit_hours)} h"] + indented(jobs)
 }
 
 fn loss_lines(audit: Audit) -> List<Text> {

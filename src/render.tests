@@ -30,10 +30,11 @@ test "the report says what blocks each model, what it owes and what it lost" {
     large, revision A: blocked
       wear: 0 of 2 samples at 100 h, counting runs of small
         blocked by failure F1 of S1 (small): a defect, and this model hasn't taken ECO-1
-        owed for conditional approval: 100 h
-          2 more units for 50 h
-        owed to qualify: 200 h
-          2 more units for 100 h
+        owed for conditional approval after the fix: 50 h
+          1 more unit for 50 h
+        owed to qualify after the fix: 140.5 h
+          40.5 h more on S2
+          1 more unit for 100 h
         not counted: 59.5 h on designs that differ by ECO-1
         not counted: 0.5 h during equipment faults
         not counted: 30 h on units that failed

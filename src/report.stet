@@ -7,6 +7,7 @@ import ./catalog { Product }
 import ./credit { Evidence, Owed, UnitHours }
 import ./designs { Change }
 import ./failures { Blocker }
+import ./fixes { Awaited }
 import ./ledger { Batch, Ledger, Run, has_no_overlaps, runs_in, runs_never_overlap }
 import ./plan { Model, Requirement, Target }
 import ./replay { Results }
@@ -34,7 +35,7 @@ pub data Progress {
   target: Target,
   finished: Int,
   owed: Owed,
-  // This is given if a defect blocks the model, and the fix will void its credit for this test.
+  // This is given while a defect blocks the model, if a fix is known to affect this test.
   owed_after_fix: Owed? = none,
 }
 
@@ -74,9 +75,11 @@ fn assess_model(
   claim every test in result.tests { passes_on_own_units(test, product.model, ledger, as_of) }
 
   model = product.model
+  awaited = fixes.awaited_by(model, product.design_at(as_of), ledger, as_of)
   tests = ledger.catalog.requirements
     .filter(requirement => requirement.family == model.family)
-    .map(requirement => assess_test(ledger, results, requirement, product, as_of))
+    .map(requirement => assess_test(ledger, results, requirement, product, awaited, as_of))
+  proof retests_need_a_blocker(tests, product, ledger, as_of)
   ModelReport {
     model: model.name,
     revision: product.revision_at(as_of),
@@ -96,9 +99,11 @@ fn assess_test(
   results: [Results],
   requirement: Requirement,
   product: Product,
+  awaited: Awaited,
   as_of: Moment,
 ) -> TestReport {
   proved require replay.is_replay(results, ledger, as_of)
+  proved require awaited.is_right(product.model, product.changes_by(as_of), ledger, as_of)
 
   spec changes = product.changes_by(as_of)
   spec rule = rules.as_applied(requirement, product.model, ledger, as_of)
@@ -123,8 +128,9 @@ fn assess_test(
   design = product.design_at(as_of)
   applied = replay.requirement_for(requirement, model, ledger, as_of)
   samples = samples_on(design, ledger, results, applied, model, as_of)
-  full = progress(samples, requirement.full)
-  conditional = requirement.conditional.map(target => progress(samples, target))
+  after_fix = samples_after_fix(awaited, design, ledger, results, applied, model, as_of)
+  full = progress(samples, after_fix, requirement.full)
+  conditional = requirement.conditional.map(target => progress(samples, after_fix, target))
 
   var blockers = List<Blocker>()
   for _, failure in ledger.failures.entries {
@@ -174,6 +180,48 @@ fn samples_on(
   samples
 }
 
+// Returns the samples that the model would have once it took the fixes that it's waiting for, or
+// none if they aren't known to affect this test.
+fn samples_after_fix(
+  awaited: Awaited,
+  design: [Change],
+  ledger: Ledger,
+  results: [Results],
+  requirement: Requirement,
+  model: Model,
+  as_of: Moment,
+) -> List<UnitHours>? {
+  proved require replay.is_replay(results, ledger, as_of)
+  proved require awaited.is_right(model, design, ledger, as_of)
+
+  spec named = rules.named_fixes(model, design, ledger, as_of)
+  spec runs = rules.counted_runs(requirement, model, design + named, ledger, as_of)
+
+  claim if rules.lacks_a_fix(requirement.test, model, design, ledger, as_of) {
+    result is some(left) and left.is_empty()
+  } else if named.any(fix => ledger.catalog.impacts.affects(fix, requirement.test)) {
+    result is some(left) and rules.are_samples_of(left, runs, ledger, as_of)
+  } else {
+    result is none
+  }
+
+  // Whatever the fix turns out to be, it has to affect the test that failed.
+  if awaited.tests_with_no_fix.has(requirement.test) { return List<UnitHours>() }
+  if not awaited.named.any(fix => ledger.catalog.impacts.affects(fix, requirement.test)) {
+    return none
+  }
+
+  proof only_members_matter(
+    design + awaited.named,
+    design + named,
+    requirement,
+    model,
+    ledger,
+    as_of,
+  )
+  samples_on(design + awaited.named, ledger, results, requirement, model, as_of)
+}
+
 table test_status(has_blocker: Bool, meets_full: Bool, meets_conditional: Bool) -> Status {
   true  | _     | _     => :blocked
   false | true  | _     => :qualified
@@ -181,15 +229,20 @@ table test_status(has_blocker: Bool, meets_full: Bool, meets_conditional: Bool) 
   false | false | false => :blocked
 }
 
-fn progress(samples: [UnitHours], target: Target) -> Progress {
+fn progress(samples: [UnitHours], after_fix: List<UnitHours>?, target: Target) -> Progress {
   claim result.is_met() == meets(samples, target)
   claim result.is_met() == (result.owed.top_ups.is_empty() and result.owed.new_units == 0)
   claim if credit.has_each_unit_once(samples) { rules.shows_progress(result, samples, target) }
+  claim match after_fix {
+    some(left) => not credit.has_each_unit_once(left) or rules.shows_owed_after_fix(result, left)
+    none => result.owed_after_fix is none
+  }
 
   Progress {
     target,
     finished: credit.count_finished(samples, target),
     owed: credit.owed(samples, target),
+    owed_after_fix: after_fix.map(left => credit.owed(left, target)),
   }
 }
 

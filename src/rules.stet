@@ -150,7 +150,9 @@ pub spec fn shows_retest(
     owes_after_fix(report, [])
   } else if fixes.any(fix => ledger.catalog.impacts.affects(fix, requirement.test)) {
     runs = counted_runs(requirement, model, design + fixes, ledger, as_of)
-    any samples: List<UnitHours> { are_samples_of(samples, runs, ledger, as_of) and owes_after_fix(report, samples) }
+    any samples: List<UnitHours> {
+      are_samples_of(samples, runs, ledger, as_of) and owes_after_fix(report, samples)
+    }
   } else {
     has_no_retest(report)
   }
@@ -162,9 +164,17 @@ pub spec fn named_fixes(model: Model, design: [Change], ledger: Ledger, as_of: M
     .filter_map(failure => failure.conclusion(as_of).fix)
 }
 
-pub spec fn lacks_a_fix(test: Str, model: Model, design: [Change], ledger: Ledger, as_of: Moment) -> Bool {
+pub spec fn lacks_a_fix(
+  test: Str,
+  model: Model,
+  design: [Change],
+  ledger: Ledger,
+  as_of: Moment,
+) -> Bool {
   any _, failure in ledger.failures.entries {
-    failure.test == test and failure.is_open_defect(model, design, as_of) and failure.conclusion(as_of).fix is none
+    failure.test == test
+      and failure.is_open_defect(model, design, as_of)
+      and failure.conclusion(as_of).fix is none
   }
 }
 

@@ -92,3 +92,47 @@ proof fn unit_totals_agree(
     unit_totals_agree(unit, evidence[..runs.size - 1], runs[..runs.size - 1], ledger, as_of)
   }
 }
+
+// The order of a design's changes doesn't matter, and nor does one that's listed twice.
+proof fn only_members_matter(
+  one: [Change],
+  other: [Change],
+  requirement: Requirement,
+  model: Model,
+  ledger: Ledger,
+  as_of: Moment,
+) {
+  require every change: Change { one.has(change) == other.has(change) }
+
+  claim rules.counted_runs(requirement, model, one, ledger, as_of)
+    == rules.counted_runs(requirement, model, other, ledger, as_of)
+
+  filter_same(
+    ledger.all_runs(),
+    run => rules.counts(run, requirement, model, one, ledger, as_of),
+    run => rules.counts(run, requirement, model, other, ledger, as_of),
+  )
+}
+
+// Each defect is in a test that its family requires, so it blocks one of the model's tests.
+proof fn retests_need_a_blocker(
+  tests: [TestReport],
+  product: Product,
+  ledger: Ledger,
+  as_of: Moment,
+) {
+  spec model = product.model
+  spec design = product.changes_by(as_of)
+  spec required =
+    ledger.catalog.requirements.filter(requirement => requirement.family == model.family)
+
+  require tests.size == required.size
+  require every at, test in tests {
+    test.status == :blocked
+      or not rules.has_open_defect(ledger, required[at].test, model, design, as_of)
+  }
+
+  claim tests.any(test => test.status == :blocked) or every _, failure in ledger.failures.entries {
+    not failure.is_open_defect(model, design, as_of)
+  }
+}
