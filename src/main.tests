@@ -290,3 +290,40 @@ test "--json keeps owed, and adds owed_after_fix in just the tests to repeat" wi
     expect not tests.item(2).json().contains("owed_after_fix")
   })
 }
+
+// S1 and S2 are stopped on January 3, and then both run the whole of wear.
+fn write_lab_with_restarts(requirements: [Str]) {
+  write_lab([
+    ("models.csv", ["m1,f,1000,A"]),
+    ("requirements.csv", requirements),
+    ("units.csv", ["S1,m1", "S2,m1"]),
+    (
+      "runs.csv",
+      [
+        "R1,S1,A,wear,rack,2026-01-01T00:00Z,2026-01-03T00:00Z",
+        "R2,S2,A,wear,rack,2026-01-01T00:00Z,2026-01-03T00:00Z",
+        "R3,S1,A,wear,rack,2026-01-04T00:00Z,2026-01-14T00:00Z",
+        "R4,S2,A,wear,rack,2026-01-04T00:00Z,2026-01-14T00:00Z",
+      ],
+    ),
+  ])
+}
+
+test "ditto marks are refused, since they'd swallow a failure" with scenarios {
+  with_tool(() => {
+    write_lab_with_restarts(["f,wear,2,240,,,family"])
+    write_file("lab/failures.csv", "failure,run,time,notes\n")
+    add_rows("failures.csv", [
+      "F1,R1,2026-01-03T00:00Z,dropped off the bus",
+      `F2,R2,2026-01-03T00:00Z,"`,
+      `F3,R3,2026-01-13T00:00Z,"`,
+    ])
+    add_rows("investigations.csv", [
+      "F1,2026-01-04T00:00Z,external,", "F2,2026-01-04T00:00Z,external,",
+    ])
+    expect run_command("lab --as-of 2026-01-21T00:00:00Z") == CommandResult {
+      exit_code: 1,
+      stderr: "drivequal: failures.csv: a cell can't span lines, but a quote isn't closed, on line 3\n",
+    }
+  })
+}
