@@ -1,3 +1,4 @@
+import random
 import ./helpers { example_files, hour }
 import ./report { Report, assess }
 
@@ -70,4 +71,75 @@ test "a name that only looks like an earlier one is refused" {
 test "a model's revision has one spelling" {
   expect problem_adding("changes.csv", "ECO-13,firmware,atlas-1tb,a,2026-04-01T00:00Z")
     == `changes.csv: revision "a" was spelled "A" before, on line 6`
+}
+
+const line_endings: List<Text> = ["\n", "\r\n", "\r"]
+
+const notes: List<Text> = [
+  "",
+  "",
+  "ok",
+  `"`,
+  `"`,
+  `""`,
+  `"fan, again"`,
+  `"2.5"" bay"`,
+  `"see`,
+  `above"`,
+]
+
+fn draw(choices: [Text], edit rng: random.Rng) -> Text { choices[rng.below(choices.size)] }
+
+test "every failure that's logged is read, or else the file is refused" (seed: u64) {
+  var rng = random.new(seed), files = example_files()
+  files["investigations.csv"] = "failure,time,finding,fix\n"
+  ids = List.filled_by(1 + rng.below(4), n => "F{n}")
+  for _ in 0..20 {
+    var sheet = "failure,run,time,{draw(notes, edit rng)}"
+    for id in ids {
+      sheet += draw(line_endings, edit rng)
+      sheet += "{id},R1,2026-01-15T00:00Z,{draw(notes, edit rng)}"
+    }
+
+    files["failures.csv"] = sheet
+    lab = load(hour(8000), name => files[name]) catch e {
+      expect e.file == "failures.csv"
+      continue
+    }
+
+    expect lab.failures.entries.keys() == ids
+  }
+}
+
+// Returns the cells of one of the example's files, with a column of notes and a row that's blank.
+fn cells_with_notes(file: Str) -> List<List<Text>> {
+  var rows = csv.rows(example_files()[file], ',').map(row => row + [""])
+  rows.push(List.filled(rows[0].size, ""))
+  rows
+}
+
+// The first line is empty, so the header is on line 2.
+fn joined(rows: [List<Text>]) -> Text { "\n" + rows.map(row => row.join(",")).join("\n") }
+
+test "a cell that spans lines is refused wherever it is, with its row's first line" (seed: u64) {
+  var rng = random.new(seed)
+  file = draw(example_files().keys(), edit rng)
+  var rows = cells_with_notes(file)
+  row = rng.below(rows.size)
+  edit cell = rows[row][rng.below(rows[row].size)]
+  cell = "\"{cell}{draw(line_endings, edit rng)}{draw(notes, edit rng)}\""
+  expect problem_with(file, joined(rows))
+    == "{file}: a cell can't span lines, but a quote isn't closed, on line {row + 2}"
+}
+
+test "a quoted cell on one line may hold commas and quotes" {
+  file = each(example_files().keys())
+  var rows = cells_with_notes(file)
+  for edit row in rows[..rows.size - 1] { row[row.size - 1] = `"a 2.5"" bay, and """""` }
+  expect assess_with(file, joined(rows)) == assess_with("unused", "")
+}
+
+test "a quote inside an unquoted cell gets its own advice" {
+  expect problem_adding("equipment.csv", `19" rack`)
+    .contains("an unquoted cell contains a quote, on line 5")
 }
