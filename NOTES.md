@@ -1,9 +1,7 @@
 # Notes
 
 ## Open questions
-- **Should a cell be allowed to span lines?** We allow it, as CSV does, for a team's own notes. But
-  two stray quotes, such as ditto marks in a column of notes, then make the rows between them part of
-  one cell, and a failure there is lost without a warning.
+There are none.
 
 ## Rules that must always hold
 1. A change takes away my credit for the tests that it affects, and for no others.
@@ -15,6 +13,7 @@
 7. A model with a defect of its own passes that test only on its own units.
 8. When its fixes are named, a model that takes them owes just what the report said it would owe
    after the fix.
+9. A logged failure is never silently lost in reading the files.
 
 ## Other rules
 - An unexplained failure blocks every family that requires a test of that name, whether or not it

@@ -65,6 +65,9 @@ isn't a defect.
 All ten have to be there, with these columns. Cells in *italics* may be blank. Times need a zone, as
 in `2026-03-01T08:00:00Z` or `2026-03-01T16:00:00+08:00`. Start from a copy of example/.
 
+A file may have other columns, such as notes. A quoted cell may hold commas and quotes, but a cell
+that spans lines is refused in any column, since stray quotes such as ditto marks could hide rows.
+
 | File | Columns | Notes |
 |-|-|-|
 | models.csv | model, family, capacity_gb, first_revision | |
@@ -157,6 +160,8 @@ and don't rule out a panic.
   also checks the rest of the report.
 - On the same histories: that once its fixes are added to the records, a model owes just what the
   earlier report said it would.
+- On generated files with stray quotes and line breaks: that every logged failure is read unless
+  its file is refused, and that a cell which spans lines is refused.
 - On generated spellings: that names which look alike are refused, and that others are accepted.
 - By examples: the printed and JSON reports, the command's options and exit codes, and using the
   library from another project.

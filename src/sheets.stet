@@ -99,18 +99,24 @@ fn each_row<Row: csv.Csv + Owned, E>(
   parse_rows(text, add) catch e { fail BadSheet { file, problem: "{e}" } }
 }
 
-type RowProblem = missing_column(Text) | refused(Refusal, line: Int)
+type RowProblem = missing_column(Text) | cell_spans_lines(line: Int) | refused(Refusal, line: Int)
 
 RowProblem is Shown {
   fn text(self) -> Text {
     match self {
       :missing_column(name) => "there's no column \"{name}\""
+      :cell_spans_lines(line) => "a cell can't span lines, but a quote isn't closed, on line {line}"
       :refused(refusal, line) => "{refusal}, on line {line}"
     }
   }
 }
 
 fn parse_rows<Row: csv.Csv + Owned>(text: Str, add: fn(Row) fails Refusal) {
+  // CSV lets a cell span lines, but then two stray quotes would swallow the rows between them.
+  if text.lines().find_where(ends_inside_quotes) is some(at) {
+    fail RowProblem.cell_spans_lines(line: at + 1)
+  }
+
   var reader = csv.named_reader(text, ',')
   reader.rename_columns(name => name.trim().lower_ascii())
 
@@ -124,4 +130,12 @@ fn parse_rows<Row: csv.Csv + Owned>(text: Str, add: fn(Row) fails Refusal) {
     row = reader.decode<Row>(csv.RecordOptions { trim_cells: true })
     add(row) catch refusal { fail RowProblem.refused(refusal, line: reader.line) }
   }
+}
+
+// A lone CR ends a line too. A quote that's misplaced in another way is left to the CSV reader.
+fn ends_inside_quotes(line: Str) -> Bool {
+  (start, _) = line.cut('\r')
+  if start.count("\"") % 2 == 0 { return false }
+  _ = csv.rows(start, ',') catch e { return e.kind == :unclosed_quote }
+  false
 }
