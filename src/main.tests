@@ -327,3 +327,19 @@ test "ditto marks are refused, since they'd swallow a failure" with scenarios {
     }
   })
 }
+
+test "a forgotten test in impacts.csv is refused, since it would keep credit" with scenarios {
+  with_tool(() => {
+    write_lab_with_restarts(["f,wear,2,240,,,family", "f,power,1,24,,,own"])
+    add_rows("impacts.csv", ["firmware,power", "firmware,"])
+    add_rows("changes.csv", ["ECO-1,firmware,m1,B,2026-01-16T00:00Z"])
+    add_rows("runs.csv", [
+      "R5,S1,A,power,rack,2026-01-14T00:00Z,2026-01-15T00:00Z",
+      "R6,S1,B,power,rack,2026-01-17T00:00Z,2026-01-18T00:00Z",
+    ])
+    expect run_command("lab --as-of 2026-01-21T00:00:00Z") == CommandResult {
+      exit_code: 1,
+      stderr: "drivequal: impacts.csv: kind \"firmware\" has both a blank test and a named one, on line 3\n",
+    }
+  })
+}
