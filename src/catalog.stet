@@ -98,6 +98,12 @@ pub fn Catalog.add_impact(edit self, kind: Str, test: Str?) fails Refusal {
     }
   }
 
+  // A kind with a blank row affects no test, whichever rows come before or after it.
+  claim if succeeds and test is none { @impacts.is_harmless(kind) }
+  claim every known, _ in old @impacts.tests_by_kind {
+    not (old @impacts).is_harmless(known) or @impacts.is_harmless(known)
+  }
+
   check_name(:kind, kind)
   check_spelling(:kind, kind, @impacts.tests_by_kind.keys())
   if test is some(name) and not @requirements.any(known => known.test == name) {

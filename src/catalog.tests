@@ -38,6 +38,25 @@ test "the table of impacts can't name a test that nobody requires" {
   expect not sample.impacts.tests_by_kind.has("nand")
 }
 
+fn add_impacts(rows: [(Text, Text?)]) {
+  var sample = sample_catalog()
+  for (kind, test) in rows { sample.add_impact(kind, test) }
+}
+
+test "impacts are accepted just when no kind has both a blank row and a row with a test" {
+  choices: List<(Text, Text?)> = [
+    ("nand", none),
+    ("nand", "wear"),
+    ("nand", "shock"),
+    ("glue", none),
+    ("glue", "wear"),
+  ]
+  rows = [each(choices), each(choices), each(choices)]
+  is_mixed =
+    rows.any(blank => blank.1 is none and rows.any(row => row.0 == blank.0 and row.1 is not none))
+  if is_mixed { expect add_impacts(rows) fails Refusal } else { expect add_impacts(rows) succeeds }
+}
+
 // Otherwise a change or a failure would silently miss the rows that have the other spelling.
 test "a family, a test or a kind of change has one spelling" {
   var sample = sample_catalog()

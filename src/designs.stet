@@ -13,6 +13,10 @@ pub spec fn Impacts.lists(self, kind: Str, test: Str) -> Bool {
   @tests_by_kind.has(kind) and @tests_by_kind[kind].has(test)
 }
 
+pub spec fn Impacts.is_harmless(self, kind: Str) -> Bool {
+  @tests_by_kind.has(kind) and @tests_by_kind[kind].is_empty()
+}
+
 pub fn Impacts.affects(self, change: Change, test: Str) -> Bool {
   // A kind that the table doesn't have is never taken to be harmless.
   claim result == (not @tests_by_kind.has(change.kind) or @tests_by_kind[change.kind].has(test))
