@@ -72,7 +72,7 @@ that spans lines is refused in any column, since stray quotes such as ditto mark
 |-|-|-|
 | models.csv | model, family, capacity_gb, first_revision | |
 | requirements.csv | family, test, samples, hours, *conditional_samples*, *conditional_hours*, sharing | Hours are for each sample. Sharing is `own`, `from_larger`, `from_smaller` or `family`. |
-| impacts.csv | kind, *test* | A row for each test that a kind of change invalidates. A harmless kind has a blank. |
+| impacts.csv | kind, *test* | A row for each test that a kind of change invalidates. A harmless kind has a blank. A kind that has both is refused. |
 | changes.csv | change, kind, model, revision, time | A row for each model that takes the change, with the revision that results. |
 | units.csv | unit, model | |
 | equipment.csv | equipment | |
@@ -148,6 +148,7 @@ fn main() {
   Which names look alike is only tested, and two different serials are always two units.
 - A run is filed under its own test, its unit's model and its revision's design. A failure has its
   run's test, unit and model.
+- A kind of change that has a blank row in the table of impacts has no row with a test.
 - A fix affects the failed test and wasn't in the unit that failed, so taking it voids that run.
 
 The proofs start at the `add_` methods and stop at the `Report`. They cover the calls that return,

@@ -83,7 +83,8 @@ pub fn Catalog.add_requirement(edit self, requirement: Requirement) fails Refusa
   @requirements.push(requirement)
 }
 
-// Adds a row to the table of what invalidates what. With no test, it only declares the kind.
+// Adds a row to the table of what invalidates what. With no test, it says that the kind is
+// harmless.
 pub fn Catalog.add_impact(edit self, kind: Str, test: Str?) fails Refusal {
   // The row is added, and nothing else in the table changes.
   claim if succeeds { @impacts.tests_by_kind.has(kind) }
@@ -108,6 +109,11 @@ pub fn Catalog.add_impact(edit self, kind: Str, test: Str?) fails Refusal {
   check_spelling(:kind, kind, @impacts.tests_by_kind.keys())
   if test is some(name) and not @requirements.any(known => known.test == name) {
     fail Refusal.unknown(:test, name)
+  }
+
+  // Beside a row that has a test, a blank may be a test that was forgotten.
+  if @impacts.tests_by_kind.get(kind) is some(listed) and listed.is_empty() != (test is none) {
+    fail Refusal.harmless_kind_has_test(kind)
   }
 
   edit tests = @impacts.tests_by_kind.get_or_insert(kind, Set())

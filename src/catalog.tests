@@ -54,7 +54,11 @@ test "impacts are accepted just when no kind has both a blank row and a row with
   rows = [each(choices), each(choices), each(choices)]
   is_mixed =
     rows.any(blank => blank.1 is none and rows.any(row => row.0 == blank.0 and row.1 is not none))
-  if is_mixed { expect add_impacts(rows) fails Refusal } else { expect add_impacts(rows) succeeds }
+  if is_mixed {
+    expect add_impacts(rows) fails :harmless_kind_has_test(_)
+  } else {
+    expect add_impacts(rows) succeeds
+  }
 }
 
 // Otherwise a change or a failure would silently miss the rows that have the other spelling.

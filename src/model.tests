@@ -383,7 +383,7 @@ fn World.to_catalog(self) -> Catalog {
 
   for requirement in @requirements { built.add_requirement(requirement) }
   for change in 0..4 {
-    built.add_impact("K{change}", none)
+    if @affected_tests(change).is_empty() { built.add_impact("K{change}", none) }
     for test in @affected_tests(change) { built.add_impact("K{change}", "T{test}") }
   }
 
@@ -441,7 +441,7 @@ fn World.to_sheets(self) -> Map<Text, Text> {
   }
 
   for change in 0..4 {
-    files["impacts.csv"] += "K{change},\n"
+    if @affected_tests(change).is_empty() { files["impacts.csv"] += "K{change},\n" }
     for test in @affected_tests(change) { files["impacts.csv"] += "K{change},T{test}\n" }
   }
 

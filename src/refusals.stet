@@ -22,6 +22,7 @@ pub type Refusal =
   | bad_target
   | target_too_large
   | checkpoint_above_target
+  | harmless_kind_has_test(Text)
   | change_has_two_kinds(Text)
   | revision_has_two_times(Text)
   | revisions_tie(Text, Text)
@@ -49,6 +50,7 @@ Refusal is Shown {
       :bad_target => "a target needs both samples and hours, each above 0"
       :target_too_large => "samples times hours is too large to count"
       :checkpoint_above_target => "the conditional target asks for more than the full one"
+      :harmless_kind_has_test(kind) => "kind \"{kind}\" has both a blank test and a named one"
       :change_has_two_kinds(change) => "change \"{change}\" already has another kind"
       :revision_has_two_times(name) => "revision \"{name}\" already has another time"
       :revisions_tie(one, other) => "revisions \"{one}\" and \"{other}\" have the same time"
