@@ -38,6 +38,18 @@ expect_lines 19 ': conditionally approved$'
 expect_lines 1 'owed to qualify: 480,000 h$'
 expect_lines 199 'owed to qualify: 4,000 h$'
 
+# 2,000 failures in T0 are one family defect. Only M0 has the fix, and it hasn't been retested.
+awk 'BEGIN {
+  for (unit = 0; unit < 2000; unit++) {
+    printf "F%d,R%d,2026-01-20T00:00Z\n", unit, unit * 100 + 1 >> "lab/failures.csv"
+    printf "F%d,2026-01-21T00:00Z,family_defect,ECO-1\n", unit >> "lab/investigations.csv"
+  }
+}'
+"$PROGRAM" lab > out
+expect_lines 20 ': blocked$'
+expect_lines 19 'owed to qualify after the fix: 480,000 h$'
+expect_lines 180 'owed to qualify: 4,000 h$'
+
 # A report that couldn't be written is an error, so that nobody acts on part of one.
 code=0
 "$PROGRAM" lab > /dev/full 2> out || code=$?
