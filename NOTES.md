@@ -1,7 +1,10 @@
 # Notes
 
 ## Open questions
-There are none.
+- **Should a team's own columns be checked for a row that lost its line break?** We don't read them.
+  If the only row of failures.csv is joined to a header that ends in such a column, as in
+  `failure,run,time,notesF1,R1,…`, its cells pass for more column names, and no failure is logged.
+  Refusing a column whose name is a time would catch that, but could refuse a valid file.
 
 ## Rules that must always hold
 1. A change takes away my credit for the tests that it affects, and for no others.
