@@ -1,10 +1,7 @@
 # Notes
 
 ## Open questions
-- **Should a team's own columns be checked for a row that lost its line break?** We don't read them.
-  If the only row of failures.csv is joined to a header that ends in such a column, as in
-  `failure,run,time,notesF1,R1,…`, its cells pass for more column names, and no failure is logged.
-  Refusing a column whose name is a time would catch that, but could refuse a valid file.
+None.
 
 ## Rules that must always hold
 1. A change takes away my credit for the tests that it affects, and for no others.
@@ -16,7 +13,12 @@
 7. A model with a defect of its own passes that test only on its own units.
 8. When its fixes are named, a model that takes them owes just what the report said it would owe
    after the fix.
-9. A logged failure is never silently lost in reading the files.
+9. A logged failure is never silently lost in reading the files. For a row that's joined to its
+   header, the owner has chosen the check below, and README.md gives what it can miss.
+10. If we take the named fixes and run the plan without failure or fault, no model owes testing
+    toward that target, except in a test where it awaited an unnamed fix.
+11. A plan never asks for more hours than the report's models owe between them, after any fixes.
+12. A retired unit is never asked for more testing, and retiring one never changes a status.
 
 ## Other rules
 - An unexplained failure blocks every family that requires a test of that name, whether or not it
@@ -46,5 +48,15 @@
 - A fix is refused unless it affects the failed test, and the failed unit didn't have it.
 - A unit that failed can be a sample again once a change has voided the run in which it failed.
 - The testing owed is the least that would meet the target, on the model's present design or after
-  the fix. It assumes that units which have started can go back on test as they were, including
-  another capacity's and one that has failed a different test.
+  the fix. It assumes that units which have started can go back on test as they were, unless they're
+  retired. That includes another capacity's, and one that has failed a different test.
+- A header in which a column's name is a valid time is refused, in any file. The name is read as a
+  cell would be, so spaces around it don't matter.
+- A unit is retired from the very moment of its retirement, and a run may end at that moment. A
+  report or a plan as of an earlier time may still top it up.
+- A retirements.csv that's there is checked like any other file, so one with no header is refused.
+- A top-up's revision is the latest in its model's history on which the unit has a run that counts,
+  even if that run earned nothing, or the unit was later reflashed to an older one.
+- A model that has taken the fix for its own `model_defect` still goes first in that test's plan.
+- A job's fixes are in order of their names' characters, so ECO-10 comes before ECO-9.
+- A plan whose total is too large to count (over 92 quadrillion hours) is refused, with exit code 1.
