@@ -67,6 +67,8 @@ in `2026-03-01T08:00:00Z` or `2026-03-01T16:00:00+08:00`. Start from a copy of e
 
 A file may have other columns, such as notes. A quoted cell may hold commas and quotes, but a cell
 that spans lines is refused in any column, since stray quotes such as ditto marks could hide rows.
+So is a column whose name is a valid time, since that's what a row looks like when it has lost its
+line break and joined the header.
 
 | File | Columns | Notes |
 |-|-|-|
@@ -90,6 +92,11 @@ These slips give no warning, and can qualify a model by mistake:
   `nnad,endurance` declares a new one, and a `nand` change then keeps its endurance credit.
 - A run's mistyped year or revision may be credited. A run on a first revision may start at any
   time in the past, and a unit may be on two tests at once under different revisions.
+- A file's only row is lost if it's joined to a header that ends in a column of your own, and none
+  of its cells is then a valid time. That happens in a file that has no times, such as impacts.csv,
+  if the time is mistyped, or if the row's only time is its first cell, as in
+  `time,failure,run,notes2026-01-06T00:00:00Z,F1,R1,…`. In a file with more rows, the others are
+  then too short, and are refused.
 
 ## The library
 Fill a `Catalog` with the plan, and a `Ledger` with the logs, and then call `assess`. Each `add_`

@@ -343,3 +343,14 @@ test "a forgotten test in impacts.csv is refused, since it would keep credit" wi
     }
   })
 }
+
+test "a failure that's joined to its header is refused, and not lost" with scenarios {
+  with_tool(() => {
+    write_lab_with_restarts(["f,wear,1,240,,,own"])
+    write_file("lab/failures.csv", "failure,run,time,notesF1,R1,2026-01-06T00:00:00Z,ran hot")
+    expect run_command("lab --as-of 2026-01-31T00:00:00Z") == CommandResult {
+      exit_code: 1,
+      stderr: "drivequal: failures.csv: a column is named \"2026-01-06T00:00:00Z\", so a row may have joined the header\n",
+    }
+  })
+}

@@ -99,12 +99,17 @@ fn each_row<Row: csv.Csv + Owned, E>(
   parse_rows(text, add) catch e { fail BadSheet { file, problem: "{e}" } }
 }
 
-type RowProblem = missing_column(Text) | cell_spans_lines(line: Int) | refused(Refusal, line: Int)
+type RowProblem =
+  | missing_column(Text)
+  | time_in_header(Text)
+  | cell_spans_lines(line: Int)
+  | refused(Refusal, line: Int)
 
 RowProblem is Shown {
   fn text(self) -> Text {
     match self {
       :missing_column(name) => "there's no column \"{name}\""
+      :time_in_header(name) => "a column is named \"{name}\", so a row may have joined the header"
       :cell_spans_lines(line) => "a cell can't span lines, but a quote isn't closed, on line {line}"
       :refused(refusal, line) => "{refusal}, on line {line}"
     }
@@ -118,6 +123,9 @@ fn parse_rows<Row: csv.Csv + Owned>(text: Str, add: fn(Row) fails Refusal) {
   }
 
   var reader = csv.named_reader(text, ',')
+
+  // A row that has lost its line break would otherwise pass for more of the team's own columns.
+  if reader.names.first_where(is_time) is some(name) { fail RowProblem.time_in_header(name.trim()) }
   reader.rename_columns(name => name.trim().lower_ascii())
 
   // This is checked even with no rows, so that a failed export isn't read as "no failures".
@@ -138,4 +146,18 @@ fn ends_inside_quotes(line: Str) -> Bool {
   if start.count("\"") % 2 == 0 { return false }
   _ = csv.rows(start, ',') catch e { return e.kind == :unclosed_quote }
   false
+}
+
+data TimeRow is csv.Csv { time: Moment }
+
+// This reads the text as a cell, since a cell may spell a time in more ways than `time.parse`
+// knows.
+fn is_time(cell: Text) -> Bool {
+  var sheet = "time\n"
+  csv.add_exact_row(edit sheet, [cell], ',')
+  rows = csv.decode<TimeRow>(sheet, ',', csv.RecordOptions { trim_cells: true }) catch _ {
+    return false
+  }
+
+  not rows.is_empty()
 }

@@ -143,3 +143,24 @@ test "a quote inside an unquoted cell gets its own advice" {
   expect problem_adding("equipment.csv", `19" rack`)
     .contains("an unquoted cell contains a quote, on line 5")
 }
+
+fn problem_with_column(file: Str, name: Str) -> Text {
+  var rows = cells_with_notes(file)
+  rows[0][rows[0].size - 1] = name
+  problem_with(file, joined(rows))
+}
+
+test "a column that's named with a time is refused in any file" {
+  file = each(example_files().keys())
+  expect problem_with_column(file, " 2026-01-06T00:00:00Z ")
+    == "{file}: a column is named \"2026-01-06T00:00:00Z\", so a row may have joined the header"
+}
+
+test "a column's name is refused just when a cell would take it for a time" {
+  day = each("2026-01-15", "2026-02-30", "due 2026-01-15")
+  clock = each("", "T08:00", "t08:00:00", " 08:00:00.5", "T08")
+  zone = each("", "Z", "z", "+08:00", "+0800", " UTC")
+  spelling = "{day}{clock}{zone}"
+  is_time = problem_adding("failures.csv", "F3,R1,{spelling}") == "accepted"
+  expect (problem_with_column("failures.csv", spelling) != "accepted") == is_time
+}
