@@ -62,7 +62,7 @@ samples, hours not counted and `owed` always describe the present design. An une
 isn't a defect.
 
 ## The files
-All ten have to be there, with these columns. Cells in *italics* may be blank. Times need a zone, as
+All but retirements.csv have to be there, with these columns. Cells in *italics* may be blank. Times need a zone, as
 in `2026-03-01T08:00:00Z` or `2026-03-01T16:00:00+08:00`. Start from a copy of example/.
 
 A file may have other columns, such as notes. A quoted cell may hold commas and quotes, but a cell
@@ -82,6 +82,7 @@ line break and joined the header.
 | faults.csv | equipment, start, *end* | A fault with no end is still going on. |
 | failures.csv | failure, run, time | |
 | investigations.csv | failure, time, finding, *fix* | The fix is a change in changes.csv. |
+| retirements.csv | unit, time | A unit is retired once, and none of its runs may end after that. A failure may still be logged later. |
 
 Every first revision is taken to be its family's original design. If a capacity was launched with
 some changes already in it, give it a made-up first revision, and list those changes under its real

@@ -20,6 +20,7 @@ test "a caller can add every sort of record, and read the report" {
   lab.add_fault("rack", Outage { start: hour(10), end: hour(12) })
   lab.add_failure("F1", "R1", hour(50))
   lab.add_investigation("F1", hour(55), :model_defect, "ECO-1")
+  lab.add_retirement("S1", hour(55))
   expect lab.add_unit("S2", "large") fails :unknown(:model, "large")
 
   before = drivequal.assess(lab, hour(59)).models[0].tests[0]

@@ -23,7 +23,7 @@ pub type Catalog {
   internal readonly requirements: List<Requirement> = [],
   internal readonly impacts: Impacts = Impacts {},
   internal readonly changes: Register<Change>,
-  now: Moment,
+  internal readonly now: Moment,
 }
   claim every name, product in @products.entries {
     product.model.name == name and product.has_clear_history()

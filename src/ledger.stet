@@ -34,6 +34,7 @@ pub type Ledger {
   internal readonly batches: List<Batch> = [],
   internal readonly equipment: Register<Downtime>,
   internal readonly failures: Register<Failure>,
+  internal readonly retirements: Map<Text, Moment> = Map(),  // This is keyed by unit.
   unit_models: Register<Text>,
   runs: Register<RunPosition>,
   batch_positions: Map<BatchKey, Int> = Map(),
@@ -68,6 +69,13 @@ pub type Ledger {
   }
   // Only a test that the model requires is run, so each failure is in its own model's report.
   claim every batch in @batches { @catalog.requires(batch.model.family, batch.test) }
+  // Only a listed unit is retired, and none of its runs ends after that.
+  claim every unit, _ in @retirements { @unit_models.entries.has(unit) }
+  claim every batch in @batches {
+    every run in batch.runs {
+      if @retirements.get(run.unit) is some(at) { run.end <= at }
+    }
+  }
   // An id names just one run.
   claim every id, position in @runs.entries { position.find_in(@batches)?.id == id }
   claim every b, batch in @batches {
@@ -102,6 +110,7 @@ pub type Ledger {
   claim every method except [add_equipment, add_fault] { identical(@equipment, old @equipment) }
   claim every method except [add_run] { @batches == old @batches }
   claim every method except [add_failure, add_investigation] { identical(@failures, old @failures) }
+  claim every method except [add_retirement] { identical(@retirements, old @retirements) }
 
 internal spec fn Ledger.all_runs(self) -> [Run] { runs_in(@batches) }
 pub spec fn runs_in(batches: [Batch]) -> [Run] { batches.flat_map(batch => batch.runs) }
@@ -218,6 +227,10 @@ pub fn Ledger.add_run(edit self, take run: Run) fails Refusal {
     fail Refusal.run_before_revision(run.revision)
   }
 
+  if @retirements.get(run.unit) is some(at) and run.end > at {
+    fail Refusal.run_after_retirement(run: run.id, unit: run.unit)
+  }
+
   slot = @free_slot(run)
   key = BatchKey { model: product.model.name, revision: run.revision, test: run.test }
   position = match @batch_positions.get(key) {
@@ -278,6 +291,29 @@ fn Ledger.free_slot(self, run: Run) -> Int {
 
 fn Ledger.run_at(self, position: RunPosition) -> read Run {
   @batches[position.batch].runs[position.run]
+}
+
+// From `at` on, the unit keeps its hours, but is never asked for more.
+pub fn Ledger.add_retirement(edit self, unit: Str, at: Moment) fails Refusal {
+  // Only this unit is retired, and no retirement is moved or lost.
+  claim if succeeds {
+    not (old @retirements).has(unit) and @retirements.get(unit) == at
+  }
+
+  claim every other: Text {
+    other == unit or @retirements.get(other) == (old @retirements).get(other)
+  }
+
+  _ = @unit_models.get(unit)
+  if @retirements.has(unit) { fail Refusal.retired_twice(unit) }
+  if at > @catalog.now { fail Refusal.retired_in_the_future(unit) }
+  for requirement in @catalog.requirements {
+    last = @schedules.get((unit, requirement.test))?.last() else continue
+    run = @run_at(last)
+    if run.end > at { fail Refusal.run_after_retirement(run: run.id, unit: unit) }
+  }
+
+  @retirements[unit] = at
 }
 
 // A failure may be later than the end of its run, since some only show at a readout.

@@ -94,3 +94,33 @@ test "a fix has to be new to the failed unit, and has to force a retest" {
   expect lab.add_investigation("F1", at, :model_defect, "ECO-1") fails :fix_was_in_failed_unit(_)
   expect lab.add_investigation("F1", at, :model_defect, "ECO-2") fails :fix_needs_no_retest(_, _)
 }
+
+test "a listed unit is retired once, and not in the future" {
+  var lab = new_lab()
+  expect lab.add_retirement(each("S9", "s1"), hour(10)) fails :unknown(:unit, _)
+  expect lab.add_retirement("S1", hour(1001)) fails :retired_in_the_future("S1")
+  lab.add_retirement("S1", hour(1000))
+  expect lab.add_retirement("S1", hour(each(10, 1000))) fails :retired_twice("S1")
+}
+
+test "a run may end at its unit's retirement but no later, whichever is added first" {
+  late = run("S1", each("wear", "shock"), 20, 30)
+  var lab = new_lab()
+  lab.add_run(late)
+  lab.add_run(run("S1", "wear", 0, 10))
+  expect lab.add_retirement("S1", hour(30) - 1us) fails :run_after_retirement(_, "S1")
+  expect lab.add_retirement("S1", hour(30)) succeeds
+
+  lab = new_lab()
+  lab.add_retirement("S1", hour(30))
+  expect lab.add_run(Run { ..late, end: hour(30) + 1us }) fails :run_after_retirement(_, "S1")
+  expect lab.add_run(late) succeeds
+  expect lab.add_run(run("S2", "wear", 20, 40)) succeeds
+}
+
+test "a failure may be logged after its unit is retired" {
+  var lab = new_lab()
+  lab.add_run(run("S1", "wear", 0, 10))
+  lab.add_retirement("S1", hour(10))
+  expect lab.add_failure("F1", "S1 wear 0", hour(50)) succeeds
+}

@@ -25,7 +25,11 @@ fn main() -> u8 {
   options = cli.read<Options>("drivequal") catch e { return cli.report(e) }
   now = Clock.now()
   folder = options.folder.path()
-  lab = sheets.load(now, name => io.read_text("{folder}/{name}")) catch e {
+  lab = sheets.load(
+    now,
+    name => io.read_text("{folder}/{name}"),
+    name => io.exists("{folder}/{name}"),
+  ) catch e {
     return match e {
       sheets.BadSheet(problem) => report_error(1, "{problem}")
       io.Error(problem) => report_error(2, "{problem}")

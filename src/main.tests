@@ -354,3 +354,48 @@ test "a failure that's joined to its header is refused, and not lost" with scena
     }
   })
 }
+
+test "retirements.csv may be missing, but not empty" with scenarios {
+  with_tool(() => {
+    for name, text in example_files() {
+      if name != "retirements.csv" { write_file("older/{name}", text) }
+    }
+
+    as_of = "--as-of 2026-05-01T00:00:00Z"
+    expect run_command("older {as_of}") == run_command("lab {as_of}")
+    write_file("older/retirements.csv", "")
+    expect run_command("older") == CommandResult {
+      exit_code: 1,
+      stderr: "drivequal: retirements.csv: there's no column \"unit\"\n",
+    }
+  })
+}
+
+// Each unit has had one run of wear, for 240, 216, 48 and 96 hours.
+fn write_lab_with_retirements(retirements: [Str]) {
+  write_lab([
+    ("models.csv", ["m1,f,1000,A"]),
+    ("requirements.csv", ["f,wear,4,240,2,120,own"]),
+    ("units.csv", ["S1,m1", "S2,m1", "S3,m1", "S4,m1"]),
+    (
+      "runs.csv",
+      [
+        "R1,S1,A,wear,rack,2026-01-01T00:00Z,2026-01-11T00:00Z",
+        "R2,S2,A,wear,rack,2026-01-01T00:00Z,2026-01-10T00:00Z",
+        "R3,S3,A,wear,rack,2026-01-01T00:00Z,2026-01-03T00:00Z",
+        "R4,S4,A,wear,rack,2026-01-01T00:00Z,2026-01-05T00:00Z",
+      ],
+    ),
+    ("retirements.csv", retirements),
+  ])
+}
+
+test "a run that ends after its unit's retirement is refused" with scenarios {
+  with_tool(() => {
+    write_lab_with_retirements(["S2,2026-01-09T00:00:00Z"])
+    expect run_command("lab --as-of 2026-01-31T00:00:00Z") == CommandResult {
+      exit_code: 1,
+      stderr: "drivequal: retirements.csv: run \"R2\" ends after unit \"S2\" is retired, on line 2\n",
+    }
+  })
+}

@@ -496,7 +496,7 @@ test "so does replaying them from CSV files" (seed: u64) {
   history = draw_history(seed)
   world = history[history.size - 1]
   files = world.to_sheets()
-  expect_history(sheets.load(world.now, name => files[name]), history)
+  expect_history(sheets.load(world.now, name => files[name], name => files.has(name)), history)
 }
 
 fn targets_of(model: ModelReport) -> List<Progress> {

@@ -36,6 +36,9 @@ pub type Refusal =
   | findings_tie
   | fix_needs_no_retest(fix: Text, test: Text)
   | fix_was_in_failed_unit(Text)
+  | retired_twice(Text)
+  | retired_in_the_future(Text)
+  | run_after_retirement(run: Text, unit: Text)
 
 Refusal is Shown {
   fn text(self) -> Text {
@@ -67,6 +70,9 @@ Refusal is Shown {
         "\"{fix}\" can't be the fix, since it doesn't affect test \"{test}\""
       :fix_was_in_failed_unit(fix) =>
         "\"{fix}\" can't be the fix, since the unit that failed had it"
+      :retired_twice(unit) => "unit \"{unit}\" is already retired"
+      :retired_in_the_future(unit) => "the retirement of unit \"{unit}\" is in the future"
+      :run_after_retirement(run, unit) => "run \"{run}\" ends after unit \"{unit}\" is retired"
     }
   }
 }

@@ -21,6 +21,7 @@ data UnitRow is csv.Csv { unit: Text, model: Text }
 data EquipmentRow is csv.Csv { equipment: Text }
 data FaultRow is csv.Csv { equipment: Text, start: Moment, end: Moment? }
 data FailureRow is csv.Csv { failure: Text, run: Text, time: Moment }
+data RetirementRow is csv.Csv { unit: Text, time: Moment }
 data InvestigationRow is csv.Csv { failure: Text, time: Moment, finding: Finding, fix: Text? }
 
 data RequirementRow is csv.Csv {
@@ -33,8 +34,13 @@ data RequirementRow is csv.Csv {
   sharing: Sharing,
 }
 
-// `read_file` is given a name such as "runs.csv", and returns that file's text.
-pub fn load<E>(now: Moment, read_file: fn(Str) -> Text fails E) -> Ledger {
+// `read_file` is given a name such as "runs.csv", and returns that file's text. `has_file` is
+// asked first if the file is optional.
+pub fn load<E>(
+  now: Moment,
+  read_file: fn(Str) -> Text fails E,
+  has_file: fn(Str) -> Bool fails E,
+) -> Ledger {
   var lab = Ledger(load_catalog(now, read_file))
   each_row("units.csv", read_file, (row: UnitRow) => lab.add_unit(row.unit, row.model))
   each_row("equipment.csv", read_file, (row: EquipmentRow) => lab.add_equipment(row.equipment))
@@ -50,6 +56,12 @@ pub fn load<E>(now: Moment, read_file: fn(Str) -> Text fails E) -> Ledger {
   each_row("investigations.csv", read_file, (row: InvestigationRow) => {
     lab.add_investigation(row.failure, row.time, row.finding, row.fix)
   })
+
+  if has_file("retirements.csv") {
+    each_row("retirements.csv", read_file, (row: RetirementRow) => {
+      lab.add_retirement(row.unit, row.time)
+    })
+  }
 
   lab
 }

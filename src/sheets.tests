@@ -6,7 +6,7 @@ import ./report { Report, assess }
 fn assess_with(file: Str, text: Str) -> Report {
   var files = example_files()
   files[file] = text
-  assess(load(hour(8000), name => files[name]), hour(8000))
+  assess(load(hour(8000), name => files[name], name => files.has(name)), hour(8000))
 }
 
 fn problem_with(file: Str, text: Str) -> Text {
@@ -102,7 +102,7 @@ test "every failure that's logged is read, or else the file is refused" (seed: u
     }
 
     files["failures.csv"] = sheet
-    lab = load(hour(8000), name => files[name]) catch e {
+    lab = load(hour(8000), name => files[name], name => files.has(name)) catch e {
       expect e.file == "failures.csv"
       continue
     }
@@ -163,4 +163,15 @@ test "a column's name is refused just when a cell would take it for a time" {
   spelling = "{day}{clock}{zone}"
   is_time = problem_adding("failures.csv", "F3,R1,{spelling}") == "accepted"
   expect (problem_with_column("failures.csv", spelling) != "accepted") == is_time
+}
+
+test "a retirement that's refused names its unit" {
+  expect problem_adding("retirements.csv", "A9-001,2026-05-01T00:00Z")
+    == `retirements.csv: unknown unit "A9-001", on line 3`
+  expect problem_adding("retirements.csv", "B5-003,2026-05-01T00:00Z")
+    == `retirements.csv: unit "B5-003" is already retired, on line 3`
+  expect problem_adding("retirements.csv", "A1-001,2062-05-01T00:00Z")
+    == `retirements.csv: the retirement of unit "A1-001" is in the future, on line 3`
+  expect problem_adding("retirements.csv", "A1-001,2026-02-01T00:00Z")
+    == `retirements.csv: run "R1" ends after unit "A1-001" is retired, on line 3`
 }
