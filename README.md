@@ -61,6 +61,9 @@ and `conditional` have `owed_after_fix` there, beside `owed` and of the same sha
 samples, hours not counted and `owed` always describe the present design. An unexplained failure
 isn't a defect.
 
+From the time that a unit is **retired**, it's never topped up. It keeps its hours, and counts toward
+any target that they meet.
+
 ## The files
 All but retirements.csv have to be there, with these columns. Cells in *italics* may be blank. Times need a zone, as
 in `2026-03-01T08:00:00Z` or `2026-03-01T16:00:00+08:00`. Start from a copy of example/.

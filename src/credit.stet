@@ -7,6 +7,9 @@ pub type Elapsed = Duration where it >= 0s
 
 pub data UnitHours { unit: Text, hours: Hours }
 
+// When each unit was taken out of service, by its name.
+pub type Retirements = Map<Text, Moment>
+
 pub data Owed {
   top_ups: List<UnitHours>,  // These units have started, and need this many more hours.
   new_units: Int,            // These need the target's whole hours.
@@ -86,20 +89,34 @@ pub spec fn Owed.is_enough(self, samples: [UnitHours], target: Target) -> Bool {
     }
 }
 
-// An unfinished unit is passed over only for ones that are as far along, and never for a new one.
-pub spec fn Owed.uses_best_units(self, samples: [UnitHours], target: Target) -> Bool {
+pub spec fn is_retired(unit: Str, retirements: Retirements, as_of: Moment) -> Bool {
+  retirements.has(unit) and retirements[unit] <= as_of
+}
+
+// An unfinished unit that we still have is passed over only for ones that are as far along, and
+// never for a new one.
+pub spec fn Owed.uses_best_units(
+  self,
+  samples: [UnitHours],
+  target: Target,
+  retirements: Retirements,
+  as_of: Moment,
+) -> Bool {
   every sample in samples {
     lacking = target.hours.units - sample.hours.units
     lacking <= 0
+      or is_retired(sample.unit, retirements, as_of)
       or @top_ups.any(top_up => top_up.unit == sample.unit)
       or (@new_units == 0 and @top_ups.all(top_up => top_up.hours.units <= lacking))
   }
 }
 
 // Returns the least testing that would meet the target, by using the units that are furthest along.
-pub fn owed(samples: [UnitHours], target: Target) -> Owed {
+// A retired unit counts if it has finished, but is never topped up.
+pub fn owed(samples: [UnitHours], target: Target, retirements: Retirements, as_of: Moment) -> Owed {
   claim result.is_enough(samples, target)
-  claim result.uses_best_units(samples, target)
+  claim result.uses_best_units(samples, target, retirements, as_of)
+  claim every top_up in result.top_ups { not is_retired(top_up.unit, retirements, as_of) }
   claim if has_each_unit_once(samples) { has_each_unit_once(result.top_ups) }
 
   // A target that isn't met never shows as "0 h owed".
@@ -109,6 +126,7 @@ pub fn owed(samples: [UnitHours], target: Target) -> Owed {
   missing = max(0, target.samples - count_finished(samples, target))
   var top_ups = samples
     .filter(sample => sample.hours < target.hours)
+    .filter(sample => not (retirements.get(sample.unit) is some(at) and at <= as_of))
     .map(sample => UnitHours { unit: sample.unit, hours: target.hours - sample.hours })
   top_ups.sort_by(top_up => (top_up.hours, top_up.unit[..]))
   top_ups.truncate(missing)

@@ -3,6 +3,7 @@
 // to come after those that it names, but needn't be in order of time.
 import csv
 import ./catalog { Catalog, Product }
+import ./credit { Retirements }
 import ./designs { Change, Design }
 import ./downtime { Downtime, Outage }
 import ./failures { Failure, Finding, Investigation }
@@ -34,7 +35,7 @@ pub type Ledger {
   internal readonly batches: List<Batch> = [],
   internal readonly equipment: Register<Downtime>,
   internal readonly failures: Register<Failure>,
-  internal readonly retirements: Map<Text, Moment> = Map(),  // This is keyed by unit.
+  internal readonly retirements: Retirements = Map(),
   unit_models: Register<Text>,
   runs: Register<RunPosition>,
   batch_positions: Map<BatchKey, Int> = Map(),

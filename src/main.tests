@@ -399,3 +399,31 @@ test "a run that ends after its unit's retirement is refused" with scenarios {
     }
   })
 }
+
+test "the testing owed passes over a unit from the time that it's retired" with scenarios {
+  with_tool(() => {
+    write_lab_with_retirements([
+      "S1,2026-01-11T00:00:00Z", "S2,2026-01-31T00:00:00Z", "S4,2026-02-10T00:00:00Z",
+    ])
+    expect run_command("lab --as-of 2026-01-31T00:00:00Z").stdout == """
+      As of 2026-01-31T00:00:00Z
+
+      m1, revision A: conditionally approved
+        wear: 1 of 4 samples at 240 h
+          owed to qualify: 576 h
+            144 h more on S4
+            192 h more on S3
+            1 more unit for 240 h
+
+      """
+  })
+}
+
+test "so does the testing owed after the fix" with scenarios {
+  with_tool(() => {
+    write_lab_with_tested_sibling("family_defect", last_day_of_s2: 19)
+    add_rows("retirements.csv", ["S2,2026-01-20T00:00Z"])
+    expect run_command("lab --as-of 2026-01-26T00:00:00Z").stdout
+      .contains("owed to qualify after the fix: 240 h\n      1 more unit for 240 h\n")
+  })
+}

@@ -61,6 +61,7 @@ data World {
   stays: List<Stay> = [],
   faults: List<Fault> = [],
   breakages: List<Breakage> = [],
+  retired: Map<Int, Moment> = Map(),
 }
 
 fn draw_requirement(family: Str, test: Int, edit rng: random.Rng) -> Requirement {
@@ -111,7 +112,7 @@ fn World.pass_time(edit self, tick: Duration) {
 fn World.start_run(edit self, edit rng: random.Rng) {
   (unit, test) = (rng.below(unit_count), rng.below(2))
   model = model_of(unit)
-  if @requirement(model, test) is none { return }
+  if @requirement(model, test) is none or @retired.has(unit) { return }
   if @stays.any(stay => stay.unit == unit and stay.test == test and stay.ticks_left > 0) { return }
   var revision = @revision_of(model)
   if rng.below(6) == 0 { revision = rng.below(revision + 1) }
@@ -165,6 +166,12 @@ fn World.investigate(edit self, edit rng: random.Rng) {
   breakage.verdicts.push(Verdict { at: @now, finding: Finding.all[rng.below(4)], fix })
 }
 
+fn World.retire_unit(edit self, edit rng: random.Rng) {
+  unit = rng.below(unit_count)
+  if @retired.has(unit) or @stays.any(stay => stay.unit == unit and stay.ticks_left > 0) { return }
+  @retired[unit] = @now
+}
+
 fn World.step(edit self, edit rng: random.Rng) {
   @pass_time(if @has_whole_hours { 1h } else { uneven_ticks[rng.below(uneven_ticks.size)] })
   for _ in 0..3 { @start_run(edit rng) }
@@ -172,6 +179,7 @@ fn World.step(edit self, edit rng: random.Rng) {
   @break_and_mend_rigs(edit rng)
   if rng.below(if @is_troubled { 4 } else { 20 }) == 0 { @break_unit(edit rng) }
   if @is_troubled or rng.below(4) == 0 { @investigate(edit rng) }
+  if rng.below(4) == 0 { @retire_unit(edit rng) }
 }
 
 // Returns the world as it was after every tenth tick. The last has the whole history.
@@ -273,9 +281,12 @@ fn World.samples(self, model: Int, test: Int) -> List<UnitHours> {
   samples.sorted_by(sample => sample.unit)
 }
 
+fn World.is_retired(self, name: Str) -> Bool { @retired.any((unit, _) => "U{unit}" == name) }
+
 // Fills the target's places one at a time, each with the unit that's furthest along.
-fn progress(samples: [UnitHours], target: Target) -> Progress {
+fn World.progress(self, samples: [UnitHours], target: Target) -> Progress {
   var queue = samples.sorted_by(sample => -sample.hours.units).reversed()
+  queue.retain(sample => sample.hours >= target.hours or not @is_retired(sample.unit))
   var owed = Owed { top_ups: [], new_units: 0, unit_hours: 0 }
   for _ in 0..target.samples {
     match queue.pop() {
@@ -348,11 +359,11 @@ fn World.samples_after_fixes(self, model: Int, test: Int) -> List<UnitHours>? {
 fn World.test_report(self, model: Int, test: Int) -> TestReport? {
   requirement = try @requirement(model, test)
   (samples, blockers) = (@samples(model, test), @blockers(model, test))
-  var full = progress(samples, requirement.full)
-  var conditional = requirement.conditional.map(target => progress(samples, target))
+  var full = @progress(samples, requirement.full)
+  var conditional = requirement.conditional.map(target => @progress(samples, target))
   if @samples_after_fixes(model, test) is some(left) {
-    full.owed_after_fix = progress(left, full.target).owed
-    if edit conditional is some(early) { early.owed_after_fix = progress(left, early.target).owed }
+    full.owed_after_fix = @progress(left, full.target).owed
+    if edit conditional is some(early) { early.owed_after_fix = @progress(left, early.target).owed }
   }
 
   var status = Status.blocked
@@ -424,6 +435,8 @@ fn World.to_ledger(self) -> Ledger {
     }
   }
 
+  for unit, at in @retired { lab.add_retirement("U{unit}", at) }
+
   lab
 }
 
@@ -466,6 +479,8 @@ fn World.to_sheets(self) -> Map<Text, Text> {
       files["investigations.csv"] += "F{n},{at},{finding.name},{fix_id}\n"
     }
   }
+
+  for unit, at in @retired { files["retirements.csv"] += "U{unit},{at}\n" }
 
   files
 }
@@ -520,6 +535,17 @@ test "a model that takes its named fixes owes just what the report said it would
   }
 }
 
+test "retiring units changes nothing in a report but the testing owed" (seed: u64) {
+  for world in draw_history(seed) {
+    unretired = assess(World { ..world, retired: Map() }.to_ledger(), world.now).models
+    for n, model in assess(world.to_ledger(), world.now).models {
+      expect model.status == unretired[n].status
+      expect model.tests.map(test => (test.status, test.samples, test.blockers, test.audit))
+        == unretired[n].tests.map(test => (test.status, test.samples, test.blockers, test.audit))
+    }
+  }
+}
+
 // The comparison only says something about the cases that are drawn.
 test "the histories have the odd cases" {
   var worlds = List<World>()
@@ -533,6 +559,9 @@ test "the histories have the odd cases" {
     world => world.requirement(0, 0) is none and world.requirement(3, 0) is not none
   )
   expect worlds.any(world => world.stays.any(stay => stay.sound.micros() % 36_000_000 != 0))
+  expect worlds.any(
+    world => world.model_report(0) != World { ..world, retired: Map() }.model_report(0)
+  )
   for status in Status.all {
     expect worlds.any(world => world.model_report(0).status == status)
   }

@@ -115,7 +115,7 @@ fn assess_test(
   }
 
   claim result.status == :blocked or supports(result, requirement, result.status)
-  claim rules.follows_from_samples(result, requirement)
+  claim rules.follows_from_samples(result, requirement, ledger, as_of)
   claim rules.lists_blockers(result, product.model, changes, ledger, as_of)
   claim rules.shows_retest(result, rule, product.model, changes, ledger, as_of)
   claim rules.are_samples_of(result.samples, runs, ledger, as_of)
@@ -129,8 +129,9 @@ fn assess_test(
   applied = replay.requirement_for(requirement, model, ledger, as_of)
   samples = samples_on(design, ledger, results, applied, model, as_of)
   after_fix = samples_after_fix(awaited, design, ledger, results, applied, model, as_of)
-  full = progress(samples, after_fix, requirement.full)
-  conditional = requirement.conditional.map(target => progress(samples, after_fix, target))
+  full = progress(samples, after_fix, requirement.full, ledger, as_of)
+  conditional =
+    requirement.conditional.map(target => progress(samples, after_fix, target, ledger, as_of))
 
   var blockers = List<Blocker>()
   for _, failure in ledger.failures.entries {
@@ -229,20 +230,30 @@ table test_status(has_blocker: Bool, meets_full: Bool, meets_conditional: Bool) 
   false | false | false => :blocked
 }
 
-fn progress(samples: [UnitHours], after_fix: List<UnitHours>?, target: Target) -> Progress {
+fn progress(
+  samples: [UnitHours],
+  after_fix: List<UnitHours>?,
+  target: Target,
+  ledger: Ledger,
+  as_of: Moment,
+) -> Progress {
   claim result.is_met() == meets(samples, target)
   claim result.is_met() == (result.owed.top_ups.is_empty() and result.owed.new_units == 0)
-  claim if credit.has_each_unit_once(samples) { rules.shows_progress(result, samples, target) }
+  claim if credit.has_each_unit_once(samples) {
+    rules.shows_progress(result, samples, target, ledger, as_of)
+  }
+
   claim match after_fix {
-    some(left) => not credit.has_each_unit_once(left) or rules.shows_owed_after_fix(result, left)
+    some(left) =>
+      not credit.has_each_unit_once(left) or rules.shows_owed_after_fix(result, left, ledger, as_of)
     none => result.owed_after_fix is none
   }
 
   Progress {
     target,
     finished: credit.count_finished(samples, target),
-    owed: credit.owed(samples, target),
-    owed_after_fix: after_fix.map(left => credit.owed(left, target)),
+    owed: credit.owed(samples, target, ledger.retirements, as_of),
+    owed_after_fix: after_fix.map(left => credit.owed(left, target, ledger.retirements, as_of)),
   }
 }
 

@@ -81,7 +81,7 @@ pub spec fn is_right(report: ModelReport, product: Product, ledger: Ledger, as_o
       applied = as_applied(required[at], model, ledger, as_of)
       runs = counted_runs(applied, model, design, ledger, as_of)
       are_samples_of(test.samples, runs, ledger, as_of)
-        and follows_from_samples(test, required[at])
+        and follows_from_samples(test, required[at], ledger, as_of)
         and lists_blockers(test, model, design, ledger, as_of)
         and shows_retest(test, applied, model, design, ledger, as_of)
     })
@@ -108,30 +108,48 @@ pub spec fn lists_blockers(
 }
 
 // The status and the testing owed are those that the samples and the blockers call for.
-pub spec fn follows_from_samples(report: TestReport, requirement: Requirement) -> Bool {
+pub spec fn follows_from_samples(
+  report: TestReport,
+  requirement: Requirement,
+  ledger: Ledger,
+  as_of: Moment,
+) -> Bool {
   is_clear = report.blockers.size == 0
   is_finished = meets(report.samples, requirement.full)
   has_checkpoint = requirement.conditional is some(early) and meets(report.samples, early)
   report.test == requirement.test
     and (report.status == :qualified) == (is_clear and is_finished)
     and (report.status != :blocked) == (is_clear and (is_finished or has_checkpoint))
-    and shows_progress(report.full, report.samples, requirement.full)
+    and shows_progress(report.full, report.samples, requirement.full, ledger, as_of)
     and match (report.conditional, requirement.conditional) {
-      (some(shown), some(target)) => shows_progress(shown, report.samples, target)
+      (some(shown), some(target)) => shows_progress(shown, report.samples, target, ledger, as_of)
       (none, none) => true
       else => false
     }
 }
 
-pub spec fn shows_progress(shown: Progress, samples: [UnitHours], target: Target) -> Bool {
+pub spec fn shows_progress(
+  shown: Progress,
+  samples: [UnitHours],
+  target: Target,
+  ledger: Ledger,
+  as_of: Moment,
+) -> Bool {
   shown.target == target
     and shown.finished == samples.count(sample => sample.hours >= target.hours)
-    and is_least(shown.owed, samples, target)
+    and is_least(shown.owed, samples, target, ledger, as_of)
 }
 
-pub spec fn is_least(owed: Owed, samples: [UnitHours], target: Target) -> Bool {
+pub spec fn is_least(
+  owed: Owed,
+  samples: [UnitHours],
+  target: Target,
+  ledger: Ledger,
+  as_of: Moment,
+) -> Bool {
   owed.is_enough(samples, target)
-    and owed.uses_best_units(samples, target)
+    and owed.uses_best_units(samples, target, ledger.retirements, as_of)
+    and owed.top_ups.all(top_up => not credit.is_retired(top_up.unit, ledger.retirements, as_of))
     and credit.has_each_unit_once(owed.top_ups)
 }
 
@@ -147,11 +165,12 @@ pub spec fn shows_retest(
 ) -> Bool {
   fixes = named_fixes(model, design, ledger, as_of)
   if lacks_a_fix(requirement.test, model, design, ledger, as_of) {
-    owes_after_fix(report, [])
+    owes_after_fix(report, [], ledger, as_of)
   } else if fixes.any(fix => ledger.catalog.impacts.affects(fix, requirement.test)) {
     runs = counted_runs(requirement, model, design + fixes, ledger, as_of)
     any samples: List<UnitHours> {
-      are_samples_of(samples, runs, ledger, as_of) and owes_after_fix(report, samples)
+      are_samples_of(samples, runs, ledger, as_of)
+        and owes_after_fix(report, samples, ledger, as_of)
     }
   } else {
     has_no_retest(report)
@@ -178,13 +197,23 @@ pub spec fn lacks_a_fix(
   }
 }
 
-pub spec fn owes_after_fix(report: TestReport, samples: [UnitHours]) -> Bool {
-  shows_owed_after_fix(report.full, samples)
-    and if report.conditional is some(early) { shows_owed_after_fix(early, samples) }
+pub spec fn owes_after_fix(
+  report: TestReport,
+  samples: [UnitHours],
+  ledger: Ledger,
+  as_of: Moment,
+) -> Bool {
+  shows_owed_after_fix(report.full, samples, ledger, as_of)
+    and if report.conditional is some(early) { shows_owed_after_fix(early, samples, ledger, as_of) }
 }
 
-pub spec fn shows_owed_after_fix(shown: Progress, samples: [UnitHours]) -> Bool {
-  shown.owed_after_fix is some(owed) and is_least(owed, samples, shown.target)
+pub spec fn shows_owed_after_fix(
+  shown: Progress,
+  samples: [UnitHours],
+  ledger: Ledger,
+  as_of: Moment,
+) -> Bool {
+  shown.owed_after_fix is some(owed) and is_least(owed, samples, shown.target, ledger, as_of)
 }
 
 pub spec fn has_no_retest(report: TestReport) -> Bool {
