@@ -1,5 +1,5 @@
 // Says how much test credit each drive model still has, and what testing it owes. Fill a Catalog
-// with the plan and a Ledger with the logs, and then call `assess`.
+// with the models and requirements, and a Ledger with the logs. Then call `assess` or `make_plan`.
 pub module
 
 import ./src/audit
@@ -10,6 +10,7 @@ import ./src/downtime
 import ./src/failures
 import ./src/ledger
 import ./src/plan
+import ./src/planner
 import ./src/refusals
 import ./src/report
 
@@ -21,7 +22,12 @@ pub fn assess(lab: Ledger, as_of: Moment) -> Report {
   report.assess(lab, as_of)
 }
 
-// The plan.
+// Returns one work order that would take every model to `goal`, from where it stood at `as_of`.
+pub fn make_plan(lab: Ledger, goal: Goal, as_of: Moment) -> Plan fails TooManyHours {
+  planner.make_plan(lab, goal, as_of)
+}
+
+// The models and what they have to pass.
 pub type Catalog = catalog.Catalog
 pub type Model = plan.Model
 pub type Requirement = plan.Requirement
@@ -51,3 +57,10 @@ pub type Owed = credit.Owed
 pub type UnitHours = credit.UnitHours
 pub type Blocker = failures.Blocker
 pub type Audit = audit.Audit
+
+// The plan.
+pub type Goal = planner.Goal
+pub type Plan = planner.Plan
+pub type TestPlan = planner.TestPlan
+pub type Job = planner.Job
+pub type TooManyHours = planner.TooManyHours

@@ -2,7 +2,7 @@
 import drivequal { Catalog, Change, Ledger, Model, Outage, Release, Requirement, Run, Target }
 import ./helpers { hour }
 
-test "a caller can add every sort of record, and read the report" {
+test "a caller can add every sort of record, and read the report and the plan" {
   var drives = Catalog(now: hour(100))
   drives.add_model(Model { name: "small", family: "atlas", capacity_gb: 1000 }, "A")
   full = Target { samples: 1, hours: 50 }
@@ -28,4 +28,7 @@ test "a caller can add every sort of record, and read the report" {
   after = drivequal.assess(lab, hour(60)).models[0].tests[0]
   expect after.blockers.is_empty() and after.full.owed.unit_hours == 50
   expect (after.audit.hours_lost_to_changes, after.audit.hours_lost_to_faults) == (48, 2)
+
+  job = drivequal.Job { model: "small", revision: "A", fixes: ["ECO-1"], units: 1, hours: 50 }
+  expect drivequal.make_plan(lab, :full, hour(59)).tests[0].jobs == [job]
 }

@@ -103,10 +103,14 @@ pub fn requirement_for(
 ) -> Requirement {
   claim result == rules.as_applied(requirement, model, ledger, as_of)
 
-  has_defect = ledger.failures.entries.any(
-    (_, failure) => failure.test == requirement.test and failure.is_own_defect(model, as_of)
-  )
+  has_defect = has_own_defect(model, requirement.test, ledger, as_of)
   if has_defect { Requirement { ..requirement, sharing: :own } } else { requirement }
+}
+
+pub fn has_own_defect(model: Model, test: Str, ledger: Ledger, as_of: Moment) -> Bool {
+  ledger.failures.entries.any(
+    (_, failure) => failure.test == test and failure.is_own_defect(model, as_of)
+  )
 }
 
 // Says whether these results would count for the model, if the designs agreed.

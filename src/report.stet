@@ -157,7 +157,7 @@ fn assess_test(
 }
 
 // Returns the samples that the model has in this test, if its design is `design`.
-fn samples_on(
+pub fn samples_on(
   design: [Change],
   ledger: Ledger,
   results: [Results],

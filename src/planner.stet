@@ -1,0 +1,221 @@
+// Makes one work order for the lab, in which testing that several models can share is done once.
+import json { Json }
+import ./catalog { Product }
+import ./credit { Owed }
+import ./designs { Change, Design }
+import ./fixes { Awaited }
+import ./ledger { Ledger }
+import ./plan { Hours, Model, Requirement, Target }
+import ./replay { Results }
+import ./report
+
+// Which of a requirement's targets to plan for.
+pub type Goal = full | conditional
+
+pub data Plan is Json {
+  as_of: Moment,
+  target: Goal,
+  tests: List<TestPlan>,
+  no_requirements: List<Text>,  // No testing would qualify these models.
+  unit_hours: Hours,
+}
+
+pub data TestPlan { family: Text, test: Text, jobs: List<Job>, unit_hours: Hours }
+
+pub data Job {
+  model: Text,
+  unit: Text? = none,  // This is the unit to top up. Without one, the job is for new units.
+  revision: Text,
+  fixes: List<Text> = [],  // New units need these changes, on top of the revision.
+  units: Int,
+  hours: Hours,  // These are for each unit.
+}
+
+// Each target's hours can be counted, but a plan adds up many targets.
+pub data TooManyHours {}
+
+TooManyHours is Shown {
+  fn text(self) -> Text { "the plan's total is too large to count" }
+}
+
+// A model as it will be once it has taken its named fixes.
+data Candidate { product: Product, awaited: Awaited, design: Design }
+
+// A job, with the model and the design that its runs will be of. Only the changes that affect the
+// test have to be right in `design`.
+data Booking { job: Job, model: Model, design: Design }
+
+pub fn make_plan(ledger: Ledger, goal: Goal, as_of: Moment) -> Plan fails TooManyHours {
+  results = replay.replay(ledger, as_of)
+  requirements = ledger.catalog.requirements
+  candidates =
+    ledger.catalog.products.entries.values().map(product => candidate_for(product, ledger, as_of))
+
+  var tests = List<TestPlan>(), unit_hours: Hours = 0
+  for requirement in requirements {
+    family = candidates.filter(candidate => candidate.product.model.family == requirement.family)
+    test = plan_test(requirement, goal, family, ledger, results, as_of)
+    unit_hours = unit_hours.checked_add(test.unit_hours) else fail TooManyHours {}
+    if not test.jobs.is_empty() { tests.push(test) }
+  }
+
+  no_requirements = candidates
+    .map(candidate => candidate.product.model)
+    .filter(model => requirements.all(requirement => requirement.family != model.family))
+    .map(model => model.name)
+  Plan { as_of, target: goal, tests, no_requirements, unit_hours }
+}
+
+fn candidate_for(product: Product, ledger: Ledger, as_of: Moment) -> Candidate {
+  present = product.design_at(as_of)
+  awaited = fixes.awaited_by(product.model, present, ledger, as_of)
+  Candidate { product, awaited, design: present + awaited.named }
+}
+
+// A test with no checkpoint has to be finished, even for conditional approval.
+fn Goal.target_in(self, requirement: Requirement) -> Target {
+  match self {
+    :full => requirement.full
+    :conditional => requirement.conditional else requirement.full
+  }
+}
+
+fn plan_test(
+  requirement: Requirement,
+  goal: Goal,
+  family: [Candidate],
+  ledger: Ledger,
+  results: [Results],
+  as_of: Moment,
+) -> TestPlan {
+  target = goal.target_in(requirement)
+  var booked = List<Booking>(), unit_hours: Hours = 0
+  for candidate in in_turn(family, requirement, ledger, as_of) {
+    // Whatever its fix turns out to be, it will void any testing that's done before it.
+    if candidate.awaited.tests_with_no_fix.has(requirement.test) { continue }
+    applied = replay.requirement_for(requirement, candidate.product.model, ledger, as_of)
+    owed = candidate.owed_after(booked, applied, target, ledger, results, as_of)
+    unit_hours = unit_hours.checked_add(owed.unit_hours) else fail TooManyHours {}
+    booked += candidate.bookings_for(owed, applied, target, ledger, as_of)
+  }
+
+  jobs = booked.map(booking => booking.job)
+  TestPlan { family: requirement.family, test: requirement.test, jobs, unit_hours }
+}
+
+// The models that can take the least credit go first, so that the others can count their jobs.
+fn in_turn(
+  family: [Candidate],
+  requirement: Requirement,
+  ledger: Ledger,
+  as_of: Moment,
+) -> List<Candidate> {
+  keyed = family.map(candidate => {
+    model = candidate.product.model
+    size = if requirement.sharing == :from_larger { -model.capacity_gb } else { model.capacity_gb }
+    ((not replay.has_own_defect(model, requirement.test, ledger, as_of), size), candidate)
+  })
+
+  keyed.sorted_by(((key, _)) => key).map(((_, candidate)) => candidate)
+}
+
+// Returns what the model would owe, if it had taken its fixes and the booked jobs had been run.
+fn Candidate.owed_after(
+  self,
+  booked: [Booking],
+  requirement: Requirement,
+  target: Target,
+  ledger: Ledger,
+  results: [Results],
+  as_of: Moment,
+) -> Owed {
+  model = @product.model
+  counted = booked.filter(booking => @may_count(booking.model, booking.design, requirement, ledger))
+
+  // Each job takes its units to the target's hours, so each of them fills one of its places.
+  places = target.samples - counted.sum(booking => booking.job.units)
+  if places <= 0 { return Owed { top_ups: [], new_units: 0, unit_hours: 0 } }
+  topped_up = Set.of(counted.filter_map(booking => booking.job.unit))
+  others = report.samples_on(@design, ledger, results, requirement, model, as_of)
+    .filter(sample => not topped_up.has(sample.unit))
+  credit.owed(others, Target { samples: places, hours: target.hours }, ledger.retirements, as_of)
+}
+
+// Says whether a run of this test counts, if it's on a unit of this model and design.
+fn Candidate.may_count(
+  self,
+  donor: Model,
+  tested: [Change],
+  requirement: Requirement,
+  ledger: Ledger,
+) -> Bool {
+  requirement.sharing.allows(donor, @product.model)
+    and ledger.catalog.impacts.invalidating(requirement.test, tested, @design).is_empty()
+}
+
+fn Candidate.bookings_for(
+  self,
+  owed: Owed,
+  requirement: Requirement,
+  target: Target,
+  ledger: Ledger,
+  as_of: Moment,
+) -> List<Booking> {
+  var bookings = List<Booking>()
+  if not owed.top_ups.is_empty() {
+    latest = @latest_batches(requirement, ledger, as_of)
+    for top_up in owed.top_ups {
+      batch = ledger.batches[latest.get(top_up.unit) else panic("a sample has a run that counts")]
+      job = Job {
+        model: batch.model.name,
+        unit: top_up.unit,
+        revision: batch.runs[0].revision,
+        units: 1,
+        hours: top_up.hours,
+      }
+
+      bookings.push(Booking { job, model: batch.model, design: batch.design })
+    }
+  }
+
+  if owed.new_units > 0 {
+    needed = @awaited.named.filter(fix => ledger.catalog.impacts.affects(fix, requirement.test))
+    job = Job {
+      model: @product.model.name,
+      revision: @product.revision_at(as_of),
+      fixes: needed.map(fix => fix.id).sorted(),
+      units: owed.new_units,
+      hours: target.hours,
+    }
+
+    bookings.push(Booking { job, model: @product.model, design: @design })
+  }
+
+  bookings
+}
+
+// For each unit with a run that counts, finds the batch of the latest revision on which it has one.
+fn Candidate.latest_batches(
+  self,
+  requirement: Requirement,
+  ledger: Ledger,
+  as_of: Moment,
+) -> Map<Text, Int> {
+  var latest = Map<Text, Int>()
+  for at, batch in ledger.batches {
+    if batch.test != requirement.test
+        or not @may_count(batch.model, batch.design, requirement, ledger) {
+      continue
+    }
+
+    for run in batch.runs {
+      if run.start > as_of { continue }
+
+      // Each revision has more changes than the one before it.
+      edit best = latest.get_or_insert(run.unit, at)
+      if batch.design.size > ledger.batches[best].design.size { best = at }
+    }
+  }
+
+  latest
+}
