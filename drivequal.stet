@@ -63,4 +63,5 @@ pub type Goal = planner.Goal
 pub type Plan = planner.Plan
 pub type TestPlan = planner.TestPlan
 pub type Job = planner.Job
+pub type Hold = planner.Hold
 pub type TooManyHours = planner.TooManyHours

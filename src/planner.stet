@@ -3,6 +3,7 @@ import json { Json }
 import ./catalog { Product }
 import ./credit { Owed }
 import ./designs { Change, Design }
+import ./failures { Finding }
 import ./fixes { Awaited }
 import ./ledger { Ledger }
 import ./plan { Hours, Model, Requirement, Target }
@@ -20,7 +21,13 @@ pub data Plan is Json {
   unit_hours: Hours,
 }
 
-pub data TestPlan { family: Text, test: Text, jobs: List<Job>, unit_hours: Hours }
+pub data TestPlan {
+  family: Text,
+  test: Text,
+  jobs: List<Job>,
+  blockers: List<Hold>,
+  unit_hours: Hours,
+}
 
 pub data Job {
   model: Text,
@@ -31,6 +38,9 @@ pub data Job {
   hours: Hours,  // These are for each unit.
 }
 
+// A failure that blocks these models, whatever testing is done. Only a defect has a fix.
+pub data Hold { failure: Text, finding: Finding, fix: Text?, models: List<Text> }
+
 // Each target's hours can be counted, but a plan adds up many targets.
 pub data TooManyHours {}
 
@@ -38,8 +48,8 @@ TooManyHours is Shown {
   fn text(self) -> Text { "the plan's total is too large to count" }
 }
 
-// A model as it will be once it has taken its named fixes.
-data Candidate { product: Product, awaited: Awaited, design: Design }
+// A model, with its present design and the one that it will have once it takes its named fixes.
+data Candidate { product: Product, awaited: Awaited, present: Design, fixed: Design }
 
 // A job, with the model and the design that its runs will be of. Only the changes that affect the
 // test have to be right in `design`.
@@ -56,7 +66,7 @@ pub fn make_plan(ledger: Ledger, goal: Goal, as_of: Moment) -> Plan fails TooMan
     family = candidates.filter(candidate => candidate.product.model.family == requirement.family)
     test = plan_test(requirement, goal, family, ledger, results, as_of)
     unit_hours = unit_hours.checked_add(test.unit_hours) else fail TooManyHours {}
-    if not test.jobs.is_empty() { tests.push(test) }
+    if not test.jobs.is_empty() or not test.blockers.is_empty() { tests.push(test) }
   }
 
   no_requirements = candidates
@@ -69,7 +79,7 @@ pub fn make_plan(ledger: Ledger, goal: Goal, as_of: Moment) -> Plan fails TooMan
 fn candidate_for(product: Product, ledger: Ledger, as_of: Moment) -> Candidate {
   present = product.design_at(as_of)
   awaited = fixes.awaited_by(product.model, present, ledger, as_of)
-  Candidate { product, awaited, design: present + awaited.named }
+  Candidate { product, awaited, present, fixed: present + awaited.named }
 }
 
 // A test with no checkpoint has to be finished, even for conditional approval.
@@ -100,7 +110,26 @@ fn plan_test(
   }
 
   jobs = booked.map(booking => booking.job)
-  TestPlan { family: requirement.family, test: requirement.test, jobs, unit_hours }
+  blockers = holds_in(requirement.test, family, ledger, as_of)
+  TestPlan { family: requirement.family, test: requirement.test, jobs, blockers, unit_hours }
+}
+
+fn holds_in(test: Str, family: [Candidate], ledger: Ledger, as_of: Moment) -> List<Hold> {
+  var holds = List<Hold>()
+  for _, failure in ledger.failures.entries {
+    if failure.test != test { continue }
+    var models = List<Text>()
+    for Candidate { product, present, .. } in family {
+      if failure.blocks(product.model, present, as_of) { models.push(product.model.name) }
+    }
+
+    if models.is_empty() { continue }
+    found = failure.conclusion(as_of)
+    fix: Text? = if found.finding == :unexplained { none } else { found.fix?.id }
+    holds.push(Hold { failure: failure.id, finding: found.finding, fix, models })
+  }
+
+  holds
 }
 
 // The models that can take the least credit go first, so that the others can count their jobs.
@@ -136,7 +165,7 @@ fn Candidate.owed_after(
   places = target.samples - counted.sum(booking => booking.job.units)
   if places <= 0 { return Owed { top_ups: [], new_units: 0, unit_hours: 0 } }
   topped_up = Set.of(counted.filter_map(booking => booking.job.unit))
-  others = report.samples_on(@design, ledger, results, requirement, model, as_of)
+  others = report.samples_on(@fixed, ledger, results, requirement, model, as_of)
     .filter(sample => not topped_up.has(sample.unit))
   credit.owed(others, Target { samples: places, hours: target.hours }, ledger.retirements, as_of)
 }
@@ -150,7 +179,7 @@ fn Candidate.may_count(
   ledger: Ledger,
 ) -> Bool {
   requirement.sharing.allows(donor, @product.model)
-    and ledger.catalog.impacts.invalidating(requirement.test, tested, @design).is_empty()
+    and ledger.catalog.impacts.invalidating(requirement.test, tested, @fixed).is_empty()
 }
 
 fn Candidate.bookings_for(
@@ -188,7 +217,7 @@ fn Candidate.bookings_for(
       hours: target.hours,
     }
 
-    bookings.push(Booking { job, model: @product.model, design: @design })
+    bookings.push(Booking { job, model: @product.model, design: @fixed })
   }
 
   bookings

@@ -73,6 +73,24 @@ test "a model with a defect of its own goes first, once its fixes are named" {
   expect jobs_in("shock", lab, as_of: 600) == [new_units(1, "large", 10, "B"), small]
 }
 
+test "a failure is given once, with the models that it blocks, even if they have no jobs" {
+  var sample = sample_catalog()
+  sample.add_release("small", release("ECO-1", "case", "B", 300))
+  var lab = sample_ledger(sample)
+  for unit in ["S1", "S2"] { lab.add_run(run(unit, "shock", 0, 10)) }
+  lab.add_failure("F1", "S1 shock 0", hour(10))
+  lab.add_investigation("F1", hour(100), :unexplained, "ECO-1")
+  lab.add_investigation("F1", hour(200), :family_defect, "ECO-1")
+  lab.add_investigation("F1", hour(400), :external)
+
+  shock = [100, 200, 300, 400].map(n => make_plan(lab, :full, hour(n)).tests[1])
+  open = Hold { failure: "F1", finding: :unexplained, fix: none, models: ["small", "large"] }
+  defect = Hold { ..open, finding: :family_defect, fix: "ECO-1" }
+  expect shock[0].jobs.is_empty()
+  expect shock.map(test => test.blockers)
+    == [[open], [defect], [Hold { ..defect, models: ["large"] }], []]
+}
+
 // Each of two models needs this many samples of its own, for 0.01 h, in each of these tests.
 fn lab_needing(samples: Int, tests: [Str]) -> Ledger {
   var sample = Catalog(hour(0))
