@@ -8,6 +8,8 @@ a small command that reads a folder of CSV files.
     tmp/main example                               # where each model stands now
     tmp/main example --as-of 2026-03-01T00:00:00Z  # where it stood then
     tmp/main example --json                        # for programs, with each unit's hours
+    tmp/main example --plan full                   # one work order that would qualify every model
+    tmp/main example --plan conditional            # or that would get each conditional approval
 
 The first report ends like this:
 
@@ -27,8 +29,9 @@ The first report ends like this:
           1 more unit for 500 h
         not counted: 504 h on units that failed
 
-The command exits with 0 after any report, even if models are blocked. It exits with 1 for a refused
-record, 2 for a wrong option or an unreadable file, and 3 if output was lost.
+The command exits with 0 after any report or plan, even if models are blocked. It exits with 1 for a
+refused record or a total that's too large to count, 2 for a wrong option or an unreadable file, and
+3 if output was lost.
 
 ## How it decides
 A model is **qualified** when every test has its samples, each of which has survived the full hours.
@@ -63,6 +66,39 @@ isn't a defect.
 
 From the time that a unit is **retired**, it's never topped up. It keeps its hours, and counts toward
 any target that they meet.
+
+## The plan
+In the report each model owes its testing alone, so shared testing is owed several times over.
+`--plan` prints one work order in its place, and works with `--as-of` and `--json`:
+
+    Plan to qualify, as of 2026-05-01T00:00:00Z
+
+    atlas, endurance: 368 h
+      40 h more on A4-001 (atlas-4tb, revision B)
+      328 h more on A4-002 (atlas-4tb, revision B)
+
+    borealis, retention: 500 h
+      1 new unit for 500 h (borealis-512, revision A)
+      failure F2 blocks borealis-512 until it's explained
+
+    Total: 868 h
+
+Each of a family's tests is planned like this. One with no checkpoint always uses its full target.
+1. Its models take turns, beginning with those that have a `model_defect` of their own in that test.
+   Within each group the smallest goes first, or the largest under `from_larger`. Equal capacities
+   go in listed order.
+2. A model adds what it would owe if it had taken its named fixes and the jobs so far had been run.
+   A top-up names the unit's own model, and the latest revision on which it has a run that counts.
+   New units are of the model's present revision, "with" its awaited fixes that affect the test.
+3. A model that's blocked in this test by a defect with no fix yet adds nothing. An unexplained
+   failure holds back no jobs, though it still has to be explained.
+
+**A plan gives no dates, and isn't always the least possible.** It knows nothing of how much the
+equipment can hold, and one unit may be in several jobs. No model looks ahead, so a later model's
+jobs may make an earlier one's unnecessary.
+
+In JSON a job's `hours` are for each unit, `unit` is only on a top-up, and a blocker's `fix` is only
+on a defect that has one.
 
 ## The files
 All but retirements.csv have to be there, with these columns. Cells in *italics* may be blank. Times need a zone, as
@@ -103,10 +139,10 @@ These slips give no warning, and can qualify a model by mistake:
   then too short, and are refused.
 
 ## The library
-Fill a `Catalog` with the plan, and a `Ledger` with the logs, and then call `assess`. Each `add_`
-method fails with a `Refusal` if its record is unclear. The library uses no files and no clock, and
-drivequal.stet lists what it offers. In your own project, run `stet add DIR lab/drivequal`, where
-DIR is this folder, and then write:
+Fill a `Catalog` with the models and requirements, and a `Ledger` with the logs and retirements.
+Then call `assess` for the report, or `make_plan`. Each `add_` method fails with a `Refusal` if its
+record is unclear. The library uses no files and no clock, and drivequal.stet lists what it offers.
+In your own project, run `stet add DIR lab/drivequal`, where DIR is this folder, and then write:
 
 ```stet
 import lab/drivequal { Catalog, Ledger, Model, Requirement, Run, Target }

@@ -2,6 +2,8 @@ import cli
 import io
 import json
 import system
+import ./ledger { Ledger }
+import ./planner { Goal }
 import ./render
 import ./report
 import ./sheets
@@ -11,14 +13,27 @@ data Options {
   folder: cli.File,  // the folder that has the CSV files
   // replay up to this time, such as 2026-03-01T00:00:00Z, and not up to now
   as_of: Moment?,
-  json: Bool,  // print the report as JSON
+  plan: Goal?,  // print a plan for this target, in place of the report
+  json: Bool,   // print the report or the plan as JSON
 }
 
-Options is cli.Cli { folder as "FOLDER", as_of as "--as-of TIME" }
+Options is cli.Cli {
+  folder as "FOLDER", as_of as "--as-of TIME", plan as "--plan"
+}
 
 // Prints the message on standard error, with any control characters escaped, and returns the code.
 fn report_error(exit_code: u8, message: Str) -> u8 {
   io.report(exit_code, "drivequal: {system.unquoted_line(message)}")
+}
+
+fn output_for(options: Options, lab: Ledger, as_of: Moment) -> Text {
+  if options.plan is some(goal) {
+    order = planner.make_plan(lab, goal, as_of)
+    return if options.json { json.encode(order) + "\n" } else { render.plan_text(order) }
+  }
+
+  assessed = report.assess(lab, as_of)
+  if options.json { json.encode(assessed) + "\n" } else { render.text(assessed) }
 }
 
 fn main() -> u8 {
@@ -36,8 +51,10 @@ fn main() -> u8 {
     }
   }
 
-  assessed = report.assess(lab, options.as_of else now)
-  output = if options.json { json.encode(assessed) + "\n" } else { render.text(assessed) }
+  output = output_for(options, lab, options.as_of else now) catch e {
+    return report_error(1, "{e}")
+  }
+
   io.with_stdout(add => add(output)) catch e {
     return report_error(3, "the output is incomplete: {e}")
   }

@@ -1,5 +1,6 @@
 // Makes one work order for the lab, in which testing that several models can share is done once.
 import json { Json }
+import time
 import ./catalog { Product }
 import ./credit { Owed }
 import ./designs { Change, Design }
@@ -14,7 +15,7 @@ import ./report
 pub type Goal = full | conditional
 
 pub data Plan is Json {
-  as_of: Moment,
+  as_of: time.Timestamp,  // Unlike a Moment, this is written with no fraction on a whole second.
   target: Goal,
   tests: List<TestPlan>,
   no_requirements: List<Text>,  // No testing would qualify these models.
@@ -73,7 +74,7 @@ pub fn make_plan(ledger: Ledger, goal: Goal, as_of: Moment) -> Plan fails TooMan
     .map(candidate => candidate.product.model)
     .filter(model => requirements.all(requirement => requirement.family != model.family))
     .map(model => model.name)
-  Plan { as_of, target: goal, tests, no_requirements, unit_hours }
+  Plan { as_of: time.Timestamp.of(as_of), target: goal, tests, no_requirements, unit_hours }
 }
 
 fn candidate_for(product: Product, ledger: Ledger, as_of: Moment) -> Candidate {

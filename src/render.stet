@@ -1,8 +1,9 @@
-// Writes a report for people to read.
+// Writes a report or a plan for people to read.
 import time
 import ./audit { Audit }
 import ./failures { Blocker }
 import ./plan { Hours }
+import ./planner { Hold, Job, Plan, TestPlan }
 import ./report { ModelReport, Progress, Report, TestReport }
 
 pub fn text(report: Report) -> Text {
@@ -65,6 +66,46 @@ fn loss_lines(audit: Audit) -> List<Text> {
   losses
     .filter(((hours, _)) => hours > 0)
     .map(((hours, why)) => "not counted: {number(hours)} h {why}")
+}
+
+pub fn plan_text(order: Plan) -> Text {
+  purpose = match order.target {
+    :full => "to qualify"
+    :conditional => "for conditional approval"
+  }
+
+  var lines: List<Text> = ["Plan {purpose}, as of {order.as_of}"]
+  for test in order.tests { lines += [""] + test_plan_lines(test) }
+  if not order.no_requirements.is_empty() {
+    lines += ["", "No requirements: {order.no_requirements.join(", ")}"]
+  }
+
+  lines += ["", "Total: {number(order.unit_hours)} h"]
+  lines.join("\n") + "\n"
+}
+
+fn test_plan_lines(test: TestPlan) -> List<Text> {
+  heading = "{test.family}, {test.test}: {number(test.unit_hours)} h"
+  [heading] + indented(test.jobs.map(job_line) + test.blockers.map(hold_line))
+}
+
+fn job_line(job: Job) -> Text {
+  var design = "{job.model}, revision {job.revision}"
+  if not job.fixes.is_empty() { design += " with {job.fixes.join(", ")}" }
+  match job.unit {
+    some(unit) => "{number(job.hours)} h more on {unit} ({design})"
+    none => "{job.units.with_noun("new unit", "new units")} for {number(job.hours)} h ({design})"
+  }
+}
+
+fn hold_line(hold: Hold) -> Text {
+  until: Text = match (hold.finding, hold.fix) {
+    (:unexplained, _) => "it's explained"
+    (_, some(fix)) => "{fix} is taken"
+    (_, none) => "a fix is named, taken and tested"
+  }
+
+  "failure {hold.failure} blocks {hold.models.join(", ")} until {until}"
 }
 
 fn number(hours: Hours) -> Text { hours.text().without_trailing_zeros().with_commas() }

@@ -53,3 +53,6 @@ test "a blocker says what it's waiting for" {
 }
 
 expect number(1000) == "1,000" and number(1234.5) == "1,234.5"
+
+expect job_line(Job { model: "m1", revision: "A", fixes: ["E1", "E2"], units: 1200, hours: 1000.5 })
+  == "1,200 new units for 1,000.5 h (m1, revision A with E1, E2)"
