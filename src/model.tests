@@ -1,6 +1,7 @@
 // Compares the library with a slow model of the spec, on generated histories. The model lives
 // through each history as it happens, a tick at a time, and calls none of the library's rules.
 import random
+import time
 import ./audit { Audit }
 import ./catalog { Catalog, Release }
 import ./credit { Owed, UnitHours }
@@ -10,12 +11,12 @@ import ./failures { Blocker, Finding }
 import ./helpers { example_files, hour }
 import ./ledger { Ledger, Run }
 import ./plan { Hours, Model, Requirement, Sharing, Target }
+import ./planner { Goal, Hold, Job, Plan, TestPlan, make_plan }
 import ./report { ModelReport, Progress, Status, TestReport, assess }
 import ./sheets
 
 // Models 0 to 2 are one family, and model 3 is another.
 const model_count = 4
-const unit_count = 12
 const tick_count = 60
 
 // Whole hours land exactly on the targets, and the others just miss them or have to be rounded.
@@ -57,6 +58,7 @@ data World {
   // Units fail often, and model 0 takes few changes, so that it waits for several fixes at once.
   is_troubled: Bool,
   now: Moment,
+  unit_count: Int = 12,
   taken: List<Taken> = [],
   stays: List<Stay> = [],
   faults: List<Fault> = [],
@@ -110,7 +112,7 @@ fn World.pass_time(edit self, tick: Duration) {
 }
 
 fn World.start_run(edit self, edit rng: random.Rng) {
-  (unit, test) = (rng.below(unit_count), rng.below(2))
+  (unit, test) = (rng.below(@unit_count), rng.below(2))
   model = model_of(unit)
   if @requirement(model, test) is none or @retired.has(unit) { return }
   if @stays.any(stay => stay.unit == unit and stay.test == test and stay.ticks_left > 0) { return }
@@ -167,7 +169,7 @@ fn World.investigate(edit self, edit rng: random.Rng) {
 }
 
 fn World.retire_unit(edit self, edit rng: random.Rng) {
-  unit = rng.below(unit_count)
+  unit = rng.below(@unit_count)
   if @retired.has(unit) or @stays.any(stay => stay.unit == unit and stay.ticks_left > 0) { return }
   @retired[unit] = @now
 }
@@ -267,7 +269,7 @@ fn rounded_down(time: Duration) -> Hours { Hours.units(time.seconds() / 36) }
 // Returns the samples in order of their names.
 fn World.samples(self, model: Int, test: Int) -> List<UnitHours> {
   var samples = List<UnitHours>()
-  for unit in 0..unit_count {
+  for unit in 0..@unit_count {
     var time = 0s
     for stay in @stays {
       if stay.unit == unit and stay.test == test and @counts_for(stay, model) { time += stay.sound }
@@ -349,8 +351,8 @@ fn World.after_taking(self, model: Int, changes: [Int]) -> World {
 
 // Returns none if no fix is known to void this test.
 fn World.samples_after_fixes(self, model: Int, test: Int) -> List<UnitHours>? {
-  if @defects(model, test).any(defect => defect.fix is none) { return List<UnitHours>() }
-  fixes = named_fixes(@defects(model, 0) + @defects(model, 1))
+  if @awaits_unnamed_fix(model, test) { return List<UnitHours>() }
+  fixes = @awaited_fixes(model)
   if not fixes.any(change => affects(change, test)) { return none }
   @after_taking(model, fixes).samples(model, test)
 }
@@ -377,6 +379,131 @@ fn World.model_report(self, model: Int) -> ModelReport {
   tests = [0, 1].filter_map(test => @test_report(model, test))
   status = Status.all.first_where(worst => tests.any(test => test.status == worst)) else :blocked
   ModelReport { model: "M{model}", revision: "{@revision_of(model)}", status, tests }
+}
+
+fn World.awaited_fixes(self, model: Int) -> List<Int> {
+  named_fixes(@defects(model, 0) + @defects(model, 1))
+}
+
+fn World.awaits_unnamed_fix(self, model: Int, test: Int) -> Bool {
+  @defects(model, test).any(defect => defect.fix is none)
+}
+
+// Returns the 3 of "U3" or "M3".
+fn number_in(name: Str) -> Int { name[1..].to_int() else panic("the world numbers its names") }
+
+// Runs the job to its end with no failure or fault, on units that have these changes.
+fn World.run_job(edit self, job: Job, test: Int, changes: [Int]) {
+  revision = job.revision.to_int() else panic("the world numbers its revisions")
+  (start, sound) = (@now, 36s * job.hours.units)
+  @now += sound
+  for _ in 0..job.units {
+    unit = job.unit.map(name => number_in(name)) else (@unit_count + number_in(job.model))
+    if job.unit is none { @unit_count += model_count }
+    @stays.push(Stay {
+      unit,
+      test,
+      rig: 0,
+      revision,
+      changes,
+      start,
+      end: @now,
+      ticks_left: 0,
+      sound,
+    })
+  }
+}
+
+fn World.turns(self, requirement: Requirement) -> List<Int> {
+  test = number_in(requirement.test)
+  var turns = List<Int>()
+  for has_defect in [true, false] {
+    for capacity in if requirement.sharing == :from_larger { [3, 2, 1] } else { [1, 2, 3] } {
+      for model in 0..model_count {
+        if family_of(model) != requirement.family or @capacities[model] != capacity { continue }
+        if @has_own_defect(model, test) == has_defect { turns.push(model) }
+      }
+    }
+  }
+
+  turns
+}
+
+// Each model's jobs are really run, in a copy of the world, before the next model's turn.
+fn World.jobs(self, requirement: Requirement, target: Target) -> List<Job> {
+  test = number_in(requirement.test)
+  var future = copy self, jobs = List<Job>()
+  for model in @turns(requirement) {
+    if @awaits_unnamed_fix(model, test) { continue }
+    fixed = future.after_taking(model, @awaited_fixes(model))
+    owed = fixed.progress(fixed.samples(model, test), target).owed
+    for UnitHours { unit, hours } in owed.top_ups {
+      latest = fixed.stays
+          .filter(
+            stay => "U{stay.unit}" == unit and stay.test == test and fixed.counts_for(stay, model)
+          )
+          .max_by(stay => stay.revision)
+        else panic("a sample has run")
+      job = Job {
+        model: "M{model_of(latest.unit)}",
+        unit,
+        revision: "{latest.revision}",
+        units: 1,
+        hours,
+      }
+
+      future.run_job(job, test, latest.changes)
+      jobs.push(job)
+    }
+
+    if owed.new_units == 0 { continue }
+    needed = @awaited_fixes(model).filter(change => affects(change, test))
+    job = Job {
+      model: "M{model}",
+      revision: "{@revision_of(model)}",
+      fixes: needed.map(change => "C{change}"),
+      units: owed.new_units,
+      hours: target.hours,
+    }
+
+    future.run_job(job, test, @changes_of(model) + needed)
+    jobs.push(job)
+  }
+
+  jobs
+}
+
+fn World.holds(self, family: Str, test: Int) -> List<Hold> {
+  var holds = Map<Text, Hold>()
+  for model in 0..model_count {
+    if family_of(model) != family { continue }
+    for Blocker { failure, finding, fix, .. } in @blockers(model, test) {
+      var hold = Hold { failure, finding, fix, models: [] }
+      if finding == :unexplained { hold.fix = none }
+      holds.get_or_insert(failure, hold).models.push("M{model}")
+    }
+  }
+
+  holds.values().sorted_by(hold => number_in(hold.failure))
+}
+
+fn World.plan(self, goal: Goal) -> Plan {
+  var tests = @requirements.map(requirement => {
+    Requirement { family, test, full, conditional, .. } = requirement
+    jobs = @jobs(requirement, if goal == :full { full } else { conditional else full })
+    unit_hours = jobs.sum(job => job.hours * job.units)
+    TestPlan { family, test, jobs, blockers: @holds(family, number_in(test)), unit_hours }
+  })
+
+  tests.retain(test => test.jobs.size + test.blockers.size > 0)
+  idle = [0, 1, 2, 3].filter(model => [0, 1].all(test => @requirement(model, test) is none))
+  Plan {
+    as_of: time.Timestamp.of(@now),
+    target: goal,
+    tests,
+    no_requirements: idle.map(model => "M{model}"),
+    unit_hours: tests.sum(test => test.unit_hours),
+  }
 }
 
 // The table of impacts may only name a test that some family requires.
@@ -409,7 +536,7 @@ fn World.to_catalog(self) -> Catalog {
 // The logs are entered backward, since their order mustn't matter.
 fn World.to_ledger(self) -> Ledger {
   var lab = Ledger(@to_catalog())
-  for unit in 0..unit_count { lab.add_unit("U{unit}", "M{model_of(unit)}") }
+  for unit in 0..@unit_count { lab.add_unit("U{unit}", "M{model_of(unit)}") }
   for rig in 0..2 { lab.add_equipment("E{rig}") }
   for n, stay in reverse @stays {
     lab.add_run(Run {
@@ -462,7 +589,7 @@ fn World.to_sheets(self) -> Map<Text, Text> {
     files["changes.csv"] += "C{change},K{change},M{model},{revision},{at}\n"
   }
 
-  for unit in 0..unit_count { files["units.csv"] += "U{unit},M{model_of(unit)}\n" }
+  for unit in 0..@unit_count { files["units.csv"] += "U{unit},M{model_of(unit)}\n" }
   files["equipment.csv"] += "E0\nE1\n"
   for n, Stay { unit, revision, test, rig, start, end, .. } in @stays {
     files["runs.csv"] += "R{n},U{unit},{revision},T{test},E{rig},{start},{end}\n"
@@ -494,6 +621,8 @@ fn expect_history(lab: Ledger, history: [World]) {
       for edit test in model.tests { test.samples.sort_by(sample => sample.unit) }
       expect model == past.model_report(n)
     }
+
+    for goal in Goal.all { expect make_plan(lab, goal, past.now) == past.plan(goal) }
   }
 }
 
@@ -576,4 +705,20 @@ test "the troubled histories have the odd retests" {
   expect defects.any(open => named_fixes(open).size > 0 and open.any(defect => defect.fix is none))
   expect worlds.any(world => world.samples_after_fixes(0, 0) is some(left) and left.size > 0)
   expect worlds.any(world => world.has_own_defect(1, 0) and world.defects(1, 0).is_empty())
+}
+
+test "the histories have the odd plans" {
+  var worlds = List<World>()
+  for seed in 0..20 {
+    worlds += draw_history(u64(seed), is_troubled: seed % 2 == 0)
+  }
+
+  plans = worlds.map(world => world.plan(:full))
+  tests = plans.flat_map(planned => planned.tests)
+  jobs = tests.flat_map(test => test.jobs)
+  expect jobs.any(job => job.fixes.size > 1)
+  expect jobs.any(job => job.unit is not none and job.revision != "0")
+  expect tests.any(test => test.jobs.is_empty())
+  expect plans.any(planned => not planned.no_requirements.is_empty())
+  expect worlds.any(world => world.plan(:full) != World { ..world, retired: Map() }.plan(:full))
 }
