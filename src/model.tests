@@ -675,6 +675,65 @@ test "retiring units changes nothing in a report but the testing owed" (seed: u6
   }
 }
 
+fn progress_toward(goal: Goal, test: TestReport) -> Progress {
+  if goal == :full { test.full } else { test.conditional else test.full }
+}
+
+// Returns the world once every model has taken its named fixes, and the lab has run the plan.
+fn World.after_running(self, order: Plan) -> World {
+  var later = copy self
+  for edit fault in later.faults { fault.end = fault.end else @now }
+  for model in 0..model_count { later = later.after_taking(model, @awaited_fixes(model)) }
+  for planned in order.tests {
+    test = number_in(planned.test)
+    for job in planned.jobs {
+      model = number_in(job.model)
+      built = @changes_in(
+        model,
+        job.revision.to_int() else panic("the world numbers its revisions"),
+      ) + job.fixes.map(fix => number_in(fix))
+
+      // The records have no revision for some of the fixes alone, so those units get them all.
+      revision = if job.fixes.is_empty() { job.revision } else { "{later.revision_of(model)}" }
+      left_out = later.changes_of(model).filter(change => not built.has(change))
+      expect job.fixes.is_empty() or not left_out.any(change => affects(change, test))
+      later.run_job(Job { ..job, revision }, test, built)
+    }
+  }
+
+  later
+}
+
+// This and the next test judge the library's plan by its own reports, and not by the slow model's.
+// The ledger would refuse a job on a retired unit.
+test "once the fixes are taken and the plan is run, no model owes testing" (seed: u64) {
+  for world in draw_history(seed) + draw_history(seed, is_troubled: true) {
+    for goal in Goal.all {
+      later = world.after_running(make_plan(world.to_ledger(), goal, world.now))
+      for n, model in assess(later.to_ledger(), later.now).models {
+        for test in model.tests {
+          if world.awaits_unnamed_fix(n, number_in(test.test)) { continue }
+          shown = progress_toward(goal, test)
+          expect shown.owed.unit_hours == 0 and shown.owed_after_fix is none
+        }
+      }
+    }
+  }
+}
+
+test "a plan asks for no more than the report's models owe between them" (seed: u64) {
+  for world in draw_history(seed) + draw_history(seed, is_troubled: true) {
+    lab = world.to_ledger()
+    tests = assess(lab, world.now).models.flat_map(model => model.tests)
+    for goal in Goal.all {
+      owed = tests
+        .map(test => progress_toward(goal, test))
+        .map(shown => shown.owed_after_fix else shown.owed)
+      expect make_plan(lab, goal, world.now).unit_hours <= owed.sum(one => one.unit_hours)
+    }
+  }
+}
+
 // The comparison only says something about the cases that are drawn.
 test "the histories have the odd cases" {
   var worlds = List<World>()

@@ -38,6 +38,23 @@ expect_lines 19 ': conditionally approved$'
 expect_lines 1 'owed to qualify: 480,000 h$'
 expect_lines 199 'owed to qualify: 4,000 h$'
 
+# Every unit lacks 2 h in each test, and M0 needs units of its own design in T0.
+"$PROGRAM" lab --plan full > out
+expect_lines 20000 '^  2 h more on U'
+expect_lines 1 '^  2,000 new units for 240 h (M0, revision B)$'
+expect_lines 1 '^Total: 520,000 h$'
+
+# Half of the units are retired, and have to be replaced.
+awk 'BEGIN {
+  print "unit,time"
+  for (unit = 0; unit < 1000; unit++) printf "U%d,2026-01-11T00:00Z\n", unit
+}' > lab/retirements.csv
+"$PROGRAM" lab --plan full > out
+expect_lines 10000 '^  2 h more on U1[0-9][0-9][0-9] '
+expect_lines 10 '^  1,000 new units for 240 h'
+expect_lines 1 '^Total: 2,900,000 h$'
+rm lab/retirements.csv
+
 # 2,000 failures in T0 are one family defect. Only M0 has the fix, and it hasn't been retested.
 awk 'BEGIN {
   for (unit = 0; unit < 2000; unit++) {
@@ -49,6 +66,9 @@ awk 'BEGIN {
 expect_lines 20 ': blocked$'
 expect_lines 19 'owed to qualify after the fix: 480,000 h$'
 expect_lines 180 'owed to qualify: 4,000 h$'
+"$PROGRAM" lab --plan full > out
+expect_lines 2000 'blocks M1, .*, M19 until ECO-1 is taken$'
+expect_lines 1 '^Total: 516,000 h$'
 
 # A report that couldn't be written is an error, so that nobody acts on part of one.
 code=0
