@@ -65,7 +65,7 @@ samples, hours not counted and `owed` always describe the present design. An une
 isn't a defect.
 
 From the time that a unit is **retired**, it's never topped up. It keeps its hours, and counts toward
-any target that they meet.
+any target that they meet. retirements.csv is optional, so a misnamed one is ignored with no warning.
 
 ## The plan
 In the report each model owes its testing alone, so shared testing is owed several times over.
@@ -181,12 +181,16 @@ fn main() {
   lacks the fix.
 - A model is qualified, or conditionally approved, just when it has requirements, nothing blocks it,
   and its samples meet the targets for that status. A qualified model owes nothing.
-- The testing owed would meet its target, with no unit or hour to spare. It tops up the units that
-  are furthest along, once each, before it asks for new ones, and its total is the sum of those
-  hours. That holds for both the full and the conditional target.
+- The testing owed would meet its target, with no unit or hour to spare. It never tops up a retired
+  unit. Of the others, it tops up those that are furthest along, once each, before it asks for new
+  ones, and its total is the sum of those hours. That holds for both the full and the conditional
+  target. Retirements play no part in the samples, the blockers or a status.
 - The testing owed after the fix is given in just the tests described above, and never for a
   qualified model. It's worked out in the same way, from the samples that would count if the design
   had every named fix, or from none where a defect has no fix yet.
+
+**Proved of the plan** that `make_plan` returns: it never tops up a retired unit, and its totals are
+the sums of its jobs' hours. Which jobs and blockers it has is only tested.
 
 **Proved of the records** (src/catalog.stet, src/ledger.stet):
 - A record that's accepted is kept, and never replaces or removes another. One that's refused
@@ -195,24 +199,28 @@ fn main() {
   Which names look alike is only tested, and two different serials are always two units.
 - A run is filed under its own test, its unit's model and its revision's design. A failure has its
   run's test, unit and model.
+- A retired unit is a listed one, it's retired once, and none of its runs ends after that.
 - A kind of change that has a blank row in the table of impacts has no row with a test.
 - A fix affects the failed test and wasn't in the unit that failed, so taking it voids that run.
 
-The proofs start at the `add_` methods and stop at the `Report`. They cover the calls that return,
-and don't rule out a panic.
+The proofs start at the `add_` methods and stop at the `Report` or the `Plan`. They cover the calls
+that return, and don't rule out a panic.
 
 **Only tested:**
 - Against a slow model, on generated histories that go in through both the library and CSV files:
   that valid records are accepted, reading the files, the hours not counted and where credit came
   from, a blocker's details, the revision's name, and the order of the units to top up. The model
-  also checks the rest of the report.
+  also checks the rest of the report, and the whole of both plans.
 - On the same histories: that once its fixes are added to the records, a model owes just what the
   earlier report said it would.
+- On the same histories: that once the named fixes and a plan's runs are added to the records, no
+  model owes testing toward that target, except in a test where it awaited an unnamed fix. And that
+  a plan asks for no more hours than the report's models owe between them, after any fixes.
 - On generated files with stray quotes and line breaks: that every logged failure is read unless
   its file is refused, and that a cell which spans lines is refused.
 - On generated spellings: that names which look alike are refused, and that others are accepted.
-- By examples: the printed and JSON reports, the command's options and exit codes, and using the
-  library from another project.
+- By examples: the printed and JSON reports and plans, a header that has a time in it, the command's
+  options and exit codes, and using the library from another project.
 
 **Checked as each record is added,** and tested by examples: the other refusals in NOTES.md, such as
 an unknown name or a time in the future.

@@ -24,6 +24,8 @@ pub fn assess(lab: Ledger, as_of: Moment) -> Report {
 
 // Returns one work order that would take every model to `goal`, from where it stood at `as_of`.
 pub fn make_plan(lab: Ledger, goal: Goal, as_of: Moment) -> Plan fails TooManyHours {
+  claim if succeeds { result == planner.make_plan(lab, goal, as_of) }
+
   planner.make_plan(lab, goal, as_of)
 }
 

@@ -10,6 +10,7 @@ import ./ledger { Ledger }
 import ./plan { Hours, Model, Requirement, Target }
 import ./replay { Results }
 import ./report
+import ./rules { hours_in, spares_retired_units }
 
 // Which of a requirement's targets to plan for.
 pub type Goal = full | conditional
@@ -57,6 +58,8 @@ data Candidate { product: Product, awaited: Awaited, present: Design, fixed: Des
 data Booking { job: Job, model: Model, design: Design }
 
 pub fn make_plan(ledger: Ledger, goal: Goal, as_of: Moment) -> Plan fails TooManyHours {
+  claim if succeeds { rules.is_sound_plan(result, ledger, as_of) }
+
   results = replay.replay(ledger, as_of)
   requirements = ledger.catalog.requirements
   candidates =
@@ -64,6 +67,12 @@ pub fn make_plan(ledger: Ledger, goal: Goal, as_of: Moment) -> Plan fails TooMan
 
   var tests = List<TestPlan>(), unit_hours: Hours = 0
   for requirement in requirements {
+    invariant unit_hours.units == tests.sum(test => test.unit_hours.units)
+    invariant every test in tests {
+      test.unit_hours.units == hours_in(test.jobs)
+        and spares_retired_units(test.jobs, ledger, as_of)
+    }
+
     family = candidates.filter(candidate => candidate.product.model.family == requirement.family)
     test = plan_test(requirement, goal, family, ledger, results, as_of)
     unit_hours = unit_hours.checked_add(test.unit_hours) else fail TooManyHours {}
@@ -99,9 +108,17 @@ fn plan_test(
   results: [Results],
   as_of: Moment,
 ) -> TestPlan {
+  proved require replay.is_replay(results, ledger, as_of)
+
+  claim if succeeds { result.unit_hours.units == hours_in(result.jobs) }
+  claim if succeeds { spares_retired_units(result.jobs, ledger, as_of) }
+
   target = goal.target_in(requirement)
   var booked = List<Booking>(), unit_hours: Hours = 0
   for candidate in in_turn(family, requirement, ledger, as_of) {
+    invariant unit_hours.units == hours_in(booked.map(booking => booking.job))
+    invariant spares_retired_units(booked.map(booking => booking.job), ledger, as_of)
+
     // Whatever its fix turns out to be, it will void any testing that's done before it.
     if candidate.awaited.tests_with_no_fix.has(requirement.test) { continue }
     applied = replay.requirement_for(requirement, candidate.product.model, ledger, as_of)
@@ -159,6 +176,15 @@ fn Candidate.owed_after(
   results: [Results],
   as_of: Moment,
 ) -> Owed {
+  proved require replay.is_replay(results, ledger, as_of)
+
+  claim result.new_units >= 0
+  claim result.unit_hours.units
+    == result.top_ups.sum(top_up => top_up.hours.units) + result.new_units * target.hours.units
+  claim every top_up in result.top_ups {
+    not credit.is_retired(top_up.unit, ledger.retirements, as_of)
+  }
+
   model = @product.model
   counted = booked.filter(booking => @may_count(booking.model, booking.design, requirement, ledger))
 
@@ -191,10 +217,24 @@ fn Candidate.bookings_for(
   ledger: Ledger,
   as_of: Moment,
 ) -> List<Booking> {
+  spec top_up_hours = owed.top_ups.sum(top_up => top_up.hours.units)
+
+  claim hours_in(result.map(booking => booking.job))
+    == top_up_hours + max(0, owed.new_units) * target.hours.units
+  claim every booking in result {
+    booking.job.unit is none or owed.top_ups.any(top_up => booking.job.unit == top_up.unit)
+  }
+
   var bookings = List<Booking>()
   if not owed.top_ups.is_empty() {
     latest = @latest_batches(requirement, ledger, as_of)
-    for top_up in owed.top_ups {
+    for at, top_up in owed.top_ups {
+      invariant hours_in(bookings.map(booking => booking.job))
+        == owed.top_ups[..at].sum(done => done.hours.units)
+      invariant every booking in bookings {
+        owed.top_ups.any(done => booking.job.unit == done.unit)
+      }
+
       batch = ledger.batches[latest.get(top_up.unit) else panic("a sample has a run that counts")]
       job = Job {
         model: batch.model.name,

@@ -1,10 +1,11 @@
-// What a report has to say, in terms of the ledger's records. Only claims use this, and it has to
-// stay apart from the code that it judges.
+// What a report or a plan has to say, in terms of the ledger's records. Only claims use this, and
+// it has to stay apart from the code that it judges.
 import ./catalog { Product }
 import ./credit { Evidence, Owed, UnitHours }
 import ./designs { Change }
 import ./ledger { Ledger, Run }
 import ./plan { Model, Requirement, Target }
+import ./planner { Job, Plan }
 import ./report { ModelReport, Progress, Status, TestReport }
 
 // A model that may ship has no unexplained failure or open defect in any test that it relies on,
@@ -337,4 +338,22 @@ pub spec fn are_samples_of(
       credit_of(run.unit, runs, ledger, as_of) <= 0
         or samples.any(sample => sample.unit == run.unit)
     }
+}
+
+// The plan asks nothing of a retired unit, and its totals are those of its jobs.
+pub spec fn is_sound_plan(order: Plan, ledger: Ledger, as_of: Moment) -> Bool {
+  order.unit_hours.units == order.tests.sum(test => test.unit_hours.units)
+    and every test in order.tests {
+      test.unit_hours.units == hours_in(test.jobs)
+        and spares_retired_units(test.jobs, ledger, as_of)
+    }
+}
+
+// This is in hundredths of an hour.
+pub spec fn hours_in(jobs: [Job]) -> Int { jobs.sum(job => job.units * job.hours.units) }
+
+pub spec fn spares_retired_units(jobs: [Job], ledger: Ledger, as_of: Moment) -> Bool {
+  every job in jobs {
+    if job.unit is some(unit) { not credit.is_retired(unit, ledger.retirements, as_of) }
+  }
 }
