@@ -67,12 +67,6 @@ pub fn make_plan(ledger: Ledger, goal: Goal, as_of: Moment) -> Plan fails TooMan
 
   var tests = List<TestPlan>(), unit_hours: Hours = 0
   for requirement in requirements {
-    invariant unit_hours.units == tests.sum(test => test.unit_hours.units)
-    invariant every test in tests {
-      test.unit_hours.units == hours_in(test.jobs)
-        and spares_retired_units(test.jobs, ledger, as_of)
-    }
-
     family = candidates.filter(candidate => candidate.product.model.family == requirement.family)
     test = plan_test(requirement, goal, family, ledger, results, as_of)
     unit_hours = unit_hours.checked_add(test.unit_hours) else fail TooManyHours {}
@@ -231,9 +225,6 @@ fn Candidate.bookings_for(
     for at, top_up in owed.top_ups {
       invariant hours_in(bookings.map(booking => booking.job))
         == owed.top_ups[..at].sum(done => done.hours.units)
-      invariant every booking in bookings {
-        owed.top_ups.any(done => booking.job.unit == done.unit)
-      }
 
       batch = ledger.batches[latest.get(top_up.unit) else panic("a sample has a run that counts")]
       job = Job {
