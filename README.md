@@ -64,8 +64,8 @@ and `conditional` have `owed_after_fix` there, beside `owed` and of the same sha
 samples, hours not counted and `owed` always describe the present design. An unexplained failure
 isn't a defect.
 
-From the time that a unit is **retired**, it's never topped up. It keeps its hours, and counts toward
-any target that they meet. retirements.csv is optional, so a misnamed one is ignored with no warning.
+From the time that a unit is **retired**, it's never topped up. It keeps its hours, and counts
+toward any target that they meet.
 
 ## The plan
 In the report each model owes its testing alone, so shared testing is owed several times over.
@@ -101,8 +101,9 @@ In JSON a job's `hours` are for each unit, `unit` is only on a top-up, and a blo
 on a defect that has one.
 
 ## The files
-All but retirements.csv have to be there, with these columns. Cells in *italics* may be blank. Times need a zone, as
-in `2026-03-01T08:00:00Z` or `2026-03-01T16:00:00+08:00`. Start from a copy of example/.
+The files have these columns. Cells in *italics* may be blank. Times need a zone, as in
+`2026-03-01T08:00:00Z` or `2026-03-01T16:00:00+08:00`. Start from a copy of example/. All have to be
+there except retirements.csv, so if that one is misnamed, it's ignored with no warning.
 
 A file may have other columns, such as notes. A quoted cell may hold commas and quotes, but a cell
 that spans lines is refused in any column, since stray quotes such as ditto marks could hide rows.
