@@ -5,7 +5,7 @@ None.
 
 ## Rules that must always hold
 1. A change takes away my credit for the tests that it affects, and for no others.
-2. One unit never counts as two samples.
+2. One unit never counts as two samples, whichever serials it has had.
 3. An unexplained failure blocks every model that relies on that test.
 4. Hours logged during an equipment fault count for nothing.
 5. A model gets credit from another only within its family, and only where the test allows it.
@@ -19,6 +19,8 @@ None.
     toward that target, except in a test where it awaited an unnamed fix.
 11. A plan never asks for more hours than the report's models owe between them, after any fixes.
 12. A retired unit is never asked for more testing, and retiring one never changes a status.
+13. A new serial never costs a drive any of the hours that it has earned.
+14. Without former serials, every report and plan is as it was before there were any.
 
 ## Other rules
 - An unexplained failure blocks every family that requires a test of that name, whether or not it
@@ -35,7 +37,7 @@ None.
   merely resemble each other, such as O and 0 or a Latin and a Cyrillic A, make different names.
 - A time in the future is refused, apart from a fault's end and `--as-of`.
 - A run is refused if it starts before its revision existed, is of a test that its family doesn't
-  require, or overlaps another run of the same unit on the same test.
+  require, or overlaps another run of the same drive on the same test, under any of its serials.
 - A model's revisions follow one another by time, with no branches or ties. A change has one kind.
   Undoing a change is a new change, and doesn't bring credit back.
 - A unit may be reflashed to another revision, and may be a sample in several tests.
@@ -60,3 +62,9 @@ None.
 - A model that has taken the fix for its own `model_defect` still goes first in that test's plan.
 - A job's fixes are in order of their names' characters, so ECO-10 comes before ECO-9.
 - A plan whose total is too large to count (over 92 quadrillion hours) is refused, with exit code 1.
+- Runs logged under a former serial count for the drive's newest one, as if they'd been logged under
+  it. Top-ups and samples name the newest, at any `--as-of`. A failure keeps its run's serial.
+- A former serial is refused if it isn't listed, is of another model, leads back to the same unit,
+  or is retired. So is one that two units name, since one drive would then be two samples.
+- A drive is retired under its newest serial, and no run under any of its serials may end later.
+- A new serial has no date, so a run under a former serial may be later than one under the new.
