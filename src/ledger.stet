@@ -10,6 +10,7 @@ import ./failures { Failure, Finding, Investigation }
 import ./plan { Model }
 import ./refusals { Refusal }
 import ./register { Register }
+import ./serials { Serials }
 
 // One unit's stay on one test. It names the revision, since a unit can be reflashed or reworked.
 pub data Run {
@@ -36,10 +37,11 @@ pub type Ledger {
   internal readonly equipment: Register<Downtime>,
   internal readonly failures: Register<Failure>,
   internal readonly retirements: Retirements = Map(),
+  internal readonly serials: Serials,
   unit_models: Register<Text>,
   runs: Register<RunPosition>,
   batch_positions: Map<BatchKey, Int> = Map(),
-  // For each unit and test, this has the runs in order of time.
+  // For each drive's first serial and each test, this has the runs in order of time.
   schedules: Map<(Text, Text), List<RunPosition>> = Map(),
 }
   claim every batch in @batches {
@@ -172,19 +174,34 @@ pub fn Ledger.new(take catalog: Catalog) -> Ledger {
     catalog,
     equipment: Register.new(:equipment),
     failures: Register.new(:failure),
+    serials: Serials(),
     unit_models: Register.new(:unit),
     runs: Register.new(:run),
   }
 }
 
-pub fn Ledger.add_unit(edit self, serial: Str, model: Str) fails Refusal {
+// A reworked drive names the serial that it had before, which has to have been added already. So no
+// serial can lead back to itself.
+pub fn Ledger.add_unit(edit self, serial: Str, model: Str, former_serial: Str? = none)
+    fails Refusal {
   claim every known, before in old @unit_models.entries {
     @unit_models.entries.get(known) == before
   }
 
   claim if succeeds { @product_of(serial)?.model.name == model }
 
-  @unit_models.add(serial, @catalog.products.get(model).model.name)
+  name = @catalog.products.get(model).model.name
+  if former_serial is some(former) { @check_former_serial(former, model) }
+  @unit_models.add(serial, name)
+  if former_serial is some(former) { @serials.replace(former, serial) }
+}
+
+fn Ledger.check_former_serial(self, former: Str, model: Str) {
+  if @unit_models.get(former) != model { fail Refusal.former_serial_of_other_model(former) }
+
+  // One drive would otherwise become two samples.
+  if @serials.is_former(former) { fail Refusal.former_serial_of_two_units(former) }
+  if @retirements.has(former) { fail Refusal.former_serial_retired(former) }
 }
 
 pub fn Ledger.add_equipment(edit self, name: Str) fails Refusal {
@@ -228,8 +245,9 @@ pub fn Ledger.add_run(edit self, take run: Run) fails Refusal {
     fail Refusal.run_before_revision(run.revision)
   }
 
-  if @retirements.get(run.unit) is some(at) and run.end > at {
-    fail Refusal.run_after_retirement(run: run.id, unit: run.unit)
+  newest = @serials.newest(run.unit)
+  if @retirements.get(newest) is some(at) and run.end > at {
+    fail Refusal.run_after_retirement(run: run.id, unit: newest)
   }
 
   slot = @free_slot(run)
@@ -249,7 +267,7 @@ pub fn Ledger.add_run(edit self, take run: Run) fails Refusal {
     })
   }
 
-  @schedules.get_or_insert((run.unit, run.test), []).insert(slot, position)
+  @schedules.get_or_insert((@serials.first(run.unit), run.test), []).insert(slot, position)
   push_run(edit @batches, position.batch, run)
 
   // The new run is where its position says, and the others haven't moved.
@@ -281,7 +299,7 @@ fn Ledger.free_slot(self, run: Run) -> Int {
     fits_at(result, run, @schedules.get((run.unit, run.test)) else [], @batches)
   }
 
-  schedule = @schedules.get((run.unit, run.test)) else return 0
+  schedule = @schedules.get((@serials.first(run.unit), run.test)) else return 0
   slot = schedule.partition_point(position => @run_at(position).end <= run.start)
   if schedule.get(slot) is some(next) and @run_at(next).start < run.end {
     fail Refusal.runs_overlap(@run_at(next).id)
@@ -306,10 +324,11 @@ pub fn Ledger.add_retirement(edit self, unit: Str, at: Moment) fails Refusal {
   }
 
   _ = @unit_models.get(unit)
+  if @serials.is_former(unit) { fail Refusal.former_serial_retired(unit) }
   if @retirements.has(unit) { fail Refusal.retired_twice(unit) }
   if at > @catalog.now { fail Refusal.retired_in_the_future(unit) }
   for requirement in @catalog.requirements {
-    last = @schedules.get((unit, requirement.test))?.last() else continue
+    last = @schedules.get((@serials.first(unit), requirement.test))?.last() else continue
     run = @run_at(last)
     if run.end > at { fail Refusal.run_after_retirement(run: run.id, unit: unit) }
   }

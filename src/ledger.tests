@@ -124,3 +124,48 @@ test "a failure may be logged after its unit is retired" {
   lab.add_retirement("S1", hour(10))
   expect lab.add_failure("F1", "S1 wear 0", hour(50)) succeeds
 }
+
+test "a former serial is a listed one of the same model, which no other unit has taken over" {
+  var lab = new_lab()
+  expect lab.add_unit("W1", "small", each("S9", "s1", "W1")) fails :unknown(:unit, _)
+  expect lab.add_unit("W1", "small", "L1") fails :former_serial_of_other_model("L1")
+  lab.add_unit("W1", "small", "S1")
+  lab.add_unit("X1", "small", "W1")
+  expect lab.add_unit("Y1", "small", "S1") fails :former_serial_of_two_units("S1")
+  expect lab.add_unit("Y1", "small", "W1") fails :former_serial_of_two_units("W1")
+  expect lab.add_unit(each("S1", "S2"), "small", "X1") fails :duplicate(:unit, _)
+  expect ["S1", "W1", "X1", "S2"].map(serial => "{lab.serials.newest(serial)}")
+    == ["X1", "X1", "X1", "S2"]
+}
+
+test "a drive can't be on one test twice at once, under any of its serials" {
+  var lab = new_lab()
+  lab.add_run(run("S1", "wear", 10, 20))
+  lab.add_unit("W1", "small", "S1")
+  lab.add_unit("X1", "small", "W1")
+  lab.add_run(run("X1", "wear", 0, 10))
+  serial = each("S1", "W1", "X1")
+  expect lab.add_run(run(serial, "wear", 19, 30)) fails :runs_overlap("S1 wear 10")
+  expect lab.add_run(run(serial, "wear", 5, 6)) fails :runs_overlap("X1 wear 0")
+  expect lab.add_run(run(serial, "wear", 20, 30)) succeeds
+  expect lab.add_run(run(serial, "shock", 0, 30)) succeeds
+}
+
+test "a former serial isn't retired, whichever is added first" {
+  var lab = new_lab()
+  lab.add_unit("W1", "small", "S1")
+  lab.add_unit("X1", "small", "W1")
+  expect lab.add_retirement("S1", hour(10)) fails :former_serial_retired("S1")
+  expect lab.add_retirement("W1", hour(10)) fails :former_serial_retired("W1")
+  lab.add_retirement("X1", hour(10))
+  expect lab.add_unit("Y1", "small", "X1") fails :former_serial_retired("X1")
+}
+
+test "a run under a former serial can't end after the drive's retirement" {
+  var lab = new_lab()
+  lab.add_run(run("S1", "wear", 0, 10))
+  lab.add_unit("W1", "small", "S1")
+  expect lab.add_retirement("W1", hour(9)) fails :run_after_retirement("S1 wear 0", "W1")
+  lab.add_retirement("W1", hour(10))
+  expect lab.add_run(run("S1", "shock", 0, 11)) fails :run_after_retirement("S1 shock 0", "W1")
+}

@@ -39,6 +39,9 @@ pub type Refusal =
   | retired_twice(Text)
   | retired_in_the_future(Text)
   | run_after_retirement(run: Text, unit: Text)
+  | former_serial_of_other_model(Text)
+  | former_serial_of_two_units(Text)
+  | former_serial_retired(Text)
 
 Refusal is Shown {
   fn text(self) -> Text {
@@ -73,6 +76,10 @@ Refusal is Shown {
       :retired_twice(unit) => "unit \"{unit}\" is already retired"
       :retired_in_the_future(unit) => "the retirement of unit \"{unit}\" is in the future"
       :run_after_retirement(run, unit) => "run \"{run}\" ends after unit \"{unit}\" is retired"
+      :former_serial_of_other_model(former) => "former serial \"{former}\" is of another model"
+      :former_serial_of_two_units(former) => "two units have the former serial \"{former}\""
+      :former_serial_retired(former) =>
+        "\"{former}\" is a former serial, but a drive is retired under its newest one"
     }
   }
 }
