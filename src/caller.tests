@@ -20,7 +20,8 @@ test "a caller can add every sort of record, and read the report and the plan" {
   lab.add_fault("rack", Outage { start: hour(10), end: hour(12) })
   lab.add_failure("F1", "R1", hour(50))
   lab.add_investigation("F1", hour(55), :model_defect, "ECO-1")
-  lab.add_retirement("S1", hour(55))
+  lab.add_unit("W1", "small", former_serial: "S1")
+  lab.add_retirement("W1", hour(55))
   expect lab.add_unit("S2", "large") fails :unknown(:model, "large")
 
   before = drivequal.assess(lab, hour(59)).models[0].tests[0]

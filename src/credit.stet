@@ -1,7 +1,8 @@
 // Turns runs into samples, and works out what a target still lacks.
 import ./plan { Hours, Target, total_hours }
 
-// What one run has shown. Its time is split by whether the equipment was sound or faulty.
+// What one run has shown. Its time is split by whether the equipment was sound or faulty. From here
+// on, a unit goes by its newest serial.
 pub data Evidence { unit: Text, sound: Elapsed, faulty: Elapsed = 0s, has_failed: Bool = false }
 pub type Elapsed = Duration where it >= 0s
 

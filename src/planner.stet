@@ -273,7 +273,7 @@ fn Candidate.latest_batches(
       if run.start > as_of { continue }
 
       // Each revision has more changes than the one before it.
-      edit best = latest.get_or_insert(run.unit, at)
+      edit best = latest.get_or_insert(ledger.serials.newest(run.unit), at)
       if batch.design.size > ledger.batches[best].design.size { best = at }
     }
   }

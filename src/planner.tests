@@ -111,3 +111,12 @@ test "a plan may be of any size that can be counted" {
   expect make_plan(lab_needing(half + 1, ["wear"]), :full, hour(0)) fails TooManyHours {}
   expect make_plan(lab_needing(half, ["wear", "shock"]), :full, hour(0)) fails TooManyHours {}
 }
+
+test "a plan tops up a reworked drive under its newest serial, until that's retired" {
+  var lab = sample_ledger(sample_catalog())
+  lab.add_run(run("L1", "shock", 0, 9))
+  lab.add_unit("W1", "large", "L1")
+  lab.add_retirement("W1", hour(200))
+  expect jobs_in("shock", lab, as_of: 199) == [top_up("W1", "large", 1)]
+  expect jobs_in("shock", lab, as_of: 200) == [new_units(1, "small", 10)]
+}

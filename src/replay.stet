@@ -49,7 +49,8 @@ fn evidence_in(
 
     downtime = ledger.equipment.entries[run.equipment]
     failures = failures_by_run.get(run.id) else []
-    evidence = evidence_of(run, downtime, failures, as_of) else continue
+    unit = ledger.serials.newest(run.unit)
+    evidence = evidence_of(run, unit, downtime, failures, as_of) else continue
     prove rules.shows_run(evidence, run, ledger, as_of) by {
       sound_time_is_earned(run, failures, ledger, as_of)
     }
@@ -60,11 +61,18 @@ fn evidence_in(
   found
 }
 
-// Returns none if the run hasn't started. `failures` are those of this run.
-fn evidence_of(run: Run, downtime: Downtime, failures: [Failure], as_of: Moment) -> Evidence? {
+// Returns none if the run hasn't started. `unit` is its drive's newest serial, and `failures` are
+// those of this run.
+fn evidence_of(
+  run: Run,
+  unit: Str,
+  downtime: Downtime,
+  failures: [Failure],
+  as_of: Moment,
+) -> Evidence? {
   claim (result is none) == (as_of < run.start)
   claim if result is some(evidence) {
-    evidence.unit == run.unit
+    evidence.unit == unit
       and evidence.has_failed == failures.any(
         failure => failure.at <= as_of and failure.conclusion(as_of).finding != :external
       )
@@ -80,7 +88,7 @@ fn evidence_of(run: Run, downtime: Downtime, failures: [Failure], as_of: Moment)
   sound = downtime.sound_time(run.start, end)
   has_failed =
     failures.any(failure => failure.at <= as_of and failure.conclusion(as_of).finding != :external)
-  Evidence { unit: run.unit, sound, faulty: end - run.start - sound, has_failed }
+  Evidence { unit, sound, faulty: end - run.start - sound, has_failed }
 }
 
 // A run stops earning hours at its first failure, even if the unit was left in the chamber.

@@ -76,3 +76,23 @@ test "a model with no requirements is blocked" {
   sample.add_model(Model { name: "new", family: "borealis", capacity_gb: 1000 }, "A")
   expect statuses(tested_lab(sample), 100) == [:qualified, :qualified, :blocked]
 }
+
+test "a drive's hours add up across its serials before they're rounded, at any moment" {
+  var lab = sample_ledger(sample_catalog())
+  lab.add_unit("W1", "small", "S1")
+  lab.add_unit("X1", "small", "W1")
+  lab.add_run(Run { ..run("S1", "wear", 0, 40), end: hour(40) + 20s })
+  lab.add_run(Run { ..run("W1", "wear", 50, 60), end: hour(60) + 20s })
+  wear = [45, 500].map(n => assess(lab, hour(n)).models[1].tests[0])
+  expect wear.map(test => test.samples)
+    == [[UnitHours { unit: "X1", hours: 40 }], [UnitHours { unit: "X1", hours: 50.01 }]]
+  expect wear[1].full.owed.top_ups == [UnitHours { unit: "X1", hours: 49.99 }]
+}
+
+test "a drive that finishes a test under two serials is one sample" {
+  var lab = sample_ledger(sample_catalog())
+  lab.add_unit("W1", "small", "S1")
+  lab.add_run(run("S1", "wear", 0, 100))
+  lab.add_run(run("W1", "wear", 100, 200))
+  expect assess(lab, hour(500)).models[0].tests[0].full.finished == 1
+}
