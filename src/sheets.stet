@@ -17,7 +17,7 @@ BadSheet is Shown {
 data ModelRow is csv.Csv { model: Text, family: Text, capacity_gb: Int, first_revision: Text }
 data ImpactRow is csv.Csv { kind: Text, test: Text? }
 data ChangeRow is csv.Csv { change: Text, kind: Text, model: Text, revision: Text, time: Moment }
-data UnitRow is csv.Csv { unit: Text, model: Text }
+data UnitRow is csv.Csv { unit: Text, model: Text, former_serial: Text? }
 data EquipmentRow is csv.Csv { equipment: Text }
 data FaultRow is csv.Csv { equipment: Text, start: Moment, end: Moment? }
 data FailureRow is csv.Csv { failure: Text, run: Text, time: Moment }
@@ -42,7 +42,8 @@ pub fn load<E>(
   has_file: fn(Str) -> Bool fails E,
 ) -> Ledger {
   var lab = Ledger(load_catalog(now, read_file))
-  each_row("units.csv", read_file, (row: UnitRow) => lab.add_unit(row.unit, row.model))
+  units = read_file("units.csv")
+  add_units(edit lab, units) catch e { fail BadSheet { file: "units.csv", problem: "{e}" } }
   each_row("equipment.csv", read_file, (row: EquipmentRow) => lab.add_equipment(row.equipment))
   each_row("runs.csv", read_file, (run: Run) => lab.add_run(run))
   each_row("faults.csv", read_file, (row: FaultRow) => {
@@ -86,6 +87,42 @@ fn load_catalog<E>(now: Moment, read_file: fn(Str) -> Text fails E) -> Catalog {
   loaded
 }
 
+data Rework { unit: Text, model: Text, former_serial: Text, line: Int }
+
+// A former serial's row may come later in the file, so reworked units wait until it's all read.
+fn add_units(edit lab: Ledger, text: Str) {
+  var waiting = Map<Text, Rework>()
+  parse_rows(text, ["former_serial"], (row: UnitRow, line: Int) => {
+    UnitRow { unit, model, .. } = row
+    match row.former_serial {
+      none => lab.add_unit(unit, model)
+      some(_) if waiting.has(unit) => fail Refusal.duplicate(:unit, unit)
+      some(former_serial) => waiting[unit] = Rework { unit, model, former_serial, line }
+    }
+  })
+
+  for serial in waiting.keys() {
+    for Rework { unit, model, former_serial, line } in reverse take_chain(edit waiting, serial) {
+      lab.add_unit(unit, model, former_serial) catch e { fail RowProblem.refused(e, line: line) }
+    }
+  }
+}
+
+// Removes and returns this serial's row, then its former serial's, and so on while they're waiting.
+fn take_chain(edit waiting: Map<Text, Rework>, serial: Str) -> List<Rework> {
+  var chain = List<Rework>(), next: Text = serial
+  while waiting.swap_remove(next) is some(rework) {
+    next = rework.former_serial
+    chain.push(rework)
+  }
+
+  if chain.last() is some(last) and chain.any(rework => rework.unit == next) {
+    fail RowProblem.serials_loop(former: next, line: last.line)
+  }
+
+  chain
+}
+
 fn RequirementRow.requirement(self) -> Requirement {
   conditional: Target? = match (@conditional_samples, @conditional_hours) {
     (some(samples), some(hours)) => checked_target(samples, hours)
@@ -108,13 +145,16 @@ fn each_row<Row: csv.Csv + Owned, E>(
   add: fn(Row) fails Refusal,
 ) {
   text = read_file(file)
-  parse_rows(text, add) catch e { fail BadSheet { file, problem: "{e}" } }
+  parse_rows(text, [], (row: Row, _line: Int) => add(row)) catch e {
+    fail BadSheet { file, problem: "{e}" }
+  }
 }
 
 type RowProblem =
   | missing_column(Text)
   | time_in_header(Text)
   | cell_spans_lines(line: Int)
+  | serials_loop(former: Text, line: Int)
   | refused(Refusal, line: Int)
 
 RowProblem is Shown {
@@ -123,12 +163,19 @@ RowProblem is Shown {
       :missing_column(name) => "there's no column \"{name}\""
       :time_in_header(name) => "a column is named \"{name}\", so a row may have joined the header"
       :cell_spans_lines(line) => "a cell can't span lines, but a quote isn't closed, on line {line}"
+      :serials_loop(former, line) =>
+        "former serial \"{former}\" leads back to the same unit, on line {line}"
       :refused(refusal, line) => "{refusal}, on line {line}"
     }
   }
 }
 
-fn parse_rows<Row: csv.Csv + Owned>(text: Str, add: fn(Row) fails Refusal) {
+// `add` is given each row and its line.
+fn parse_rows<Row: csv.Csv + Owned>(
+  text: Str,
+  optional_columns: [Str],
+  add: fn(Row, Int) fails Refusal,
+) {
   // CSV lets a cell span lines, but then two stray quotes would swallow the rows between them.
   if text.lines().find_where(ends_inside_quotes) is some(at) {
     fail RowProblem.cell_spans_lines(line: at + 1)
@@ -142,13 +189,19 @@ fn parse_rows<Row: csv.Csv + Owned>(text: Str, add: fn(Row) fails Refusal) {
 
   // This is checked even with no rows, so that a failed export isn't read as "no failures".
   for name in csv.column_names<Row>() {
-    if not reader.names.has(name) { fail RowProblem.missing_column(name) }
+    if not reader.names.has(name) and not optional_columns.has(name) {
+      fail RowProblem.missing_column(name)
+    }
   }
 
   while reader.next() {
     if reader.row.all(cell => cell.is_blank()) { continue }
-    row = reader.decode<Row>(csv.RecordOptions { trim_cells: true })
-    add(row) catch refusal { fail RowProblem.refused(refusal, line: reader.line) }
+    row = reader.decode<Row>(csv.RecordOptions {
+      allow_missing: optional_columns,
+      trim_cells: true,
+    })
+
+    add(row, reader.line) catch refusal { fail RowProblem.refused(refusal, line: reader.line) }
   }
 }
 

@@ -175,3 +175,57 @@ test "a retirement that's refused names its unit" {
   expect problem_adding("retirements.csv", "A1-001,2026-02-01T00:00Z")
     == `retirements.csv: run "R1" ends after unit "A1-001" is retired, on line 3`
 }
+
+// The example's units come after these rows, with a blank former serial.
+fn units_after(rows: [Str]) -> Text {
+  others = example_files()["units.csv"].lines()[1..].map(row => "{row}, \n")
+  "unit,model, Former_Serial\n" + rows.map(row => "{row}\n").join("") + others.join("")
+}
+
+test "a column of blank former serials changes nothing" {
+  expect assess_with("units.csv", units_after([])) == assess_with("unused", "")
+}
+
+test "a drive's serials may be listed in any order" (seed: u64) {
+  var rng = random.new(seed)
+  var rows: List<Str> = ["W,atlas-4tb,A4-002", "X,atlas-4tb, W ", "Y,atlas-4tb,X", "Z,atlas-4tb,Y"]
+  rng.shuffle(edit rows)
+  endurance = assess_with("units.csv", units_after(rows)).models[2].tests[0]
+  expect endurance.full.owed.top_ups.map(top_up => top_up.unit) == ["A4-001", "Z"]
+}
+
+test "a former serial that's refused is named, with its own row's line" {
+  expect problem_with("units.csv", units_after(["X,atlas-1tb,W", "W,atlas-1tb,a1-001"]))
+    == `units.csv: unknown unit "a1-001", on line 3`
+  expect problem_with("units.csv", units_after(["W,atlas-1tb,A4-001"]))
+    == `units.csv: former serial "A4-001" is of another model, on line 2`
+  expect problem_with("units.csv", units_after(["W,atlas-1tb,A1-001", "X,atlas-1tb,A1-001"]))
+    == `units.csv: two units have the former serial "A1-001", on line 3`
+  expect problem_with("units.csv", units_after(["W,atlas-1tb,W"]))
+    == `units.csv: former serial "W" leads back to the same unit, on line 2`
+  expect problem_with("units.csv", units_after(["Y,atlas-1tb,X", "X,atlas-1tb,W", "W,atlas-1tb,X"]))
+    == `units.csv: former serial "X" leads back to the same unit, on line 4`
+}
+
+test "a reworked unit is listed once" {
+  again = each("W,atlas-1tb,A1-001", "W,atlas-1tb,A1-002", "W,atlas-1tb,")
+  expect problem_with("units.csv", units_after(["W,atlas-1tb,A1-001", again]))
+    .contains(`unit "W" is listed twice`)
+}
+
+type Former = Int where 0 <= it <= 5
+
+test "former serials are accepted just when they form separate chains" (formers: [Former?; 5]) {
+  rows = List.filled_by(5, n => "W{n},atlas-1tb,{formers[n].map(other => "W{other}") else ""}")
+
+  // W5 isn't listed, and a chain of five serials reaches its first within five steps.
+  named = formers.filter_map(former => former)
+  var ancestors = copy named
+  for _ in 0..5 {
+    ancestors = ancestors.filter_map(n => formers.get(n) else none)
+  }
+
+  is_valid = not named.has(5) and Set.of(named).size == named.size and ancestors.is_empty()
+  expect (problem_with("units.csv", units_after(rows.map(row => row[..]))) == "accepted")
+    == is_valid
+}
