@@ -623,3 +623,168 @@ test "there's no plan for an unknown target, or if its total can't be counted" w
     }
   })
 }
+
+// Unless `rows` adds more, there's one model, nova-1tb. Each unit's row ends in its former serial.
+fn write_lab_with_rework(units: [Str], rows: [(Str, [Str])]) {
+  write_lab([
+    ("models.csv", ["nova-1tb,nova,1000,A"]),
+    ("impacts.csv", ["firmware,endurance", "label,"]),
+  ])
+  write_file("lab/units.csv", "unit,model,former_serial\n")
+  add_rows("units.csv", units)
+  for (name, lines) in rows { add_rows(name, lines) }
+}
+
+test "a reworked drive keeps its hours" with scenarios {
+  with_tool(() => {
+    write_lab_with_rework(
+      ["S1,nova-1tb,", "S2,nova-1tb,", "W1,nova-1tb,S1"],
+      [
+        ("requirements.csv", ["nova,endurance,2,240,,,own"]),
+        (
+          "runs.csv",
+          [
+            "R1,S1,A,endurance,rack,2026-01-01T00:00Z,2026-01-07T00:00Z",
+            "R2,S2,A,endurance,rack,2026-01-01T00:00Z,2026-01-11T00:00Z",
+            "R3,W1,A,endurance,rack,2026-01-09T00:00Z,2026-01-13T00:00Z",
+          ],
+        ),
+      ],
+    )
+    expect run_command("lab --as-of 2026-01-31T00:00:00Z").stdout == """
+      As of 2026-01-31T00:00:00Z
+
+      nova-1tb, revision A: qualified
+        endurance: 2 of 2 samples at 240 h
+
+      """
+    output = json.parse(run_command("lab --json --as-of 2026-01-05T00:00:00Z").stdout)
+    expect output.at("models").item(0).at("tests").item(0).at("samples").json()
+      == `[{"unit":"W1","hours":96.00},{"unit":"S2","hours":96.00}]`
+  })
+}
+
+test "a plan names a drive's newest serial, though that has no run yet" with scenarios {
+  with_tool(() => {
+    write_lab_with_rework(
+      ["X1,nova-1tb,W1", "W1,nova-1tb,S1", "S1,nova-1tb,"],
+      [
+        ("models.csv", ["nova-2tb,nova,2000,A"]),
+        ("requirements.csv", ["nova,endurance,1,240,,,from_smaller"]),
+        ("changes.csv", ["ECO-1,label,nova-1tb,B,2026-01-06T00:00Z"]),
+        (
+          "runs.csv",
+          [
+            "R1,S1,A,endurance,rack,2026-01-01T00:00Z,2026-01-05T00:00Z",
+            "R2,W1,B,endurance,rack,2026-01-07T00:00Z,2026-01-10T00:00Z",
+          ],
+        ),
+      ],
+    )
+    expect run_command("lab --as-of 2026-01-31T00:00:00Z --plan full").stdout == """
+      Plan to qualify, as of 2026-01-31T00:00:00Z
+
+      nova, endurance: 72 h
+        72 h more on X1 (nova-1tb, revision B)
+
+      Total: 72 h
+
+      """
+  })
+}
+
+test "changes and faults apply to a former serial's runs" with scenarios {
+  with_tool(() => {
+    write_lab_with_rework(
+      ["S1,nova-1tb,", "W1,nova-1tb,S1"],
+      [
+        ("requirements.csv", ["nova,endurance,1,240,,,own", "nova,retention,1,120,,,own"]),
+        ("changes.csv", ["ECO-2,firmware,nova-1tb,B,2026-01-11T00:00Z"]),
+        ("equipment.csv", ["oven"]),
+        ("faults.csv", ["oven,2026-01-08T00:00Z,2026-01-08T06:00Z"]),
+        (
+          "runs.csv",
+          [
+            "R1,S1,A,endurance,rack,2026-01-01T00:00Z,2026-01-06T00:00Z",
+            "R2,S1,A,retention,oven,2026-01-07T00:00Z,2026-01-09T00:00Z",
+            "R3,W1,B,endurance,rack,2026-01-12T00:00Z,2026-01-15T00:00Z",
+            "R4,W1,B,retention,oven,2026-01-16T00:00Z,2026-01-17T00:00Z",
+          ],
+        ),
+      ],
+    )
+    expect run_command("lab --as-of 2026-01-31T00:00:00Z").stdout == """
+      As of 2026-01-31T00:00:00Z
+
+      nova-1tb, revision B: blocked
+        endurance: 0 of 1 sample at 240 h
+          owed to qualify: 168 h
+            168 h more on W1
+          not counted: 120 h on designs that differ by ECO-2
+        retention: 0 of 1 sample at 120 h
+          owed to qualify: 54 h
+            54 h more on W1
+          not counted: 6 h during equipment faults
+
+      """
+  })
+}
+
+test "a failure follows its drive, and is reported under its run's serial" with scenarios {
+  with_tool(() => {
+    write_lab_with_rework(
+      ["S1,nova-1tb,", "W1,nova-1tb,S1"],
+      [
+        ("requirements.csv", ["nova,endurance,1,240,,,own"]),
+        (
+          "runs.csv",
+          [
+            "R1,S1,A,endurance,rack,2026-01-01T00:00Z,2026-01-05T00:00Z",
+            "R2,W1,A,endurance,rack,2026-01-07T00:00Z,2026-01-10T00:00Z",
+          ],
+        ),
+        ("failures.csv", ["F1,R1,2026-01-05T00:00Z"]),
+      ],
+    )
+    expect run_command("lab --as-of 2026-01-31T00:00:00Z").stdout == """
+      As of 2026-01-31T00:00:00Z
+
+      nova-1tb, revision A: blocked
+        endurance: 0 of 1 sample at 240 h
+          blocked by failure F1 of S1 (nova-1tb): unexplained
+          owed to qualify: 240 h
+            1 more unit for 240 h
+          not counted: 168 h on units that failed
+
+      """
+  })
+}
+
+fn expect_refusal(units: [Str], message: Str, retirements: [Str] = []) {
+  write_lab_with_rework(units, [
+    ("models.csv", ["nova-2tb,nova,2000,A"]),
+    ("requirements.csv", ["nova,endurance,1,240,,,own"]),
+    ("retirements.csv", retirements),
+  ])
+  expect run_command("lab --as-of 2026-01-31T00:00:00Z")
+    == CommandResult { exit_code: 1, stderr: "drivequal: {message}\n" }
+}
+
+test "there's no report if a former serial is refused" with scenarios {
+  with_tool(() => {
+    expect_refusal(["S1,nova-1tb,", "W1,nova-1tb,S77"], `units.csv: unknown unit "S77", on line 3`)
+    expect_refusal(
+      ["S1,nova-2tb,", "W1,nova-1tb,S1"],
+      `units.csv: former serial "S1" is of another model, on line 3`,
+    )
+    expect_refusal(
+      ["SN-71,nova-1tb,SN-72", "SN-72,nova-1tb,SN-71"],
+      `units.csv: former serial "SN-71" leads back to the same unit, on line 3`,
+    )
+    expect_refusal(
+      ["S1,nova-1tb,", "W1,nova-1tb,S1"],
+      `retirements.csv: "S1" is a former serial, but a drive is retired under its newest one, on line 2`,
+      retirements: ["S1,2026-01-06T00:00Z"],
+    )
+  })
+}
