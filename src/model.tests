@@ -31,11 +31,17 @@ fn model_of(unit: Int) -> Int { unit % model_count }
 // There are two tests and four changes, which affect neither test, one, the other and both.
 fn affects(change: Int, test: Int) -> Bool { change == 3 or change == test + 1 }
 
+// A drive's serials begin with these letters in turn, so rework can move it either way in a tie.
+const serial_letters: List<Text> = ["U", "W", "A", "X"]
+
+fn serial_of(unit: Int, reworks: Int) -> Text { "{serial_letters[reworks]}{unit}" }
+
 data Taken { model: Int, change: Int, revision: Int, at: Moment }
 data Fault { rig: Int, start: Moment, end: Moment? = none }
 
 data Stay {
   unit: Int,
+  serial: Text,  // The run is logged under this.
   test: Int,
   rig: Int,
   revision: Int,
@@ -64,6 +70,8 @@ data World {
   faults: List<Fault> = [],
   breakages: List<Breakage> = [],
   retired: Map<Int, Moment> = Map(),
+  // How often each drive gets a new serial. That has no date, so it's settled from the start.
+  reworks: Map<Int, Int> = Map(),
 }
 
 fn draw_requirement(family: Str, test: Int, edit rng: random.Rng) -> Requirement {
@@ -82,7 +90,23 @@ fn World.new(is_troubled: Bool, edit rng: random.Rng) -> World {
     }
   }
 
-  World { capacities, requirements, has_whole_hours: rng.below(3) == 0, is_troubled, now: hour(0) }
+  has_whole_hours = rng.below(3) == 0
+  var world = World { capacities, requirements, has_whole_hours, is_troubled, now: hour(0) }
+  if rng.below(3) > 0 {
+    for unit in 0..world.unit_count { world.reworks[unit] = rng.below(serial_letters.size) }
+  }
+
+  world
+}
+
+fn World.reworks_of(self, unit: Int) -> Int { @reworks.get(unit) else 0 }
+fn World.newest_serial(self, unit: Int) -> Text { serial_of(unit, @reworks_of(unit)) }
+
+// Returns each of the drive's serials with the one before it, oldest first.
+fn World.serials(self, unit: Int) -> List<(Text, Text?)> {
+  var serials: List<(Text, Text?)> = [(serial_of(unit, 0), none)]
+  for n in 0..@reworks_of(unit) { serials.push((serial_of(unit, n + 1), serial_of(unit, n))) }
+  serials
 }
 
 fn World.requirement(self, model: Int, test: Int) -> Requirement? {
@@ -120,6 +144,7 @@ fn World.start_run(edit self, edit rng: random.Rng) {
   if rng.below(6) == 0 { revision = rng.below(revision + 1) }
   @stays.push(Stay {
     unit,
+    serial: serial_of(unit, rng.below(@reworks_of(unit) + 1)),
     test,
     rig: rng.below(2),
     revision,
@@ -253,7 +278,7 @@ fn World.blockers(self, model: Int, test: Int) -> List<Blocker> {
     if finding == :unexplained or (has_defect and not has_fix) {
       blockers.push(Blocker {
         failure: "F{n}",
-        unit: "U{stay.unit}",
+        unit: stay.serial,
         model: "M{model_of(stay.unit)}",
         finding,
         fix: fix.map(change => "C{change}"),
@@ -276,14 +301,16 @@ fn World.samples(self, model: Int, test: Int) -> List<UnitHours> {
     }
 
     if time >= 36s and not @has_failed(unit, model, test) {
-      samples.push(UnitHours { unit: "U{unit}", hours: rounded_down(time) })
+      samples.push(UnitHours { unit: @newest_serial(unit), hours: rounded_down(time) })
     }
   }
 
   samples.sorted_by(sample => sample.unit)
 }
 
-fn World.is_retired(self, name: Str) -> Bool { @retired.any((unit, _) => "U{unit}" == name) }
+fn World.is_retired(self, name: Str) -> Bool {
+  @retired.any((unit, _) => @newest_serial(unit) == name)
+}
 
 // Fills the target's places one at a time, each with the unit that's furthest along.
 fn World.progress(self, samples: [UnitHours], target: Target) -> Progress {
@@ -402,6 +429,7 @@ fn World.run_job(edit self, job: Job, test: Int, changes: [Int]) {
     if job.unit is none { @unit_count += model_count }
     @stays.push(Stay {
       unit,
+      serial: job.unit else @newest_serial(unit),
       test,
       rig: 0,
       revision,
@@ -440,7 +468,9 @@ fn World.jobs(self, requirement: Requirement, target: Target) -> List<Job> {
     for UnitHours { unit, hours } in owed.top_ups {
       latest = fixed.stays
           .filter(
-            stay => "U{stay.unit}" == unit and stay.test == test and fixed.counts_for(stay, model)
+            stay => stay.unit == number_in(unit)
+              and stay.test == test
+              and fixed.counts_for(stay, model)
           )
           .max_by(stay => stay.revision)
         else panic("a sample has run")
@@ -536,12 +566,15 @@ fn World.to_catalog(self) -> Catalog {
 // The logs are entered backward, since their order mustn't matter.
 fn World.to_ledger(self) -> Ledger {
   var lab = Ledger(@to_catalog())
-  for unit in 0..@unit_count { lab.add_unit("U{unit}", "M{model_of(unit)}") }
+  for unit in 0..@unit_count {
+    for (serial, former) in @serials(unit) { lab.add_unit(serial, "M{model_of(unit)}", former) }
+  }
+
   for rig in 0..2 { lab.add_equipment("E{rig}") }
   for n, stay in reverse @stays {
     lab.add_run(Run {
       id: "R{n}",
-      unit: "U{stay.unit}",
+      unit: stay.serial,
       revision: "{stay.revision}",
       test: "T{stay.test}",
       equipment: "E{stay.rig}",
@@ -562,7 +595,7 @@ fn World.to_ledger(self) -> Ledger {
     }
   }
 
-  for unit, at in @retired { lab.add_retirement("U{unit}", at) }
+  for unit, at in @retired { lab.add_retirement(@newest_serial(unit), at) }
 
   lab
 }
@@ -589,10 +622,20 @@ fn World.to_sheets(self) -> Map<Text, Text> {
     files["changes.csv"] += "C{change},K{change},M{model},{revision},{at}\n"
   }
 
-  for unit in 0..@unit_count { files["units.csv"] += "U{unit},M{model_of(unit)}\n" }
+  // In order of their names, a former serial's row may be earlier or later.
+  var units = List<Text>()
+  for unit in 0..@unit_count {
+    for (serial, former) in @serials(unit) {
+      last_cell = if @reworks.is_empty() { "" } else { ",{former else ""}" }
+      units.push("{serial},M{model_of(unit)}{last_cell}\n")
+    }
+  }
+
+  if not @reworks.is_empty() { files["units.csv"] = "unit,model,former_serial\n" }
+  files["units.csv"] += units.sorted().join("")
   files["equipment.csv"] += "E0\nE1\n"
-  for n, Stay { unit, revision, test, rig, start, end, .. } in @stays {
-    files["runs.csv"] += "R{n},U{unit},{revision},T{test},E{rig},{start},{end}\n"
+  for n, Stay { serial, revision, test, rig, start, end, .. } in @stays {
+    files["runs.csv"] += "R{n},{serial},{revision},T{test},E{rig},{start},{end}\n"
   }
 
   for Fault { rig, start, end } in @faults {
@@ -607,7 +650,7 @@ fn World.to_sheets(self) -> Map<Text, Text> {
     }
   }
 
-  for unit, at in @retired { files["retirements.csv"] += "U{unit},{at}\n" }
+  for unit, at in @retired { files["retirements.csv"] += "{@newest_serial(unit)},{at}\n" }
 
   files
 }
@@ -671,6 +714,27 @@ test "retiring units changes nothing in a report but the testing owed" (seed: u6
       expect model.status == unretired[n].status
       expect model.tests.map(test => (test.status, test.samples, test.blockers, test.audit))
         == unretired[n].tests.map(test => (test.status, test.samples, test.blockers, test.audit))
+    }
+  }
+}
+
+// This compares two of the library's own reports, before and after every drive is reworked.
+test "a new serial never costs a drive any hours, or changes a status" (seed: u64) {
+  for world in draw_history(seed) {
+    var lab = World { ..world, retired: Map() }.to_ledger()
+    before = assess(lab, world.now).models
+    for unit in 0..world.unit_count {
+      former = world.newest_serial(unit)
+      lab.add_unit("new {former}", "M{model_of(unit)}", former)
+    }
+
+    for n, after in assess(lab, world.now).models {
+      expect after.status == before[n].status
+      expect after.tests.map(test => test.samples)
+        == before[n].tests.map(test => test.samples.map(sample => UnitHours {
+          ..sample,
+          unit: "new {sample.unit}",
+        }))
     }
   }
 }
@@ -749,6 +813,12 @@ test "the histories have the odd cases" {
   expect worlds.any(world => world.stays.any(stay => stay.sound.micros() % 36_000_000 != 0))
   expect worlds.any(
     world => world.model_report(0) != World { ..world, retired: Map() }.model_report(0)
+  )
+  expect worlds.any(world => world.reworks.is_empty())
+  expect worlds.any(world => world.retired.any((unit, _) => world.reworks_of(unit) > 1))
+  expect worlds.any(
+    world => world.blockers(0, 0)
+      .any(blocker => blocker.unit != world.newest_serial(number_in(blocker.unit)))
   )
   for status in Status.all {
     expect worlds.any(world => world.model_report(0).status == status)
