@@ -55,6 +55,24 @@ expect_lines 10 '^  1,000 new units for 240 h'
 expect_lines 1 '^Total: 2,900,000 h$'
 rm lab/retirements.csv
 
+# Every drive has had 100 new serials, which are listed newest first. Half of its runs are logged
+# under them.
+cp -R lab reworked
+awk 'BEGIN {
+  print "unit,model,former_serial"
+  for (unit = 0; unit < 2000; unit++) {
+    for (n = 100; n > 1; n--) printf "U%d-%d,M%d,U%d-%d\n", unit, n, unit % 20, unit, n - 1
+    printf "U%d-1,M%d,U%d\nU%d,M%d,\n", unit, unit % 20, unit, unit, unit % 20
+  }
+}' > reworked/units.csv
+awk -F, -v OFS=, 'NR % 2 == 0 { $2 = $2 "-" (NR % 100 + 1) } 1' lab/runs.csv > reworked/runs.csv
+"$PROGRAM" reworked > out
+expect_lines 19 ': conditionally approved$'
+expect_lines 199 'owed to qualify: 4,000 h$'
+"$PROGRAM" reworked --plan full > out
+expect_lines 20000 '^  2 h more on U[0-9]*-100 '
+expect_lines 1 '^Total: 520,000 h$'
+
 # 2,000 failures in T0 are one family defect. Only M0 has the fix, and it hasn't been retested.
 awk 'BEGIN {
   for (unit = 0; unit < 2000; unit++) {
