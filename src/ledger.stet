@@ -48,10 +48,10 @@ pub type Ledger {
     every run in batch.runs { run.start <= run.end }
   }
   // Each run is in its unit's schedule, where it ends before the next one starts.
-  claim every key, schedule in @schedules { is_schedule(schedule, key, @batches) }
+  claim every key, schedule in @schedules { is_schedule(schedule, key, @batches, @serials) }
   claim every b, batch in @batches {
     every r, run in batch.runs {
-      @schedules.get((run.unit, run.test)) is some(schedule)
+      @schedules.get((@serials.first(run.unit), run.test)) is some(schedule)
         and schedule.any(position => position.batch == b and position.run == r)
     }
   }
@@ -72,11 +72,18 @@ pub type Ledger {
   }
   // Only a test that the model requires is run, so each failure is in its own model's report.
   claim every batch in @batches { @catalog.requires(batch.model.family, batch.test) }
-  // Only a listed unit is retired, and none of its runs ends after that.
-  claim every unit, _ in @retirements { @unit_models.entries.has(unit) }
+  // A drive's serials are all listed, and of one model.
+  claim every serial: Text { not @serials.has(serial) or @unit_models.entries.has(serial) }
+  claim every serial, model in @unit_models.entries {
+    @unit_models.entries.get(@serials.newest(serial)) == model
+  }
+  // Only a listed drive is retired, under its newest serial, and none of its runs ends after that.
+  claim every unit, _ in @retirements {
+    @unit_models.entries.has(unit) and not @serials.is_former(unit)
+  }
   claim every batch in @batches {
     every run in batch.runs {
-      if @retirements.get(run.unit) is some(at) { run.end <= at }
+      if @retirements.get(@serials.newest(run.unit)) is some(at) { run.end <= at }
     }
   }
   // An id names just one run.
@@ -110,6 +117,7 @@ pub type Ledger {
   // Only a log's own methods change it, so nothing that was accepted is lost.
   claim every method { identical(@catalog, old @catalog) }
   claim every method except [add_unit] { identical(@unit_models, old @unit_models) }
+  claim every method except [add_unit] { identical(@serials, old @serials) }
   claim every method except [add_equipment, add_fault] { identical(@equipment, old @equipment) }
   claim every method except [add_run] { @batches == old @batches }
   claim every method except [add_failure, add_investigation] { identical(@failures, old @failures) }
@@ -128,32 +136,49 @@ spec fn is_design_of(batch: Batch, revision: Str, plan: Catalog) -> Bool {
     and batch.design == product.changes_in(revision)
 }
 
-pub spec fn Run.overlaps(self, other: Run) -> Bool {
-  @unit == other.unit and @test == other.test and @start < other.end and other.start < @end
+internal spec fn Run.is_of(self, unit: Str, serials: Serials) -> Bool {
+  serials.newest(@unit) == unit
 }
 
-pub spec fn has_no_overlaps(batches: [Batch]) -> Bool {
+internal spec fn Run.overlaps(self, other: Run, serials: Serials) -> Bool {
+  serials.newest(@unit) == serials.newest(other.unit)
+    and @test == other.test
+    and @start < other.end
+    and other.start < @end
+}
+
+pub spec fn has_no_overlaps(batches: [Batch], serials: Serials) -> Bool {
   every b, batch in batches {
     every r, run in batch.runs {
       every c, other_batch in batches {
-        every s, other in other_batch.runs { (b == c and r == s) or not run.overlaps(other) }
+        every s, other in other_batch.runs {
+          (b == c and r == s) or not run.overlaps(other, serials)
+        }
       }
     }
   }
 }
 
-// A unit's runs of one test never overlap, so their sum counts no hour twice.
-pub proof fn runs_never_overlap(ledger: Ledger) { claim has_no_overlaps(ledger.batches) }
+// A drive's runs of one test never overlap, so their sum counts no hour twice.
+pub proof fn runs_never_overlap(ledger: Ledger) {
+  claim has_no_overlaps(ledger.batches, ledger.serials)
+}
 
 spec fn RunPosition.find_in(self, batches: [Batch]) -> Run? {
   (try batches.get(@batch)).runs.get(@run)
 }
 
-// Every run is of this unit and test, and ends before the later ones start.
-spec fn is_schedule(schedule: [RunPosition], key: (Text, Text), batches: [Batch]) -> Bool {
+// Every run is of this drive and test, and ends before the later ones start.
+spec fn is_schedule(
+  schedule: [RunPosition],
+  key: (Text, Text),
+  batches: [Batch],
+  serials: Serials,
+) -> Bool {
   every at, position in schedule {
     position.find_in(batches) is some(run)
-      and (run.unit, run.test) == key
+      and serials.first(run.unit) == key.0
+      and run.test == key.1
       and every before in 0..at {
         schedule[before].find_in(batches) is some(earlier) and earlier.end <= run.start
       }
@@ -169,6 +194,7 @@ spec fn fits_at(slot: Int, run: Run, schedule: [RunPosition], batches: [Batch]) 
 
 pub fn Ledger.new(take catalog: Catalog) -> Ledger {
   claim identical(result.catalog, old catalog)
+  claim every serial: Text { result.serials.newest(serial) == serial }
 
   Ledger {
     catalog,
@@ -189,6 +215,15 @@ pub fn Ledger.add_unit(edit self, serial: Str, model: Str, former_serial: Str? =
   }
 
   claim if succeeds { @product_of(serial)?.model.name == model }
+
+  // The new serial takes over all the serials of that one drive, and no others.
+  claim if succeeds and former_serial is some(former) { not (old @serials).is_former(former) }
+  claim if succeeds {
+    every other: Text {
+      before = (old @serials).newest(other)
+      @serials.newest(other) == if former_serial == before { serial } else { before }
+    }
+  }
 
   name = @catalog.products.get(model).model.name
   if former_serial is some(former) { @check_former_serial(former, model) }
@@ -296,7 +331,7 @@ fn push_run(edit batches: List<Batch>, at: Int, take run: Run) {
 // Returns the run's place in its unit's schedule. An overlap would count the same hours twice.
 fn Ledger.free_slot(self, run: Run) -> Int {
   claim if succeeds {
-    fits_at(result, run, @schedules.get((run.unit, run.test)) else [], @batches)
+    fits_at(result, run, @schedules.get((@serials.first(run.unit), run.test)) else [], @batches)
   }
 
   schedule = @schedules.get((@serials.first(run.unit), run.test)) else return 0

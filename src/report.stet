@@ -1,5 +1,5 @@
 // Says where each model stands, and what testing it still owes.
-part proofs/clock, proofs/report
+part proofs/clock, proofs/report, proofs/rework
 
 import json { Json }
 import ./audit { Audit }
@@ -14,6 +14,7 @@ import ./replay { Results }
 import ./rules {
   has_unexplained_failure, is_right, is_safe, meets, owes_nothing, passes_on_own_units, supports,
 }
+import ./serials { Serials }
 
 pub type Status = blocked | conditionally_approved | qualified
 
@@ -119,7 +120,10 @@ fn assess_test(
   claim rules.lists_blockers(result, product.model, changes, ledger, as_of)
   claim rules.shows_retest(result, rule, product.model, changes, ledger, as_of)
   claim rules.are_samples_of(result.samples, runs, ledger, as_of)
-  claim passes_on_own_units(result, product.model, ledger, as_of)
+  claim passes_on_own_units(result, product.model, ledger, as_of) by {
+    samples_are_shared(result.samples, rule, product.model, changes, ledger, as_of)
+  }
+
   claim rules.fits_on_the_clock(result, ledger, as_of) by {
     samples_fit(result, rule, product.model, changes, ledger, as_of)
   }

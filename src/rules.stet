@@ -240,7 +240,9 @@ pub spec fn fits_on_the_clock(report: TestReport, ledger: Ledger, as_of: Moment)
 }
 
 pub spec fn starts_since(unit: Str, test: Str, ledger: Ledger, since: Moment) -> Bool {
-  every run in ledger.all_runs() { run.unit != unit or run.test != test or since <= run.start }
+  every run in ledger.all_runs() {
+    not run.is_of(unit, ledger.serials) or run.test != test or since <= run.start
+  }
 }
 
 // A run earns each microsecond that's past, unless its equipment was faulty or it had failed.
@@ -272,7 +274,7 @@ pub spec fn shows(evidence: [Evidence], runs: [Run], ledger: Ledger, as_of: Mome
 }
 
 pub spec fn shows_run(evidence: Evidence, run: Run, ledger: Ledger, as_of: Moment) -> Bool {
-  evidence.unit == run.unit
+  run.is_of(evidence.unit, ledger.serials)
     and evidence.sound.micros() == earned_microseconds(run, ledger, as_of)
     and evidence.has_failed == has_failed(run, ledger, as_of)
 }
@@ -315,10 +317,10 @@ pub spec fn counted_runs(
   ledger.all_runs().filter(run => counts(run, requirement, model, design, ledger, as_of))
 }
 
-// Returns the whole hundredths of an hour that a unit has earned in these runs. A unit that failed
-// in one has none.
+// Returns the whole hundredths of an hour that a drive has earned in these runs, under any of its
+// serials. A drive that failed in one has none, and nor does a former serial.
 pub spec fn credit_of(unit: Str, runs: [Run], ledger: Ledger, as_of: Moment) -> Int {
-  own = runs.filter(run => run.unit == unit)
+  own = runs.filter(run => run.is_of(unit, ledger.serials))
   if own.any(run => has_failed(run, ledger, as_of)) { return 0 }
   own.sum(run => earned_microseconds(run, ledger, as_of)) / 36_000_000
 }
@@ -335,8 +337,8 @@ pub spec fn are_samples_of(
       sample.hours > 0 and sample.hours.units == credit_of(sample.unit, runs, ledger, as_of)
     })
     and every run in runs {
-      credit_of(run.unit, runs, ledger, as_of) <= 0
-        or samples.any(sample => sample.unit == run.unit)
+      unit = ledger.serials.newest(run.unit)
+      credit_of(unit, runs, ledger, as_of) <= 0 or samples.any(sample => sample.unit == unit)
     }
 }
 

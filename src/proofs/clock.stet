@@ -43,13 +43,13 @@ proof fn credit_fits(
   claim rules.credit_of(unit, counted, ledger, as_of) * 36_000_000
     <= as_of.micros() - since.micros()
 
-  own = counted.filter(run => run.unit == unit)
-  all_runs_are_apart(ledger.batches)
+  own = counted.filter(run => run.is_of(unit, ledger.serials))
+  all_runs_are_apart(ledger.batches, ledger.serials)
   runs_never_overlap(ledger)
-  prove are_apart(counted)
+  prove are_apart(counted, ledger.serials)
 
   // The unit's runs fit between `since` and `as_of`, and none earns more than its length.
-  stays_fit(own, since.micros(), as_of.micros())
+  stays_fit(own, ledger.serials, since.micros(), as_of.micros())
   prove every run in own {
     rules.earned_microseconds(run, ledger, as_of) <= time_before(run, as_of.micros())
   } by {
@@ -63,9 +63,9 @@ proof fn credit_fits(
   )
 }
 
-spec fn are_apart(runs: [Run]) -> Bool {
+spec fn are_apart(runs: [Run], serials: Serials) -> Bool {
   every at, run in runs {
-    every before in 0..at { not runs[before].overlaps(run) }
+    every before in 0..at { not runs[before].overlaps(run, serials) }
   }
 }
 
@@ -74,12 +74,12 @@ spec fn time_before(run: Run, limit: Int) -> Int {
   max(0, min(run.end.micros(), limit) - run.start.micros())
 }
 
-proof fn all_runs_are_apart(batches: [Batch]) {
+proof fn all_runs_are_apart(batches: [Batch], serials: Serials) {
   decreases batches.size
 
-  claim if has_no_overlaps(batches) { are_apart(runs_in(batches)) }
+  claim if has_no_overlaps(batches, serials) { are_apart(runs_in(batches), serials) }
 
-  if batches.size > 0 { all_runs_are_apart(batches[..batches.size - 1]) }
+  if batches.size > 0 { all_runs_are_apart(batches[..batches.size - 1], serials) }
 }
 
 proof fn earned_at_most(run: Run, to: Int, ledger: Ledger, as_of: Moment) {
@@ -93,10 +93,12 @@ proof fn earned_at_most(run: Run, to: Int, ledger: Ledger, as_of: Moment) {
 }
 
 // Runs that don't overlap can't add up to more than the time that has passed.
-proof fn stays_fit(runs: [Run], since: Int, limit: Int) {
-  require since <= limit, are_apart(runs)
+proof fn stays_fit(runs: [Run], serials: Serials, since: Int, limit: Int) {
+  require since <= limit, are_apart(runs, serials)
   require every run in runs {
-    since <= run.start.micros() and run.unit == runs[0].unit and run.test == runs[0].test
+    since <= run.start.micros()
+      and run.is_of(serials.newest(runs[0].unit), serials)
+      and run.test == runs[0].test
   }
 
   decreases limit - since
@@ -104,20 +106,23 @@ proof fn stays_fit(runs: [Run], since: Int, limit: Int) {
   claim runs.sum(run => time_before(run, limit)) <= limit - since
 
   if since < limit {
-    stays_fit(runs, since, limit - 1)
-    one_at_a_time(runs, limit)
+    stays_fit(runs, serials, since, limit - 1)
+    one_at_a_time(runs, serials, limit)
   }
 }
 
 // One more microsecond adds at most one to the total.
-proof fn one_at_a_time(runs: [Run], limit: Int) {
-  require are_apart(runs)
-  require every run in runs { run.unit == runs[0].unit and run.test == runs[0].test }
+proof fn one_at_a_time(runs: [Run], serials: Serials, limit: Int) {
+  require are_apart(runs, serials)
+  require every run in runs {
+    run.is_of(serials.newest(runs[0].unit), serials) and run.test == runs[0].test
+  }
+
   decreases runs.size
 
   claim runs.sum(run => time_before(run, limit))
     == runs.sum(run => time_before(run, limit - 1))
       + if runs.any(run => run.start.micros() < limit <= run.end.micros()) { 1 } else { 0 }
 
-  if runs.size > 0 { one_at_a_time(runs[..runs.size - 1], limit) }
+  if runs.size > 0 { one_at_a_time(runs[..runs.size - 1], serials, limit) }
 }

@@ -62,11 +62,11 @@ proof fn samples_follow_runs(
   }
 
   prove every at, run in runs {
-    rules.credit_of(run.unit, runs, ledger, as_of) <= 0
-      or samples.any(sample => sample.unit == run.unit)
+    unit = ledger.serials.newest(run.unit)
+    rules.credit_of(unit, runs, ledger, as_of) <= 0 or samples.any(sample => sample.unit == unit)
   } by {
-    unit_totals_agree(run.unit, evidence, runs, ledger, as_of)
-    prove evidence[at].unit == run.unit
+    unit_totals_agree(ledger.serials.newest(run.unit), evidence, runs, ledger, as_of)
+    prove run.is_of(evidence[at].unit, ledger.serials)
   }
 }
 
@@ -81,7 +81,7 @@ proof fn unit_totals_agree(
   decreases runs.size
 
   spec own_evidence = evidence.filter(run => run.unit == unit)
-  spec own_runs = runs.filter(run => run.unit == unit)
+  spec own_runs = runs.filter(run => run.is_of(unit, ledger.serials))
 
   claim own_evidence.any(run => run.has_failed)
     == own_runs.any(run => rules.has_failed(run, ledger, as_of))
@@ -91,6 +91,26 @@ proof fn unit_totals_agree(
   if runs.size > 0 {
     unit_totals_agree(unit, evidence[..runs.size - 1], runs[..runs.size - 1], ledger, as_of)
   }
+}
+
+// A sample has a run that counts, and its newest serial is of the same model as that run's.
+proof fn samples_are_shared(
+  samples: [UnitHours],
+  requirement: Requirement,
+  model: Model,
+  design: [Change],
+  ledger: Ledger,
+  as_of: Moment,
+) {
+  spec runs = rules.counted_runs(requirement, model, design, ledger, as_of)
+
+  require rules.are_samples_of(samples, runs, ledger, as_of)
+
+  claim every sample in samples {
+    ledger.product_of(sample.unit) is some(donor) and requirement.sharing.allows(donor.model, model)
+  }
+
+  prove every sample in samples { runs.any(run => run.is_of(sample.unit, ledger.serials)) }
 }
 
 // The order of a design's changes doesn't matter, and nor does one that's listed twice.
