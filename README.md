@@ -67,6 +67,12 @@ isn't a defect.
 From the time that a unit is **retired**, it's never topped up. It keeps its hours, and counts
 toward any target that they meet.
 
+A **reworked** drive keeps its hours under its new serial. Runs logged under a former serial count
+as if they'd been logged under the newest, so they add up before they're rounded, they can't overlap
+in one test, and a failure in one counts against the drive. Top-ups and the JSON report's samples
+name the newest serial, even if it has no run yet. A new serial has no date, so that holds for any
+`--as-of`. A failure is reported under the serial that its run was logged with.
+
 ## The plan
 In the report each model owes its testing alone, so shared testing is owed several times over.
 `--plan` prints one work order in its place, and works with `--as-of` and `--json`:
@@ -116,13 +122,23 @@ line break and joined the header.
 | requirements.csv | family, test, samples, hours, *conditional_samples*, *conditional_hours*, sharing | Hours are for each sample. Sharing is `own`, `from_larger`, `from_smaller` or `family`. |
 | impacts.csv | kind, *test* | A row for each test that a kind of change invalidates. A harmless kind has a blank. A kind that has both is refused. |
 | changes.csv | change, kind, model, revision, time | A row for each model that takes the change, with the revision that results. |
-| units.csv | unit, model | |
+| units.csv | unit, model, *former_serial* | The serial that the drive had before rework. This column may be left out. |
 | equipment.csv | equipment | |
 | runs.csv | run, unit, revision, test, equipment, start, end | Log a run in progress up to its last readout. |
 | faults.csv | equipment, start, *end* | A fault with no end is still going on. |
 | failures.csv | failure, run, time | |
 | investigations.csv | failure, time, finding, *fix* | The fix is a change in changes.csv. |
 | retirements.csv | unit, time | A unit is retired once, and none of its runs may end after that. A failure may still be logged later. |
+
+A former serial has a row of its own, earlier or later in the file, and may have a former serial too:
+
+    unit,model,former_serial
+    S1,nova-1tb,
+    W1,nova-1tb,S1
+    X1,nova-1tb,W1
+
+It's refused if it isn't listed, is of another model, leads back to the same unit, or is named by two
+units. So is its retirement, since a drive is retired under its newest serial.
 
 Every first revision is taken to be its family's original design. If a capacity was launched with
 some changes already in it, give it a made-up first revision, and list those changes under its real
@@ -131,6 +147,8 @@ one. Otherwise it can take credit from runs on the old design.
 These slips give no warning, and can qualify a model by mistake:
 - A misspelled kind or a missing row in impacts.csv keeps credit. No file lists the kinds, so
   `nnad,endurance` declares a new one, and a `nand` change then keeps its endurance credit.
+- A `former_serial` that's left out, or whose column is misnamed, leaves one drive as two units. One
+  that names the wrong unit of the same model joins two drives' hours, unless their runs overlap.
 - A run's mistyped year or revision may be credited. A run on a first revision may start at any
   time in the past, and a unit may be on two tests at once under different revisions.
 - A file's only row is lost if it's joined to a header that ends in a column of your own, and none
@@ -142,7 +160,9 @@ These slips give no warning, and can qualify a model by mistake:
 ## The library
 Fill a `Catalog` with the models and requirements, and a `Ledger` with the logs and retirements.
 Then call `assess` for the report, or `make_plan`. Each `add_` method fails with a `Refusal` if its
-record is unclear. The library uses no files and no clock, and drivequal.stet lists what it offers.
+record is unclear. Add a reworked drive's serials oldest first, as in
+`lab.add_unit("W1", "nova-1tb", former_serial: "S1")`, before or after the former serial's runs.
+The library uses no files and no clock, and drivequal.stet lists what it offers.
 In your own project, run `stet add DIR lab/drivequal`, where DIR is this folder, and then write:
 
 ```stet
@@ -176,6 +196,8 @@ fn main() {
 - The samples are the units that have earned at least 0.01 h in the runs that count, once each, with
   the sum of those hours rounded down. A unit that failed in one of those runs is left out, unless
   the failure was found to be external.
+- A sample is a drive, with the runs of all its serials, under its newest one. Adding a new serial
+  leaves every drive with just the hours that it had.
 - No sample has more hours than have passed since its unit first went on that test.
 - The failures that block a model are just those in the table above. So an unexplained one blocks
   every model that requires the test, and a family defect blocks each of the family's models that
@@ -196,11 +218,14 @@ the sums of its jobs' hours. Which jobs and blockers it has is only tested.
 **Proved of the records** (src/catalog.stet, src/ledger.stet):
 - A record that's accepted is kept, and never replaces or removes another. One that's refused
   changes nothing.
-- A unit's runs of one test never overlap, and no unit is listed under two names that look alike.
-  Which names look alike is only tested, and two different serials are always two units.
+- A drive's runs of one test never overlap, under any of its serials, and no unit is listed under
+  two names that look alike. Which names look alike is only tested.
+- Two serials are two drives unless `former_serial` joins them. A new serial takes over from the
+  newest serial of one drive. A drive's serials are all listed, and of one model.
 - A run is filed under its own test, its unit's model and its revision's design. A failure has its
   run's test, unit and model.
-- A retired unit is a listed one, it's retired once, and none of its runs ends after that.
+- A retired unit is a listed one, and no former serial. It's retired once, and none of its runs ends
+  after that, under any of its serials.
 - A kind of change that has a blank row in the table of impacts has no row with a test.
 - A fix affects the failed test and wasn't in the unit that failed, so taking it voids that run.
 
@@ -219,6 +244,7 @@ that return, and don't rule out a panic.
   a plan asks for no more hours than the report's models owe between them, after any fixes.
 - On generated files with stray quotes and line breaks: that every logged failure is read unless
   its file is refused, and that a cell which spans lines is refused.
+- On generated lists of units: that former serials are read in any order, and that loops are refused.
 - On generated spellings: that names which look alike are refused, and that others are accepted.
 - By examples: the printed and JSON reports and plans, a header that has a time in it, the command's
   options and exit codes, and using the library from another project.
