@@ -106,12 +106,5 @@ proof fn same_earnings(runs: [Run], one: Ledger, other: Ledger, as_of: Moment) {
   claim runs.sum(run => rules.earned_microseconds(run, one, as_of))
     == runs.sum(run => rules.earned_microseconds(run, other, as_of))
 
-  if runs.last() is some(run) {
-    same_earnings(runs[..runs.size - 1], one, other, as_of)
-    filter_same(
-      range_list(run.start.micros(), run.end.micros()),
-      microsecond => rules.earns(run, microsecond, one, as_of),
-      microsecond => rules.earns(run, microsecond, other, as_of),
-    )
-  }
+  if runs.last() is some(run) { same_earnings(runs[..runs.size - 1], one, other, as_of) }
 }
