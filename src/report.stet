@@ -81,6 +81,15 @@ fn assess_model(
     .filter(requirement => requirement.family == model.family)
     .map(requirement => assess_test(ledger, results, requirement, product, awaited, as_of))
   proof retests_need_a_blocker(tests, product, ledger, as_of)
+
+  // These steps keep the proof that a qualified model owes nothing from needing a long search.
+  prove every test in tests {
+    owed = test.full.owed
+    test.status != :qualified
+      or (owed.top_ups.size == 0 and owed.new_units == 0 and owed.unit_hours == 0)
+  }
+
+  prove tests.any(test => test.status == :blocked) or tests.all(test => rules.has_no_retest(test))
   ModelReport {
     model: model.name,
     revision: product.revision_at(as_of),
