@@ -188,49 +188,51 @@ fn main() {
 ```
 
 ## What's proved, and what's tested
-**Proved of the report** that `assess` returns, for every ledger and moment (src/rules.stet):
+The proofs start at the library's `add_` methods and stop at the `Report` or the `Plan`, so reading
+the files and printing are only tested. They don't rule out a crash, or say how long a call takes.
+
+**Proved of the report,** for any records and any `--as-of` time (src/rules.stet):
 - A run counts for a model just when it's of the same test, on a unit that the model may share, and
   on a design that differs by no change that affects the test. Credit never leaves its family.
 - A model with a defect of its own has only its own units as samples in that test.
-- A run earns exactly its time up to that moment or its first failure, less its equipment's faults.
-- The samples are the units that have earned at least 0.01 h in the runs that count, once each, with
-  the sum of those hours rounded down. A unit that failed in one of those runs is left out, unless
-  the failure was found to be external.
-- A sample is a drive, with the runs of all its serials, under its newest one. Adding a new serial
-  leaves every drive with just the hours that it had.
-- No sample has more hours than have passed since its unit first went on that test.
-- The failures that block a model are just those in the table above. So an unexplained one blocks
-  every model that requires the test, and a family defect blocks each of the family's models that
-  lacks the fix.
+- A run earns exactly its time on test, less any time during its equipment's faults. It earns
+  nothing after its first failure, even an external one, or after the time of the report.
+- Each drive that has earned at least 0.01 h in the runs that count is one sample, under its newest
+  serial. The hours of all its serials are added up, and then rounded down to 0.01 h.
+- A drive that failed in a run that counts is no sample, unless the failure was found to be external.
+- Adding a new serial leaves every drive with just the hours that it had.
+- No sample has more hours than have passed since the drive first went on that test.
+- The failures that block a model are just those in the table of findings above. So an unexplained
+  one blocks every model that requires the test, and a family defect blocks each of the family's
+  models that lacks the fix.
 - A model is qualified, or conditionally approved, just when it has requirements, nothing blocks it,
-  and its samples meet the targets for that status. A qualified model owes nothing.
-- The testing owed would meet its target, with no unit or hour to spare. It never tops up a retired
-  unit. Of the others, it tops up those that are furthest along, once each, before it asks for new
-  ones, and its total is the sum of those hours. That holds for both the full and the conditional
-  target. Retirements play no part in the samples, the blockers or a status.
-- The testing owed after the fix is given in just the tests described above, and never for a
-  qualified model. It's worked out in the same way, from the samples that would count if the design
-  had every named fix, or from none where a defect has no fix yet.
+  and its samples meet the targets for that status. A qualified model owes nothing toward its full
+  targets.
+- The testing owed toward a target, full or conditional, would meet it with no unit or hour to
+  spare, and its total adds up. It tops up the units that are furthest along, once each, before it
+  asks for new ones.
+- A retired unit is never topped up. Retiring one changes no sample, blocker or status.
+- The testing owed after the fix is given in just the tests that "How it decides" names, and never
+  for a qualified model. It follows the same rules, as if the model had taken every named fix. Where
+  a defect has no fix yet, it's the whole target.
 
-**Proved of the plan** that `make_plan` returns: it never tops up a retired unit, and its totals are
-the sums of its jobs' hours. Which jobs and blockers it has is only tested.
+**Proved of the plan:** no job names a serial that's been retired, and the totals are the sums of the
+jobs' hours. Which jobs and blockers it has is only tested. That includes naming a reworked drive by
+its newest serial, which is the one that it's retired under.
 
 **Proved of the records** (src/catalog.stet, src/ledger.stet):
 - A record that's accepted is kept, and never replaces or removes another. One that's refused
   changes nothing.
-- A drive's runs of one test never overlap, under any of its serials, and no unit is listed under
-  two names that look alike. Which names look alike is only tested.
+- A drive's runs of one test never overlap, under any of its serials.
+- No two units have names that look alike. Which names look alike is only tested.
 - Two serials are two drives unless `former_serial` joins them. A new serial takes over from the
   newest serial of one drive. A drive's serials are all listed, and of one model.
-- A run is filed under its own test, its unit's model and its revision's design. A failure has its
-  run's test, unit and model.
-- A retired unit is a listed one, and no former serial. It's retired once, and none of its runs ends
-  after that, under any of its serials.
-- A kind of change that has a blank row in the table of impacts has no row with a test.
+- A run is never taken for one of another test, model or design. A failure has its run's test, unit
+  and model.
+- Only a listed drive is retired, just once, and under its newest serial. None of its runs ends after
+  that, under any of its serials.
+- A kind of change that's listed as harmless is never also listed as affecting a test.
 - A fix affects the failed test and wasn't in the unit that failed, so taking it voids that run.
-
-The proofs start at the `add_` methods and stop at the `Report` or the `Plan`. They cover the calls
-that return, and don't rule out a panic.
 
 **Only tested:**
 - Against a slow model, on generated histories that go in through both the library and CSV files:
