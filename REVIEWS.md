@@ -79,3 +79,98 @@ with 0 and no warning. The worst is first.
 The owner accepted these in earlier tickets, and each still qualifies a model by mistake: a misspelled
 kind in impacts.csv, a run's mistyped year, a capacity whose first revision already had changes, and
 a lone failure that's joined to its header, with its time as its first cell.
+
+## 2027-01-08, a second review, at bbcb860
+One bug, which needs unlucky timing. The code is as it was for the review above, so its bug and its
+gaps still stand, and aren't repeated here.
+
+### What was tried
+- 2,000 generated labs, against a separate model that writes the whole printed report and both
+  plans. Each was run at its end, and at two `--as-of` times that fall exactly on a record's. All
+  18,000 outputs agreed to the byte, including conditional targets, testing owed after the fix,
+  hours not counted, and the order of jobs among 40 models with tied capacities.
+- Each file of example/ cut at every byte, and with its rows given twice. One lab inside another, odd
+  folder names, repeated options and columns, a test named `null` or `NA`, look-alike serials, ways
+  to write zones and numbers, and files replaced during a report.
+- A library caller with the most extreme times and capacity, impacts added after their changes, and
+  a refused run that's then corrected.
+- Other large labs: a million hourly runs, newest first (3 s); 200,000 runs of one unit (4 s); 50,000
+  top-ups (0.1 s); and 480 models with 40 tests and 5 revisions each (16 s).
+
+### Bug: files that are updated during a report can qualify a blocked model
+**Input.** S1 has run its 240 h, but has the unexplained failure F1. While the command is reading the
+folder, changes.csv gains a change that voids S1's run. Then investigations.csv gains a finding that
+F1 was external. Each file is replaced whole. Run this as `python3 race.py PROGRAM` in an empty
+folder, where PROGRAM is the path of tmp/main.
+
+```python
+import os, subprocess, sys, time
+day = lambda n: f"2026-01-{n:02}T00:00:00Z"
+def put(name, *rows):  # replaces the whole file at once
+    with open("new", "w") as file: file.write("\n".join([*rows, ""]))
+    os.replace("new", name + ".csv")
+start = lambda: subprocess.Popen([sys.argv[1], "."], stdout=subprocess.PIPE, text=True)
+show = lambda when, run: print(when, run.communicate()[0].splitlines()[2], run.returncode)
+others = range(200_000)  # these are too short to be finished samples, and only take time to read
+put("models", "model,family,capacity_gb,first_revision", "m1,f,1000,A")
+put("requirements", "family,test,samples,hours,conditional_samples,conditional_hours,sharing",
+    "f,wear,1,240,,,own")
+put("impacts", "kind,test", "nand,wear")
+put("changes", "change,kind,model,revision,time")
+put("units", "unit,model", "S1,m1", *(f"u{n},m1" for n in others))
+put("equipment", "equipment", "rack")
+put("runs", "run,unit,revision,test,equipment,start,end", f"R1,S1,A,wear,rack,{day(1)},{day(11)}",
+    *(f"x{n},u{n},A,wear,rack,{day(1)},{day(2)}" for n in others))
+put("faults", "equipment,start,end")
+put("failures", "failure,run,time", f"F1,R1,{day(11)}")
+put("investigations", "failure,time,finding,fix")
+show("before", start())
+report = start()
+time.sleep(0.05)
+put("changes", "change,kind,model,revision,time", f"ECO-1,nand,m1,B,{day(12)}")
+put("investigations", "failure,time,finding,fix", f"F1,{day(13)},external,")
+show("during", report)
+show("after", start())
+```
+
+**The right answer** is blocked, or else an error. m1 is blocked before the two updates, between
+them and after them, so the folder never held records that qualify it.
+
+**What the program did.** In 10 of 10 tries it called m1 qualified, with exit code 0 and no warning:
+
+    before m1, revision A: blocked 0
+    during m1, revision A: qualified 0
+    after m1, revision B: blocked 0
+
+It does the same if it's given a link, which is switched from one complete export to the next. The
+update has to land while the files are being read, which here takes about 0.2 s. So this is unlikely
+by hand, and likelier where the export and the report both run on a schedule.
+
+### More gaps, for the owner to decide
+These follow from a documented rule, or from a slip that leaves a valid record, so they aren't counted
+as bugs. Each was tried. Wherever a model is qualified below, there's no warning. The worst is first.
+
+1. **A target of `1.000` hours is read as 1 h.** That's how much of Europe writes a thousand. One
+   24 h run then **qualifies** the model, with `1 of 1 sample at 1 h`. `1.500` is 1.5 h. Yet `1.008`
+   and `"1,000"` are refused, as needing "at most 2 decimal places". Should `1.000` be refused too?
+2. **A mistyped year in changes.csv or faults.csv can qualify a model.** README.md warns of this only
+   for runs. Revision B is of 2026-01-01, S1 runs 240 h on it, and revision C voids that on
+   2026-01-20. Date C in 2025, and B is taken to include it: `m1, revision B: qualified`. Likewise, a
+   96 h fault that's dated a year early costs nothing.
+3. **A fix can't be named until some model has taken it.** A fix has to be in changes.csv, which
+   refuses a future time. So a family's only model can't be planned "with" its coming fix. With a
+   defect in shock, whose agreed fix will also void wear, the plan asks for `96 h more on S1` in wear,
+   and totals 96 h. Once the fix is taken, those hours are wasted, and the plan totals 264 h.
+4. **A failure that's logged under its drive's earlier run leaves the later run whole.** S1 runs R1 on
+   revision A, and then R2 for 240 h on B, which has ECO-1. It fails halfway through R2, but the row
+   names R1. ECO-1 is accepted as the fix, and m1 is **qualified** on the drive that failed with ECO-1
+   in it. Should a failure be refused if its drive had by then begun another run of that test?
+5. **A file that's cut short in its last cell can qualify a model.** If investigations.csv's last fix,
+   `ECO-12`, is cut to `ECO-1`, a model that has passed with ECO-1 is **qualified**. So is one whose
+   impacts.csv has its only `nand` row cut from `nand,wear` to `nand,`, which means harmless.
+6. **A model can qualify on the survivors of a defective sibling.** Four of m1's five units fail with
+   a `model_defect` that has no fix. m2, which has no runs, is **qualified** on the fifth. An earlier
+   ticket asked for this, and m2's report does give the hours "on units that failed".
+7. **Some look-alike serials are two samples.** List `A-1` again with a Cyrillic A, or with the
+   Japanese long-vowel mark (U+30FC) for its dash, and log the same run under each with a new id. The
+   one drive **qualifies** a model that needs two. With an en dash it's rightly refused.
