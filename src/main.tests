@@ -788,3 +788,35 @@ test "there's no report if a former serial is refused" with scenarios {
     )
   })
 }
+
+// m1 has these targets in wear, which is affected by changes of the kind nand.
+fn write_wear_lab(targets: Str, rows: [(Str, [Str])]) {
+  write_lab([
+    ("models.csv", ["m1,f,1000,A"]),
+    ("requirements.csv", ["f,wear,{targets},own"]),
+    ("impacts.csv", ["nand,wear"]),
+  ])
+  for (name, lines) in rows { add_rows(name, lines) }
+}
+
+fn refused(message: Str) -> CommandResult {
+  CommandResult { exit_code: 1, stderr: "drivequal: {message}\n" }
+}
+
+test "a target of 1.000 hours is refused, since it may mean a thousand" with scenarios {
+  with_tool(() => {
+    rows: [(Str, [Str])] = [
+      ("units.csv", ["S1,m1"]),
+      ("runs.csv", ["R1,S1,A,wear,rack,2026-01-01T00:00Z,2026-01-02T00:00Z"]),
+    ]
+
+    write_wear_lab("1,1.000,,", rows)
+    expect run_command("lab --as-of 2026-01-31T00:00:00Z")
+      == refused(`requirements.csv: hours: "1.000" has more than 2 decimal places, on line 2`)
+
+    write_wear_lab("1,2000,1,1.500", rows)
+    expect run_command("lab --as-of 2026-01-31T00:00:00Z") == refused(
+      `requirements.csv: conditional_hours: "1.500" has more than 2 decimal places, on line 2`
+    )
+  })
+}
