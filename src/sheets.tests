@@ -229,3 +229,42 @@ test "former serials are accepted just when they form separate chains" (formers:
   expect (problem_with("units.csv", units_after(rows.map(row => row[..]))) == "accepted")
     == is_valid
 }
+
+type Whole = Int where 1 <= it <= 999
+type Digits = List<Digit> where it.size <= 6
+type Digit = Int where 0 <= it <= 9
+
+// Returns the full and the conditional hours of a new test, whose row has these cells for them.
+fn hours_read(full: Str, conditional: Str) -> (Hours, Hours?) {
+  file = "requirements.csv"
+  sheet = example_files()[file] + "atlas,heat,1,{full},1,{conditional},own"
+  heat = assess_with(file, sheet).models[0].tests[2]
+  (heat.full.target.hours, heat.conditional?.target.hours)
+}
+
+test "hours are read as written with up to two decimal places, and refused with more" (
+  whole: Whole,
+  digits: Digits,
+  are_zeros: Bool,
+  is_quoted: Bool,
+) {
+  fraction = digits.map(digit => if are_zeros { "0" } else { "{digit}" }).join("")
+  cell = if is_quoted { "\" {whole}.{fraction} \"" } else { "{whole}.{fraction}" }
+  if fraction.size > 2 {
+    expect hours_read(cell, "1") fails BadSheet { file: "requirements.csv", .. }
+    expect hours_read("1000", cell) fails BadSheet { file: "requirements.csv", .. }
+  } else {
+    hundredths = "{whole}{fraction.pad_end(2, '0')}".to_int() else panic("those are digits")
+    expect hours_read(cell, cell) == (Hours.units(hundredths), Hours.units(hundredths))
+  }
+}
+
+test "an exponent isn't a decimal place" {
+  expect hours_read("150e-1", "1.50e-1") == (15, 0.15)
+  expect hours_read("10.000e-1", "1") fails BadSheet { .. }
+}
+
+test "a column of the team's own that's named hours isn't checked" {
+  sheet = "equipment,start,end,hours\nrack-1,2026-03-20T00:00Z,,1.000\n"
+  expect problem_with("faults.csv", sheet) == "accepted"
+}
