@@ -119,7 +119,7 @@ line break and joined the header.
 | File | Columns | Notes |
 |-|-|-|
 | models.csv | model, family, capacity_gb, first_revision | |
-| requirements.csv | family, test, samples, hours, *conditional_samples*, *conditional_hours*, sharing | Hours are for each sample. Sharing is `own`, `from_larger`, `from_smaller` or `family`. |
+| requirements.csv | family, test, samples, hours, *conditional_samples*, *conditional_hours*, sharing | Hours are for each sample, and have at most two digits after the point, so `1.000` is refused. Sharing is `own`, `from_larger`, `from_smaller` or `family`. |
 | impacts.csv | kind, *test* | A row for each test that a kind of change invalidates. A harmless kind has a blank. A kind that has both is refused. |
 | changes.csv | change, kind, model, revision, time | A row for each model that takes the change, with the revision that results. |
 | units.csv | unit, model, *former_serial* | The serial that the drive had before rework. This column may be left out. |

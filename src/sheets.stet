@@ -154,6 +154,7 @@ type RowProblem =
   | missing_column(Text)
   | time_in_header(Text)
   | cell_spans_lines(line: Int)
+  | too_many_decimals(column: Text, cell: Text, line: Int)
   | serials_loop(former: Text, line: Int)
   | refused(Refusal, line: Int)
 
@@ -163,6 +164,8 @@ RowProblem is Shown {
       :missing_column(name) => "there's no column \"{name}\""
       :time_in_header(name) => "a column is named \"{name}\", so a row may have joined the header"
       :cell_spans_lines(line) => "a cell can't span lines, but a quote isn't closed, on line {line}"
+      :too_many_decimals(column, cell, line) =>
+        "{column}: \"{cell}\" has more than 2 decimal places, on line {line}"
       :serials_loop(former, line) =>
         "former serial \"{former}\" leads back to the same unit, on line {line}"
       :refused(refusal, line) => "{refusal}, on line {line}"
@@ -194,6 +197,7 @@ fn parse_rows<Row: csv.Csv + Owned>(
     }
   }
 
+  hours_columns = csv.column_names<Row>().filter(name => name is "hours" | "conditional_hours")
   while reader.next() {
     if reader.row.all(cell => cell.is_blank()) { continue }
     row = reader.decode<Row>(csv.RecordOptions {
@@ -201,7 +205,17 @@ fn parse_rows<Row: csv.Csv + Owned>(
       trim_cells: true,
     })
 
+    for column in hours_columns { check_decimals(reader, column) }
     add(row, reader.line) catch refusal { fail RowProblem.refused(refusal, line: reader.line) }
+  }
+}
+
+// Decoding drops extra zeros, but 1.000 is how much of Europe writes a thousand.
+fn check_decimals(reader: csv.Reader, column: Str) {
+  cell = reader.get(column) else panic("the header has been checked")
+  (_, some(fraction)) = cell.cut('.') else return
+  if fraction.size > 2 and fraction.bytes[..3].all(byte => byte.is_digit()) {
+    fail RowProblem.too_many_decimals(column: column, cell: cell.trim(), line: reader.line)
   }
 }
 
