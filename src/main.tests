@@ -820,3 +820,46 @@ test "a target of 1.000 hours is refused, since it may mean a thousand" with sce
     )
   })
 }
+
+// One drive runs 144 h as S1, and 144 h as W1.
+fn write_lab_with_unit_list(targets: Str, units: Str) {
+  write_wear_lab(targets, [
+    (
+      "runs.csv",
+      [
+        "R1,S1,A,wear,rack,2026-01-01T00:00Z,2026-01-07T00:00Z",
+        "R2,W1,A,wear,rack,2026-01-08T00:00Z,2026-01-14T00:00Z",
+      ],
+    ),
+  ])
+  write_file("lab/units.csv", units)
+}
+
+test "a misspelled former_serial is refused, since one drive would be two samples" with scenarios {
+  with_tool(() => {
+    for name in ["Former Serial", "former_serial\u{a0}"] {
+      write_lab_with_unit_list("2,144,,", "unit,model,{name}\nS1,m1,\nW1,m1,S1\n")
+      expect run_command("lab --as-of 2026-01-31T00:00:00Z")
+        == refused("units.csv: column \"{name}\" has to be spelled exactly \"former_serial\"")
+    }
+  })
+}
+
+test "two decimal places, a loosely typed former_serial and a longer name are read" with scenarios {
+  with_tool(() => {
+    write_lab_with_unit_list(
+      "2,1000.00,1,1.50",
+      "unit,model, Former_Serial ,former_serial_notes\nS1,m1,,\nW1,m1,S1,new label\n",
+    )
+    expect run_command("lab --as-of 2026-01-31T00:00:00Z").stdout == """
+      As of 2026-01-31T00:00:00Z
+
+      m1, revision A: conditionally approved
+        wear: 0 of 2 samples at 1,000 h
+          owed to qualify: 1,712 h
+            712 h more on W1
+            1 more unit for 1,000 h
+
+      """
+  })
+}
