@@ -268,3 +268,61 @@ test "a column of the team's own that's named hours isn't checked" {
   sheet = "equipment,start,end,hours\nrack-1,2026-03-20T00:00Z,,1.000\n"
   expect problem_with("faults.csv", sheet) == "accepted"
 }
+
+const stray_marks: List<Text> = [
+  "",
+  " ",
+  "_",
+  "__",
+  "-",
+  ".",
+  "#",
+  "\t",
+  "\u{a0}",
+  "\u{200b}",
+  "\u{feff}",
+  "\u{e9}",
+]
+
+// Returns former_serial in any case, and with marks that may be anywhere in it.
+fn draw_heading(edit rng: random.Rng) -> Text {
+  var parts = ["former", "_", "serial"].map(part => "{part}")
+  if rng.below(2) == 0 { parts[1] = draw(stray_marks, edit rng) }
+  var chars = parts.join("").chars.map(c => "{c}")
+  for edit c in chars {
+    if rng.below(4) == 0 { c = c.upper_ascii() }
+  }
+
+  for _ in 0..rng.below(3) {
+    chars.insert(rng.below(chars.size + 1), draw(stray_marks, edit rng))
+  }
+
+  chars.join("")
+}
+
+fn units_under(heading: Str) -> Text {
+  units_after(["W,atlas-4tb,A4-002"]).replace(" Former_Serial", heading)
+}
+
+test "however former_serial is typed, it's read or refused, and never ignored" (seed: u64) {
+  var rng = random.new(seed)
+  heading = draw_heading(edit rng)
+  if heading.trim().lower_ascii() == "former_serial" {
+    endurance = assess_with("units.csv", units_under(heading)).models[2].tests[0]
+    expect endurance.samples.any(sample => sample.unit == "W")
+  } else {
+    expect problem_with("units.csv", units_under(heading))
+      == "units.csv: column \"{heading.trim()}\" has to be spelled exactly \"former_serial\""
+  }
+}
+
+test "a misspelled former_serial is refused with no rows, or beside the real one" {
+  sheet = each("unit,model,FormerSerial\n", "unit,model,former_serial,FormerSerial\n")
+  expect problem_with("units.csv", sheet).starts_with(`units.csv: column "FormerSerial"`)
+}
+
+test "a name with other letters or digits, or in another file, is the team's own" {
+  heading = each("former_serial_2", "former serials", "old_serial", "former")
+  expect assess_with("units.csv", units_under(heading)) == assess_with("unused", "")
+  expect problem_with_column("runs.csv", "Former Serial") == "accepted"
+}
