@@ -140,6 +140,11 @@ A former serial has a row of its own, earlier or later in the file, and may have
 It's refused if it isn't listed, is of another model, leads back to the same unit, or is named by two
 units. So is its retirement, since a drive is retired under its newest serial.
 
+A column's name may be in any case, and have spaces around it. In units.csv, any other name that
+comes to `formerserial`, once we ignore case and everything but the letters a to z and digits, is
+refused. `Former Serial` is one. **Other names are taken for columns of your own,** so
+`former_serials`, `fromer_serial` and `old_serial` are ignored with no warning.
+
 Every first revision is taken to be its family's original design. If a capacity was launched with
 some changes already in it, give it a made-up first revision, and list those changes under its real
 one. Otherwise it can take credit from runs on the old design.
@@ -147,8 +152,9 @@ one. Otherwise it can take credit from runs on the old design.
 These slips give no warning, and can qualify a model by mistake:
 - A misspelled kind or a missing row in impacts.csv keeps credit. No file lists the kinds, so
   `nnad,endurance` declares a new one, and a `nand` change then keeps its endurance credit.
-- A `former_serial` that's left out, or whose column is misnamed, leaves one drive as two units. One
-  that names the wrong unit of the same model joins two drives' hours, unless their runs overlap.
+- A `former_serial` that's left out, or whose column has other letters or digits in its name, leaves
+  one drive as two units. One that names the wrong unit of the same model joins two drives' hours,
+  unless their runs overlap.
 - A run's mistyped year or revision may be credited. A run on a first revision may start at any
   time in the past, and a unit may be on two tests at once under different revisions.
 - A file's only row is lost if it's joined to a header that ends in a column of your own, and none
@@ -248,6 +254,8 @@ its newest serial, which is the one that it's retired under.
   its file is refused, and that a cell which spans lines is refused.
 - On generated lists of units: that former serials are read in any order, and that loops are refused.
 - On generated spellings: that names which look alike are refused, and that others are accepted.
+  That a heading which comes to `formerserial` is read or refused. That hours are read as written,
+  or refused if they have more than two digits after the point.
 - By examples: the printed and JSON reports and plans, a header that has a time in it, the command's
   options and exit codes, and using the library from another project.
 

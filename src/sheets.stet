@@ -152,6 +152,7 @@ fn each_row<Row: csv.Csv + Owned, E>(
 
 type RowProblem =
   | missing_column(Text)
+  | misspelled_column(Text, known: Text)
   | time_in_header(Text)
   | cell_spans_lines(line: Int)
   | too_many_decimals(column: Text, cell: Text, line: Int)
@@ -162,6 +163,7 @@ RowProblem is Shown {
   fn text(self) -> Text {
     match self {
       :missing_column(name) => "there's no column \"{name}\""
+      :misspelled_column(name, known) => "column \"{name}\" has to be spelled exactly \"{known}\""
       :time_in_header(name) => "a column is named \"{name}\", so a row may have joined the header"
       :cell_spans_lines(line) => "a cell can't span lines, but a quote isn't closed, on line {line}"
       :too_many_decimals(column, cell, line) =>
@@ -188,7 +190,8 @@ fn parse_rows<Row: csv.Csv + Owned>(
 
   // A row that has lost its line break would otherwise pass for more of the team's own columns.
   if reader.names.first_where(is_time) is some(name) { fail RowProblem.time_in_header(name.trim()) }
-  reader.rename_columns(name => name.trim().lower_ascii())
+  for known in optional_columns { check_near_misses(reader.names, known) }
+  reader.rename_columns(column_key)
 
   // This is checked even with no rows, so that a failed export isn't read as "no failures".
   for name in csv.column_names<Row>() {
@@ -208,6 +211,21 @@ fn parse_rows<Row: csv.Csv + Owned>(
     for column in hours_columns { check_decimals(reader, column) }
     add(row, reader.line) catch refusal { fail RowProblem.refused(refusal, line: reader.line) }
   }
+}
+
+fn column_key(name: Str) -> Text { name.trim().lower_ascii() }
+
+// A column that may be left out would never be missed, if it passed for one of the team's own.
+fn check_near_misses(names: [Text], known: Str) {
+  for name in names {
+    if column_key(name) != known and letters_and_digits(name) == letters_and_digits(known) {
+      fail RowProblem.misspelled_column(name.trim(), known: known)
+    }
+  }
+}
+
+fn letters_and_digits(name: Str) -> List<u8> {
+  name.lower_ascii().bytes.filter(byte => byte.is_letter() or byte.is_digit())
 }
 
 // Decoding drops extra zeros, but 1.000 is how much of Europe writes a thousand.
