@@ -101,6 +101,14 @@ pub type Ledger {
       and (failure.test, failure.unit) == (run.test, run.unit)
       and failure.model == @batches[position.batch].model
   }
+  // A failure is never under a run when its drive had begun that test again on another revision.
+  claim every _, failure in @failures.entries {
+    @runs.entries.get(failure.run)?.find_in(@batches) is some(named) and every batch in @batches {
+      every run in batch.runs {
+        not run.is_retest_of(named, @serials) or failure.at <= run.start
+      }
+    }
+  }
   // Only one finding can be the latest, and a fix always voids the run that failed.
   claim every _, failure in @failures.entries {
     every at, given in failure.investigations {
@@ -145,6 +153,14 @@ internal spec fn Run.overlaps(self, other: Run, serials: Serials) -> Bool {
     and @test == other.test
     and @start < other.end
     and other.start < @end
+}
+
+// The same drive went back on the same test, on another revision.
+spec fn Run.is_retest_of(self, earlier: Run, serials: Serials) -> Bool {
+  serials.newest(@unit) == serials.newest(earlier.unit)
+    and @test == earlier.test
+    and @revision != earlier.revision
+    and earlier.end <= @start
 }
 
 pub spec fn has_no_overlaps(batches: [Batch], serials: Serials) -> Bool {

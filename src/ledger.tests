@@ -1,3 +1,4 @@
+import random
 import ./helpers { hour, release, run, sample_catalog, sample_ledger }
 
 type Hour = Int where 0 <= it <= 12
@@ -168,4 +169,57 @@ test "a run under a former serial can't end after the drive's retirement" {
   expect lab.add_retirement("W1", hour(9)) fails :run_after_retirement("S1 wear 0", "W1")
   lab.add_retirement("W1", hour(10))
   expect lab.add_run(run("S1", "shock", 0, 11)) fails :run_after_retirement("S1 shock 0", "W1")
+}
+
+data Logged { run: Run, at: Moment }
+
+// Only S1 is ever reworked, and its serials all end in 1.
+fn is_misfiled(failure: Logged, later: Run) -> Bool {
+  named = failure.run
+  later.unit[1..] == named.unit[1..]
+    and later.test == named.test
+    and later.revision != named.revision
+    and named.end <= later.start < failure.at
+}
+
+// Runs are short and crowded, so that many take no time, or start just as a failure is logged.
+fn draw_run(id: Str, serials: [Text], edit rng: random.Rng) -> Run {
+  unit = serials[rng.below(serials.size)]
+  test = if rng.below(4) == 0 { "shock" } else { "wear" }
+  revision = ["A", "A", "B", "C"][rng.below(4)]
+  start = 200 + rng.below(12)
+  Run { ..run(unit, test, start, start + rng.below(3), revision), id }
+}
+
+test "a run or a failure is refused just when it would put a failure after a retest" (seed: u64) {
+  var rng = random.new(seed), lab = new_lab(), serials: List<Text> = ["S2", "S1"]
+  var runs = List<Run>(), logged = List<Logged>()
+  for n in 0..60 {
+    if n is 10 | 30 {
+      serial = if n == 10 { "W1" } else { "X1" }
+      lab.add_unit(serial, "small", serials[serials.size - 1])
+      serials.push(serial)
+    } else if runs.is_empty() or rng.below(3) > 0 {
+      next = draw_run("R{n}", serials, edit rng)
+      is_bad = logged.any(failure => is_misfiled(failure, next))
+      lab.add_run(next) catch e {
+        expect e is :runs_overlap(_) or (is_bad and "{e}".contains("\"{next.id}\""))
+        continue
+      }
+
+      expect not is_bad
+      runs.push(next)
+    } else {
+      named = runs[rng.below(runs.size)]
+      failure = Logged { run: named, at: named.start + 1h * rng.below(8) }
+      retests = runs.filter(later => is_misfiled(failure, later))
+      lab.add_failure("F{n}", named.id, failure.at) catch e {
+        expect retests.any(later => "{e}".contains("\"{later.id}\""))
+        continue
+      }
+
+      expect retests.is_empty()
+      logged.push(failure)
+    }
+  }
 }
