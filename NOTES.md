@@ -21,6 +21,8 @@ None.
 12. A retired unit is never asked for more testing, and retiring one never changes a status.
 13. A new serial never costs a drive any of the hours that it has earned.
 14. Without former serials, every report and plan is as it was before there were any.
+15. A failure is never accepted under a run when its drive had already begun that test again on
+    another revision.
 
 ## Other rules
 - An unexplained failure blocks every family that requires a test of that name, whether or not it
@@ -44,7 +46,9 @@ None.
 - A unit's runs add up, and the total is rounded down to 0.01 h. Its spare hours help no other unit.
 - `from_larger` and `from_smaller` share nothing between two models of equal capacity.
 - A model whose family has no requirements is blocked.
-- A run stops earning at its first failure. A failure may be logged after its run has ended.
+- A run stops earning at its first failure. A failure may be logged after its run has ended, within
+  rule 15. If its drive had begun several retests, the refusal names the first. Like any refusal,
+  it doesn't depend on `--as-of` or on the failure's finding.
 - A failure stays unexplained until an investigation says otherwise, even if it came during an
   equipment fault or on an old revision. Two findings on one failure can't have the same time.
 - A fix is refused unless it affects the failed test, and the failed unit didn't have it.

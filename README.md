@@ -145,6 +145,10 @@ comes to `formerserial`, once we ignore case and everything but the letters a to
 refused. `Former Serial` is one. **Other names are taken for columns of your own,** so
 `former_serials`, `fromer_serial` and `old_serial` are ignored with no warning.
 
+A failure may be logged after its run has ended. But it's refused if its drive, under any serial,
+began a run of the same test on another revision, at or after that end and before the failure's
+time. The message names that later run. A failure at the very moment that it starts is accepted.
+
 Every first revision is taken to be its family's original design. If a capacity was launched with
 some changes already in it, give it a made-up first revision, and list those changes under its real
 one. Otherwise it can take credit from runs on the old design.
@@ -166,7 +170,8 @@ These slips give no warning, and can qualify a model by mistake:
 ## The library
 Fill a `Catalog` with the models and requirements, and a `Ledger` with the logs and retirements.
 Then call `assess` for the report, or `make_plan`. Each `add_` method fails with a `Refusal` if its
-record is unclear. Add a reworked drive's serials oldest first, as in
+record is unclear. If a failure clashes with a later run on another revision, whichever is added
+last is refused. Add a reworked drive's serials oldest first, as in
 `lab.add_unit("W1", "nova-1tb", former_serial: "S1")`, before or after the former serial's runs.
 The library uses no files and no clock, and drivequal.stet lists what it offers.
 In your own project, run `stet add DIR lab/drivequal`, where DIR is this folder, and then write:
@@ -235,6 +240,8 @@ its newest serial, which is the one that it's retired under.
   newest serial of one drive. A drive's serials are all listed, and of one model.
 - A run is never taken for one of another test, model or design. A failure has its run's test, unit
   and model.
+- A failure is never under a run when its drive, under any serial, had already begun that test again
+  on another revision. That other late failures are accepted is only tested.
 - Only a listed drive is retired, just once, and under its newest serial. None of its runs ends after
   that, under any of its serials.
 - A kind of change that's listed as harmless is never also listed as affecting a test.
@@ -253,6 +260,8 @@ its newest serial, which is the one that it's retired under.
 - On generated files with stray quotes and line breaks: that every logged failure is read unless
   its file is refused, and that a cell which spans lines is refused.
 - On generated lists of units: that former serials are read in any order, and that loops are refused.
+- On runs, failures and reworks in any order: that a run or a failure is refused for a retest just
+  when the two clash, and that the retest is named.
 - On generated spellings: that names which look alike are refused, and that others are accepted.
   That a heading which comes to `formerserial` is read or refused. That hours are read as written,
   or refused if they have more than two digits after the point.

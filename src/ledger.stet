@@ -26,10 +26,13 @@ pub data Run {
 pub Run is csv.Csv { id as "run" }
 
 // All the runs of one test on one revision of one model. Either all count for a model, or none do.
-pub data Batch { model: Model, design: Design, test: Text, runs: List<Run> = [] }
+pub data Batch { model: Model, revision: Text, design: Design, test: Text, runs: List<Run> = [] }
 
 data BatchKey { model: Text, revision: Text, test: Text }
 data RunPosition { batch: Int, run: Int }
+
+// A failure that was logged after the end of its run.
+data LateFailure { id: Text, at: Moment, run: RunPosition }
 
 pub type Ledger {
   internal readonly catalog: Catalog,
@@ -43,6 +46,8 @@ pub type Ledger {
   batch_positions: Map<BatchKey, Int> = Map(),
   // For each drive's first serial and each test, this has the runs in order of time.
   schedules: Map<(Text, Text), List<RunPosition>> = Map(),
+  // This has the same keys, so that a new run is only compared with its own drive's failures.
+  late_failures: Map<(Text, Text), List<LateFailure>> = Map(),
 }
   claim every batch in @batches {
     every run in batch.runs { run.start <= run.end }
@@ -59,6 +64,7 @@ pub type Ledger {
   claim every batch in @batches {
     every run in batch.runs {
       run.test == batch.test
+        and run.revision == batch.revision
         and @equipment.entries.has(run.equipment)
         and @unit_models.entries.get(run.unit) == batch.model.name
         and is_design_of(batch, run.revision, @catalog)
@@ -68,6 +74,7 @@ pub type Ledger {
     @batches.get(at) is some(batch)
       and batch.model.name == key.model
       and batch.test == key.test
+      and batch.revision == key.revision
       and is_design_of(batch, key.revision, @catalog)
   }
   // Only a test that the model requires is run, so each failure is in its own model's report.
@@ -108,6 +115,13 @@ pub type Ledger {
         not run.is_retest_of(named, @serials) or failure.at <= run.start
       }
     }
+  }
+  claim every _, failure in @failures.entries {
+    @runs.entries.get(failure.run) is some(position)
+      and position.find_in(@batches) is some(named)
+      and (failure.at <= named.end
+        or (@late_failures.get((@serials.first(named.unit), named.test)) is some(known)
+          and known.any(late => late.at == failure.at and late.run == position)))
   }
   // Only one finding can be the latest, and a fix always voids the run that failed.
   claim every _, failure in @failures.entries {
@@ -302,6 +316,7 @@ pub fn Ledger.add_run(edit self, take run: Run) fails Refusal {
   }
 
   slot = @free_slot(run)
+  @check_late_failures(run)
   key = BatchKey { model: product.model.name, revision: run.revision, test: run.test }
   position = match @batch_positions.get(key) {
     some(batch) => RunPosition { batch, run: @batches[batch].runs.size }
@@ -313,6 +328,7 @@ pub fn Ledger.add_run(edit self, take run: Run) fails Refusal {
     @batch_positions[key] = position.batch
     @batches.push(Batch {
       model: product.model,
+      revision: run.revision,
       design: product.design_of(run.revision),
       test: run.test,
     })
@@ -359,6 +375,35 @@ fn Ledger.free_slot(self, run: Run) -> Int {
   slot
 }
 
+// Refuses a retest that began before a failure which names an earlier run.
+fn Ledger.check_late_failures(self, run: Run) {
+  claim if succeeds {
+    every _, failure in @failures.entries {
+      @runs.entries.get(failure.run)?.find_in(@batches) is some(named)
+        and (not run.is_retest_of(named, @serials) or failure.at <= run.start)
+    }
+  }
+
+  known = @late_failures.get((@serials.first(run.unit), run.test)) else return
+  for late in known {
+    named = @run_at(late.run)
+    if run.start < late.at and named.end <= run.start and named.revision != run.revision {
+      fail Refusal.failure_after_retest(failure: late.id, retest: run.id)
+    }
+  }
+}
+
+// Returns the drive's first retest on another revision, if that began before `at`.
+fn Ledger.retest_before(self, at: Moment, earlier: RunPosition) -> RunPosition? {
+  run = @run_at(earlier)
+  schedule = @schedules[(@serials.first(run.unit), run.test)]
+  begun = schedule[..schedule.partition_point(position => @run_at(position).start < at)]
+  since = begun[begun.partition_point(position => @run_at(position).start < run.end)..]
+
+  // One drive's runs of one test are in the same batch just when they're on the same revision.
+  since.first_where(position => position.batch != earlier.batch)
+}
+
 fn Ledger.run_at(self, position: RunPosition) -> read Run {
   @batches[position.batch].runs[position.run]
 }
@@ -387,7 +432,8 @@ pub fn Ledger.add_retirement(edit self, unit: Str, at: Moment) fails Refusal {
   @retirements[unit] = at
 }
 
-// A failure may be later than the end of its run, since some only show at a readout.
+// A failure may be later than the end of its run, since some only show at a readout. But once the
+// drive is back on that test with another revision, nothing says which design failed.
 pub fn Ledger.add_failure(edit self, id: Str, run_id: Str, at: Moment) fails Refusal {
   // A new failure has no explanation, and no other failure is lost.
   claim if succeeds {
@@ -400,11 +446,19 @@ pub fn Ledger.add_failure(edit self, id: Str, run_id: Str, at: Moment) fails Ref
   claim every name, before in old @failures.entries { @failures.entries.get(name) == before }
 
   position = @runs.get(run_id)
-  run = @run_at(position)
+  run = copy @run_at(position)
   @catalog.check_past(at)
   if at < run.start { fail Refusal.failure_before_run }
+  if @retest_before(at, position) is some(retest) {
+    fail Refusal.failure_after_retest(failure: id, retest: @run_at(retest).id)
+  }
+
   model = @batches[position.batch].model
   @failures.add(id, Failure { id, at, run: run.id, test: run.test, unit: run.unit, model })
+  if at > run.end {
+    edit known = @late_failures.get_or_insert((@serials.first(run.unit), run.test), [])
+    known.push(LateFailure { id, at, run: position })
+  }
 }
 
 pub fn Ledger.add_investigation(

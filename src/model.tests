@@ -69,6 +69,7 @@ data World {
   stays: List<Stay> = [],
   faults: List<Fault> = [],
   breakages: List<Breakage> = [],
+  misfiled: List<Breakage> = [],  // These would be refused, so they're left out of the logs.
   retired: Map<Int, Moment> = Map(),
   // How often each drive gets a new serial. That has no date, so it's settled from the start.
   reworks: Map<Int, Int> = Map(),
@@ -176,9 +177,23 @@ fn World.break_and_mend_rigs(edit self, edit rng: random.Rng) {
   }
 }
 
+// Says whether the drive has since begun that test again, on another revision.
+fn World.has_moved_on(self, named: Stay) -> Bool {
+  @stays.any(
+    later => (later.unit, later.test) == (named.unit, named.test)
+      and later.revision != named.revision
+      and named.end <= later.start < @now
+  )
+}
+
 fn World.break_unit(edit self, edit rng: random.Rng) {
   if @stays.is_empty() { return }
-  stay = rng.below(@stays.size)
+  var stay = rng.below(@stays.size)
+  if @has_moved_on(@stays[stay]) {
+    @misfiled.push(Breakage { stay, at: @now })
+    stay = @stays.find_last_where(other => not @has_moved_on(other)) else return
+  }
+
   @stays[stay].has_stopped = true
   @breakages.push(Breakage { stay, at: @now })
 }
@@ -686,6 +701,15 @@ test "so does replaying them from CSV files" (seed: u64) {
   expect_history(sheets.load(world.now, name => files[name], name => files.has(name)), history)
 }
 
+test "a failure is refused if its drive had moved on to another revision" (seed: u64) {
+  history = draw_history(seed, is_troubled: true)
+  world = history[history.size - 1]
+  var lab = world.to_ledger()
+  for Breakage { stay, at, .. } in world.misfiled {
+    expect lab.add_failure("late", "R{stay}", at) fails :failure_after_retest("late", _)
+  }
+}
+
 fn targets_of(model: ModelReport) -> List<Progress> {
   model.tests.map(test => test.full) + model.tests.filter_map(test => test.conditional)
 }
@@ -815,6 +839,7 @@ test "the histories have the odd cases" {
     world => world.model_report(0) != World { ..world, retired: Map() }.model_report(0)
   )
   expect worlds.any(world => world.reworks.is_empty())
+  expect worlds.any(world => not world.misfiled.is_empty())
   expect worlds.any(world => world.retired.any((unit, _) => world.reworks_of(unit) > 1))
   expect worlds.any(
     world => world.blockers(0, 0)

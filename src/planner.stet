@@ -230,7 +230,7 @@ fn Candidate.bookings_for(
       job = Job {
         model: batch.model.name,
         unit: top_up.unit,
-        revision: batch.runs[0].revision,
+        revision: batch.revision,
         units: 1,
         hours: top_up.hours,
       }

@@ -32,6 +32,7 @@ pub type Refusal =
   | run_before_revision(Text)
   | runs_overlap(Text)
   | failure_before_run
+  | failure_after_retest(failure: Text, retest: Text)
   | finding_before_failure
   | findings_tie
   | fix_needs_no_retest(fix: Text, test: Text)
@@ -67,6 +68,9 @@ Refusal is Shown {
       :run_before_revision(name) => "the run starts before revision \"{name}\" existed"
       :runs_overlap(other) => "the unit was already on this test then, in run \"{other}\""
       :failure_before_run => "the failure is before the start of its run"
+      :failure_after_retest(failure, retest) =>
+        "failure \"{failure}\" comes after the unit began this test again on another revision, "
+          + "in run \"{retest}\""
       :finding_before_failure => "the finding is before its failure"
       :findings_tie => "the failure already has a finding at that time"
       :fix_needs_no_retest(fix, test) =>
