@@ -1,4 +1,5 @@
 // These tests run the real main on a simulated machine, with the example's files in lab/.
+import sim
 import server/scenarios { CommandResult, read_file, run_command, start_command, write_file }
 import ./helpers { example_files }
 
@@ -930,5 +931,44 @@ test "other failures may be logged after their runs" with scenarios {
         shock: 1 of 1 sample at 24 h
 
       """
+  })
+}
+
+// S1 has its 240 h, and an unexplained failure.
+fn write_blocked_lab() {
+  write_wear_lab("1,240,,", [
+    ("units.csv", ["S1,m1"]),
+    ("runs.csv", ["R1,S1,A,wear,rack,2026-01-01T00:00Z,2026-01-11T00:00Z"]),
+    ("failures.csv", ["F1,R1,2026-01-11T00:00Z"]),
+  ])
+}
+
+const files_changed = CommandResult {
+  exit_code: 2,
+  stderr: "drivequal: the files changed while they were being read, so try again\n",
+}
+
+// The command makes fewer file operations than this.
+const operation_limit = 200
+
+test "updates during a report can't qualify a model that's blocked throughout" with scenarios {
+  with_tool(() => {
+    for operation in 1..=operation_limit {
+      write_blocked_lab()
+      (report, update) = sim.pause_at_file_operation(
+        operation,
+        1m,
+        () => run_command("lab"),
+        _ => {
+          add_rows("changes.csv", ["ECO-1,nand,m1,B,2026-01-12T00:00Z"])
+          add_rows("investigations.csv", ["F1,2026-01-13T00:00Z,external,"])
+        },
+      )
+
+      expect report == files_changed or report.stdout.lines()[2].ends_with(": blocked")
+      if update is none { return }
+    }
+
+    panic("the limit leaves out some operations")
   })
 }
