@@ -1,4 +1,5 @@
 // These tests run the real main on a simulated machine, with the example's files in lab/.
+import file_details
 import sim
 import server/scenarios { CommandResult, read_file, run_command, start_command, write_file }
 import ./helpers { example_files }
@@ -967,6 +968,92 @@ test "updates during a report can't qualify a model that's blocked throughout" w
 
       expect report == files_changed or report.stdout.lines()[2].ends_with(": blocked")
       if update is none { return }
+    }
+
+    panic("the limit leaves out some operations")
+  })
+}
+
+type Sheet = changes | units | runs | failures | investigations | retirements
+
+type Update =
+  | add_row(Sheet)
+  | retype(Sheet)  // This keeps the file's size.
+  | remove(Sheet)
+  | switch_link
+
+type Updates = List<Update> where 1 <= it.size <= 4
+
+// Each of these changes the output, and some are refused until another file has its row.
+table row_for(sheet: Sheet) -> Str {
+  :changes        => "ECO-1,nand,m1,B,2026-01-12T00:00Z"
+  :units          => "S2,m1"
+  :runs           => "R2,S2,A,wear,rack,2026-01-01T00:00Z,2026-01-11T00:00Z"
+  :failures       => "F2,R1,2026-01-05T00:00Z"
+  :investigations => "F1,2026-01-13T00:00Z,external,"
+  :retirements    => "S1,2026-01-14T00:00Z"
+}
+
+fn point_link_at(folder: Path) {
+  file_details.make_symlink(folder, "new_link")
+  io.rename("new_link", "current")
+}
+
+// The link named current leads to lab/, which has no retirements.csv. next/ is a later export.
+fn write_exports() {
+  write_blocked_lab()
+  for name in example_files().keys() { io.copy_file("lab/{name}", "next/{name}") }
+  io.remove("lab/retirements.csv")
+  point_link_at("lab")
+  for sheet in [Sheet.changes, :investigations, :retirements] {
+    io.append_lines("next/{sheet.name}.csv", row_for(sheet) + "\n")
+  }
+}
+
+fn Update.apply(self) {
+  match self {
+    :add_row(sheet) => {
+      name = "{sheet.name}.csv"
+      before = read_file("lab/{name}") else "{example_files()[name].lines()[0]}\n"
+      write_file("lab/{name}", "{before}{row_for(sheet)}\n")
+    }
+    :retype(sheet) => if read_file("lab/{sheet.name}.csv") is some(before) {
+      write_file("lab/{sheet.name}.csv", before.replace("01-11", "01-10"))
+    }
+    :remove(sheet) => io.remove("lab/{sheet.name}.csv")
+    :switch_link => point_link_at("next")
+  }
+}
+
+test "the output is that of records which the folder held at one moment, or else there's none" (
+  updates: Updates,
+  is_plan: Bool,
+) with scenarios {
+  set_time_limit(120s)
+  command = "current --as-of 2026-01-31T00:00:00Z {if is_plan { "--plan full" } else { "" }}"
+  with_tool(() => {
+    io.make_folders("next")
+    write_exports()
+    var allowed: List<CommandResult> = [files_changed, run_command(command)]
+    expect allowed[1].exit_code == 0
+    for update in updates {
+      update.apply()
+      allowed.push(run_command(command))
+    }
+
+    for operation in 1..=operation_limit {
+      write_exports()
+      (output, done) = sim.pause_at_file_operation(
+        operation,
+        1m,
+        () => run_command(command),
+        _ => {
+          for update in updates { update.apply() }
+        },
+      )
+
+      expect allowed.has(output)
+      if done is none { return }
     }
 
     panic("the limit leaves out some operations")
