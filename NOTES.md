@@ -23,6 +23,8 @@ None.
 14. Without former serials, every report and plan is as it was before there were any.
 15. A failure is never accepted under a run when its drive had already begun that test again on
     another revision.
+16. A report or a plan describes records that the folder really held at one moment. README.md gives
+    what the check can miss.
 
 ## Other rules
 - An unexplained failure blocks every family that requires a test of that name, whether or not it
@@ -60,6 +62,8 @@ None.
   cell would be, so spaces around it don't matter.
 - A unit is retired from the very moment of its retirement, and a run may end at that moment. A
   report or a plan as of an earlier time may still top it up.
+- If the files change while they're being read, the command exits with 2, even if they also have a
+  record to refuse. It doesn't try again by itself.
 - A retirements.csv that's there is checked like any other file, so one with no header is refused.
 - A top-up's revision is the latest in its model's history on which the unit has a run that counts,
   even if that run earned nothing, or the unit was later reflashed to an older one.

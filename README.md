@@ -30,8 +30,8 @@ The first report ends like this:
         not counted: 504 h on units that failed
 
 The command exits with 0 after any report or plan, even if models are blocked. It exits with 1 for a
-refused record or a total that's too large to count, 2 for a wrong option or an unreadable file, and
-3 if output was lost.
+refused record or a total that's too large to count, 2 for a wrong option, an unreadable file or
+files that changed while they were being read, and 3 if output was lost.
 
 ## How it decides
 A model is **qualified** when every test has its samples, each of which has survived the full hours.
@@ -167,6 +167,21 @@ These slips give no warning, and can qualify a model by mistake:
   `time,failure,run,notes2026-01-06T00:00:00Z,F1,R1,…`. In a file with more rows, the others are
   then too short, and are refused.
 
+### Updating the files
+The command answers from the files as they all stood at one moment. It reads each twice, and
+compares its contents, size, times and identity, and where the folder's path leads. If it sees that
+one of its files was changed, added or removed, or that a link was switched, it prints no report or
+plan, and exits with 2. Run it again. Other files in the folder don't matter.
+
+This check can miss:
+- **An export that stays half finished throughout,** such as one that has paused or died between
+  two files or two rows. The folder really holds that, so it's reported, and can qualify a model by
+  mistake. To avoid it, write each export to a new folder, and then switch a link to that.
+- Changes that are undone and made again in step with the two readings, too quickly to alter a
+  file's times. Some disks keep those only to 2 s. Likewise a link that's switched and switched back
+  within the reading of one file, both times.
+- A change that a network drive hides, by giving its cached copy of a file.
+
 ## The library
 Fill a `Catalog` with the models and requirements, and a `Ledger` with the logs and retirements.
 Then call `assess` for the report, or `make_plan`. Each `add_` method fails with a `Refusal` if its
@@ -259,6 +274,8 @@ its newest serial, which is the one that it's retired under.
   a plan asks for no more hours than the report's models owe between them, after any fixes.
 - On generated files with stray quotes and line breaks: that every logged failure is read unless
   its file is refused, and that a cell which spans lines is refused.
+- On generated updates, made before each of the command's file operations in turn: that it gives
+  the answer for records which the folder held at one moment, or says that the files changed.
 - On generated lists of units: that former serials are read in any order, and that loops are refused.
 - On runs, failures and reworks in any order: that a run or a failure is refused for a retest just
   when the two clash, and that the retest is named.

@@ -7,6 +7,7 @@ import ./planner { Goal }
 import ./render
 import ./report
 import ./sheets
+import ./snapshot { FilesChanged, Snapshot }
 
 // Says how much test credit each drive model still has, and what testing it owes.
 data Options {
@@ -26,6 +27,12 @@ fn report_error(exit_code: u8, message: Str) -> u8 {
   io.report(exit_code, "drivequal: {system.unquoted_line(message)}")
 }
 
+// The clock is read after the files, so that a record which was just logged isn't in the future.
+fn load(folder: Path) -> Ledger {
+  files = Snapshot(folder, sheets.file_names)
+  sheets.load(Clock.now(), name => files.read(name), name => files.has(name))
+}
+
 fn output_for(options: Options, lab: Ledger, as_of: Moment) -> Text {
   if options.plan is some(goal) {
     order = planner.make_plan(lab, goal, as_of)
@@ -38,20 +45,15 @@ fn output_for(options: Options, lab: Ledger, as_of: Moment) -> Text {
 
 fn main() -> u8 {
   options = cli.read<Options>("drivequal") catch e { return cli.report(e) }
-  now = Clock.now()
-  folder = options.folder.path()
-  lab = sheets.load(
-    now,
-    name => io.read_text("{folder}/{name}"),
-    name => io.exists("{folder}/{name}"),
-  ) catch e {
+  lab = load(options.folder.path()) catch e {
     return match e {
       sheets.BadSheet(problem) => report_error(1, "{problem}")
+      FilesChanged(problem) => report_error(2, "{problem}")
       io.Error(problem) => report_error(2, "{problem}")
     }
   }
 
-  output = output_for(options, lab, options.as_of else now) catch e {
+  output = output_for(options, lab, options.as_of else lab.catalog.now) catch e {
     return report_error(1, "{e}")
   }
 

@@ -949,28 +949,42 @@ const files_changed = CommandResult {
   stderr: "drivequal: the files changed while they were being read, so try again\n",
 }
 
-// The command makes fewer file operations than this.
-const operation_limit = 200
+// Runs the command again and again, each time after `reset`, and with `update` called just before
+// the next of its file operations. Returns what each run gave.
+fn results_during(
+  command: Str,
+  reset: fn() fails io.Error,
+  update: concurrent fn() fails io.Error,
+) -> List<CommandResult> {
+  var results = List<CommandResult>()
+  loop {
+    reset()
+    (output, updated) =
+      sim.pause_at_file_operation(results.size + 1, 1m, () => run_command(command), _ => update())
+    results.push(output)
+    if updated is none { return results }
+  }
+}
 
 test "updates during a report can't qualify a model that's blocked throughout" with scenarios {
   with_tool(() => {
-    for operation in 1..=operation_limit {
-      write_blocked_lab()
-      (report, update) = sim.pause_at_file_operation(
-        operation,
-        1m,
-        () => run_command("lab"),
-        _ => {
-          add_rows("changes.csv", ["ECO-1,nand,m1,B,2026-01-12T00:00Z"])
-          add_rows("investigations.csv", ["F1,2026-01-13T00:00Z,external,"])
-        },
-      )
+    reports = results_during("lab", write_blocked_lab, () => {
+      add_rows("changes.csv", ["ECO-1,nand,m1,B,2026-01-12T00:00Z"])
+      add_rows("investigations.csv", ["F1,2026-01-13T00:00Z,external,"])
+    })
 
+    for report in reports {
       expect report == files_changed or report.stdout.lines()[2].ends_with(": blocked")
-      if update is none { return }
     }
+  })
+}
 
-    panic("the limit leaves out some operations")
+test "other files may be saved in the folder during a report" with scenarios {
+  with_tool(() => {
+    command = "lab --as-of 2026-05-01T00:00:00Z"
+    expected = run_command(command)
+    reports = results_during(command, () => io.remove("lab/x"), () => write_file("lab/x", ""))
+    expect reports.all(report => report == expected)
   })
 }
 
@@ -1041,21 +1055,10 @@ test "the output is that of records which the folder held at one moment, or else
       allowed.push(run_command(command))
     }
 
-    for operation in 1..=operation_limit {
-      write_exports()
-      (output, done) = sim.pause_at_file_operation(
-        operation,
-        1m,
-        () => run_command(command),
-        _ => {
-          for update in updates { update.apply() }
-        },
-      )
+    outputs = results_during(command, write_exports, () => {
+      for update in updates { update.apply() }
+    })
 
-      expect allowed.has(output)
-      if done is none { return }
-    }
-
-    panic("the limit leaves out some operations")
+    for output in outputs { expect allowed.has(output) }
   })
 }

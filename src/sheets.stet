@@ -8,6 +8,11 @@ import ./ledger { Ledger, Run }
 import ./plan { Hours, Model, Requirement, Sharing, Target }
 import ./refusals { Refusal }
 
+pub const file_names: List<Text> = [
+  "models.csv", "requirements.csv", "impacts.csv", "changes.csv", "units.csv", "equipment.csv",
+  "runs.csv", "faults.csv", "failures.csv", "investigations.csv", "retirements.csv",
+]
+
 pub data BadSheet { file: Text, problem: Text }
 
 BadSheet is Shown {
@@ -34,8 +39,8 @@ data RequirementRow is csv.Csv {
   sharing: Sharing,
 }
 
-// `read_file` is given a name such as "runs.csv", and returns that file's text. `has_file` is
-// asked first if the file is optional.
+// `read_file` is given one of `file_names`, and returns that file's text. `has_file` is asked first
+// if the file is optional.
 pub fn load<E>(
   now: Moment,
   read_file: fn(Str) -> Text fails E,
