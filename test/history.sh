@@ -59,3 +59,30 @@ for goal in full conditional; do
   run --plan $goal
   expect_lines 1 '^Total: 0 h$'
 done
+
+# Every unit is short of its target, and the changes are listed in no order.
+require 3,200,2,150
+awk '{ print (NR == 1 ? -1 : NR * 7919 % 8009) "," $0 }' changes.csv | sort -n | cut -d, -f2- > new
+mv new changes.csv
+run
+expect_lines 160 'owed to qualify: 240 h$'
+run --plan full
+expect_lines 1 '^Total: 4,800 h$'
+run --plan conditional
+expect_lines 1 '^Total: 1,200 h$'
+
+# One change in each revision is the model's own, so that designs of the same size differ.
+awk -F, -v OFS=, '$1 ~ /9$/ { $1 = $1 "-" $3 } 1' changes.csv > new
+mv new changes.csv
+run
+expect_lines 160 'owed to qualify: 480 h$'
+run --plan full
+expect_lines 1 '^Total: 76,800 h$'
+
+# An old failure is a family defect, whose fix only M0 has.
+echo 'F1,R1-0-1,2024-01-09T00:00Z' >> failures.csv
+echo 'F1,2024-01-10T00:00Z,family_defect,ECO-1009-M0' >> investigations.csv
+run
+expect_lines 140 'owed to qualify after the fix: 600 h$'
+run --plan full
+expect_lines 1 '^Total: 93,600 h$'
