@@ -14,6 +14,9 @@ pub data Audit {
   hours_lost_to_failures: Hours,
 }
 
+// The positions of two of one model's results.
+data Span { oldest: Int, newest: Int }
+
 pub fn explain(
   all_results: [Results],
   impacts: Impacts,
@@ -21,17 +24,32 @@ pub fn explain(
   model: Model,
   design: [Change],
 ) -> Audit {
+  current = impacts.relevant(requirement.test, design)
   var usable = List<Evidence>(), voided = List<Evidence>()
-  var donors = Set<Text>(), change_ids = Set<Text>()
-  for results in all_results {
+  var donors = Set<Text>(), voided_spans = Map<Text, Span>()
+  for at, results in all_results {
     if not results.is_offered(requirement, model) or results.evidence.is_empty() { continue }
-    changes = impacts.invalidating(requirement.test, results.design, design)
-    if changes.is_empty() {
+    if results.changes == current {
       usable.extend(results.evidence)
       if results.model != model { donors.add(results.model.name) }
     } else {
       voided.extend(results.evidence)
-      for change in changes { change_ids.add(change.id) }
+      edit span = voided_spans.get_or_insert(results.model.name, Span { oldest: at, newest: at })
+      if results.changes.size < all_results[span.oldest].changes.size { span.oldest = at }
+      if results.changes.size > all_results[span.newest].changes.size { span.newest = at }
+    }
+  }
+
+  // A revision keeps every earlier change. So a model's oldest design lacks all that any of its
+  // designs lacks, and its newest has all that any has.
+  var change_ids = Set<Text>()
+  for _, Span { oldest, newest } in voided_spans {
+    for change in current {
+      if not all_results[oldest].changes.has(change) { change_ids.add(change.id) }
+    }
+
+    for change in all_results[newest].changes {
+      if not current.has(change) { change_ids.add(change.id) }
     }
   }
 

@@ -32,15 +32,37 @@ pub spec fn Impacts.carries(self, test: Str, tested: [Change], current: [Change]
     and (every change in tested { current.has(change) or not @affects(change, test) })
 }
 
-// Returns the changes that keep a run on the design `tested` from counting for `current`.
-pub fn Impacts.invalidating(self, test: Str, tested: [Change], current: [Change]) -> List<Change> {
-  claim result.is_empty() == @carries(test, tested, current)
-  claim every change in result {
-    @affects(change, test) and tested.has(change) != current.has(change)
+// Returns the design as one test sees it. Credit carries between two designs just when these are
+// equal, which is quick to tell however long their history is.
+pub fn Impacts.relevant(self, test: Str, design: [Change]) -> Set<Change> {
+  claim @are_relevant(result, test, design)
+
+  var changes = Set<Change>()
+  for change in design {
+    if @affects(change, test) { changes.add(change) }
   }
 
-  current.filter(change => @affects(change, test) and not tested.has(change))
-    + tested.filter(change => @affects(change, test) and not current.has(change))
+  changes
+}
+
+pub spec fn Impacts.are_relevant(self, changes: Set<Change>, test: Str, design: [Change]) -> Bool {
+  every change: Change {
+    changes.has(change) == (design.has(change) and @affects(change, test))
+  }
+}
+
+pub proof fn equal_changes_carry_credit(
+  impacts: Impacts,
+  test: Str,
+  tested: [Change],
+  tested_changes: Set<Change>,
+  current: [Change],
+  current_changes: Set<Change>,
+) {
+  require impacts.are_relevant(tested_changes, test, tested)
+  require impacts.are_relevant(current_changes, test, current)
+
+  claim (tested_changes == current_changes) == impacts.carries(test, tested, current)
 }
 
 // A new change removes all earlier credit for the tests that it affects, and none for the others.

@@ -2,11 +2,13 @@ const flash = Change { id: "ECO-1", kind: "nand" }
 const more_flash = Change { id: "ECO-2", kind: "nand" }
 const sticker = Change { id: "ECO-3", kind: "label" }
 
+// Returns the changes that keep a run on the design `tested` from counting for `current`.
 fn invalidating(test: Str, tested: [Change], current: [Change]) -> List<Change> {
   var impacts = Impacts {}
   impacts.tests_by_kind["label"] = Set()
   impacts.tests_by_kind.get_or_insert("nand", Set()).add("endurance")
-  impacts.invalidating(test, tested, current)
+  (before, after) = (impacts.relevant(test, tested), impacts.relevant(test, current))
+  after.difference(before).keys() + before.difference(after).keys()
 }
 
 test "a change invalidates only the tests that the table lists" {

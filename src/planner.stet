@@ -53,9 +53,8 @@ TooManyHours is Shown {
 // A model, with its present design and the one that it will have once it takes its named fixes.
 data Candidate { product: Product, awaited: Awaited, present: Design, fixed: Design }
 
-// A job, with the model and the design that its runs will be of. Only the changes that affect the
-// test have to be right in `design`.
-data Booking { job: Job, model: Model, design: Design }
+// A job, with the model that its runs will be of, and their changes that affect the test.
+data Booking { job: Job, model: Model, changes: Set<Change> }
 
 pub fn make_plan(ledger: Ledger, goal: Goal, as_of: Moment) -> Plan fails TooManyHours {
   claim if succeeds { rules.is_sound_plan(result, ledger, as_of) }
@@ -118,7 +117,7 @@ fn plan_test(
     applied = replay.requirement_for(requirement, candidate.product.model, ledger, as_of)
     owed = candidate.owed_after(booked, applied, target, ledger, results, as_of)
     unit_hours = unit_hours.checked_add(owed.unit_hours) else fail TooManyHours {}
-    booked += candidate.bookings_for(owed, applied, target, ledger, as_of)
+    booked += candidate.bookings_for(owed, applied, target, ledger, results, as_of)
   }
 
   jobs = booked.map(booking => booking.job)
@@ -180,7 +179,10 @@ fn Candidate.owed_after(
   }
 
   model = @product.model
-  counted = booked.filter(booking => @may_count(booking.model, booking.design, requirement, ledger))
+  changes = ledger.catalog.impacts.relevant(requirement.test, @fixed)
+  counted = booked.filter(
+    booking => requirement.sharing.allows(booking.model, model) and booking.changes == changes
+  )
 
   // Each job takes its units to the target's hours, so each of them fills one of its places.
   places = target.samples - counted.sum(booking => booking.job.units)
@@ -191,24 +193,13 @@ fn Candidate.owed_after(
   credit.owed(others, Target { samples: places, hours: target.hours }, ledger.retirements, as_of)
 }
 
-// Says whether a run of this test counts, if it's on a unit of this model and design.
-fn Candidate.may_count(
-  self,
-  donor: Model,
-  tested: [Change],
-  requirement: Requirement,
-  ledger: Ledger,
-) -> Bool {
-  requirement.sharing.allows(donor, @product.model)
-    and ledger.catalog.impacts.invalidating(requirement.test, tested, @fixed).is_empty()
-}
-
 fn Candidate.bookings_for(
   self,
   owed: Owed,
   requirement: Requirement,
   target: Target,
   ledger: Ledger,
+  results: [Results],
   as_of: Moment,
 ) -> List<Booking> {
   spec top_up_hours = owed.top_ups.sum(top_up => top_up.hours.units)
@@ -219,9 +210,10 @@ fn Candidate.bookings_for(
     booking.job.unit is none or owed.top_ups.any(top_up => booking.job.unit == top_up.unit)
   }
 
+  changes = ledger.catalog.impacts.relevant(requirement.test, @fixed)
   var bookings = List<Booking>()
   if not owed.top_ups.is_empty() {
-    latest = @latest_batches(requirement, ledger, as_of)
+    latest = latest_batches(requirement, @product.model, changes, ledger, results)
     for at, top_up in owed.top_ups {
       invariant hours_in(bookings.map(booking => booking.job))
         == owed.top_ups[..at].sum(done => done.hours.units)
@@ -235,7 +227,7 @@ fn Candidate.bookings_for(
         hours: top_up.hours,
       }
 
-      bookings.push(Booking { job, model: batch.model, design: batch.design })
+      bookings.push(Booking { job, model: batch.model, changes })
     }
   }
 
@@ -249,32 +241,27 @@ fn Candidate.bookings_for(
       hours: target.hours,
     }
 
-    bookings.push(Booking { job, model: @product.model, design: @fixed })
+    bookings.push(Booking { job, model: @product.model, changes })
   }
 
   bookings
 }
 
 // For each unit with a run that counts, finds the batch of the latest revision on which it has one.
-fn Candidate.latest_batches(
-  self,
+fn latest_batches(
   requirement: Requirement,
+  model: Model,
+  changes: Set<Change>,
   ledger: Ledger,
-  as_of: Moment,
+  all_results: [Results],
 ) -> Map<Text, Int> {
   var latest = Map<Text, Int>()
-  for at, batch in ledger.batches {
-    if batch.test != requirement.test
-        or not @may_count(batch.model, batch.design, requirement, ledger) {
-      continue
-    }
-
-    for run in batch.runs {
-      if run.start > as_of { continue }
-
+  for at, results in all_results {
+    if not results.is_offered(requirement, model) or results.changes != changes { continue }
+    for run in results.evidence {
       // Each revision has more changes than the one before it.
-      edit best = latest.get_or_insert(ledger.serials.newest(run.unit), at)
-      if batch.design.size > ledger.batches[best].design.size { best = at }
+      edit best = latest.get_or_insert(run.unit, at)
+      if ledger.batches[at].design.size > ledger.batches[best].design.size { best = at }
     }
   }
 

@@ -1,20 +1,21 @@
 // Replays the logs up to a moment, and finds the evidence that each model may use.
 import ./credit { Evidence }
-import ./designs { Change, Design, Impacts }
+import ./designs { Change }
 import ./downtime { Downtime, Outage, sound_microseconds }
 import ./failures { Failure }
 import ./ledger { Ledger, Run }
 import ./plan { Model, Requirement }
 import ./rules
 
-// What a batch of runs has shown.
-pub data Results { model: Model, design: Design, test: Text, evidence: List<Evidence> }
+// What a batch of runs has shown. `changes` are those in its design that affect its test.
+pub data Results { model: Model, changes: Set<Change>, test: Text, evidence: List<Evidence> }
 
 // Each batch has its results, with evidence for each of its runs that has started.
 pub spec fn is_replay(all_results: [Results], ledger: Ledger, as_of: Moment) -> Bool {
   all_results.size == ledger.batches.size and every at, batch in ledger.batches {
     results = all_results[at]
-    (results.model, results.design, results.test) == (batch.model, batch.design, batch.test)
+    (results.model, results.test) == (batch.model, batch.test)
+      and ledger.catalog.impacts.are_relevant(results.changes, batch.test, batch.design)
       and rules.shows(results.evidence, batch.runs.filter(run => run.start <= as_of), ledger, as_of)
   }
 }
@@ -25,7 +26,8 @@ pub fn replay(ledger: Ledger, as_of: Moment) -> List<Results> {
   failures_by_run = ledger.failures.entries.values().group_by(failure => failure.run)
   ledger.batches.map(batch => {
     evidence = evidence_in(batch.runs, ledger, failures_by_run, as_of)
-    Results { model: batch.model, design: batch.design, test: batch.test, evidence }
+    changes = ledger.catalog.impacts.relevant(batch.test, batch.design)
+    Results { model: batch.model, changes, test: batch.test, evidence }
   })
 }
 
@@ -128,33 +130,29 @@ pub fn Results.is_offered(self, requirement: Requirement, model: Model) -> Bool 
 
 pub spec fn Results.is_usable(
   self,
-  impacts: Impacts,
   requirement: Requirement,
   model: Model,
-  design: [Change],
+  changes: Set<Change>,
 ) -> Bool {
-  @test == requirement.test
-    and requirement.sharing.allows(@model, model)
-    and impacts.carries(requirement.test, @design, design)
+  @test == requirement.test and requirement.sharing.allows(@model, model) and @changes == changes
 }
 
+// `changes` are those in the model's design that affect the test.
 pub fn usable_evidence(
   all_results: [Results],
-  impacts: Impacts,
   requirement: Requirement,
   model: Model,
-  design: [Change],
+  changes: Set<Change>,
 ) -> List<Evidence> {
   // A model gets the runs of this test that it may share and that no change has voided, once each.
   claim result
     == all_results
-      .filter(results => results.is_usable(impacts, requirement, model, design))
+      .filter(results => results.is_usable(requirement, model, changes))
       .flat_map(results => results.evidence)
 
   var usable = List<Evidence>()
   for results in all_results {
-    if results.is_offered(requirement, model)
-        and impacts.invalidating(requirement.test, results.design, design).is_empty() {
+    if results.is_offered(requirement, model) and results.changes == changes {
       usable.extend(results.evidence)
     }
   }

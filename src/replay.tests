@@ -4,8 +4,8 @@ import ./helpers { hour, release, run, sample_catalog, sample_ledger }
 fn wear_evidence(lab: Ledger, model: Str, as_of: Int) -> List<Evidence> {
   product = lab.catalog.products.get(model)
   wear = lab.catalog.requirements[0]
-  design = product.design_at(hour(as_of))
-  usable_evidence(replay(lab, hour(as_of)), lab.catalog.impacts, wear, product.model, design)
+  changes = lab.catalog.impacts.relevant("wear", product.design_at(hour(as_of)))
+  usable_evidence(replay(lab, hour(as_of)), wear, product.model, changes)
 }
 
 fn wear_units(lab: Ledger, model: Str, as_of: Int) -> List<Text> {

@@ -184,9 +184,12 @@ pub fn samples_on(
 
   claim rules.are_samples_of(result, runs, ledger, as_of)
 
-  usable = replay.usable_evidence(results, ledger.catalog.impacts, requirement, model, design)
+  changes = ledger.catalog.impacts.relevant(requirement.test, design)
+  usable = replay.usable_evidence(results, requirement, model, changes)
   prove rules.shows(usable, runs, ledger, as_of) by {
-    usable_runs_count(results, ledger.batches.size, requirement, model, design, ledger, as_of)
+    usable_runs_count(
+      results, ledger.batches.size, requirement, model, design, changes, ledger, as_of,
+    )
   }
 
   samples = credit.samples_in(usable)

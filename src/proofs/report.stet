@@ -9,15 +9,16 @@ proof fn usable_runs_count(
   requirement: Requirement,
   model: Model,
   design: [Change],
+  changes: Set<Change>,
   ledger: Ledger,
   as_of: Moment,
 ) {
   require replay.is_replay(all_results, ledger, as_of), 0 <= count <= ledger.batches.size
+  require ledger.catalog.impacts.are_relevant(changes, requirement.test, design)
   decreases count
 
-  spec impacts = ledger.catalog.impacts
   spec usable = all_results[..count]
-    .filter(results => results.is_usable(impacts, requirement, model, design))
+    .filter(results => results.is_usable(requirement, model, changes))
     .flat_map(results => results.evidence)
   spec counted = ledger.batches[..count]
     .flat_map(batch => batch.runs)
@@ -26,9 +27,20 @@ proof fn usable_runs_count(
   claim rules.shows(usable, counted, ledger, as_of)
 
   if count > 0 {
-    usable_runs_count(all_results, count - 1, requirement, model, design, ledger, as_of)
+    usable_runs_count(all_results, count - 1, requirement, model, design, changes, ledger, as_of)
     runs = ledger.batches[count - 1].runs
-    is_usable = all_results[count - 1].is_usable(impacts, requirement, model, design)
+    is_usable = all_results[count - 1].is_usable(requirement, model, changes)
+
+    if all_results[count - 1].test == requirement.test {
+      designs.equal_changes_carry_credit(
+        ledger.catalog.impacts,
+        requirement.test,
+        ledger.batches[count - 1].design,
+        all_results[count - 1].changes,
+        design,
+        changes,
+      )
+    }
 
     // The ledger files each run under its own model and design, so a batch counts as a whole.
     prove every run in runs {
