@@ -26,7 +26,13 @@ pub data Run {
 pub Run is csv.Csv { id as "run" }
 
 // All the runs of one test on one revision of one model. Either all count for a model, or none do.
-pub data Batch { model: Model, revision: Text, design: Design, test: Text, runs: List<Run> = [] }
+pub data Batch {
+  model: Model,
+  revision: Text,
+  design: Frozen<Design>,
+  test: Text,
+  runs: List<Run> = [],
+}
 
 data BatchKey { model: Text, revision: Text, test: Text }
 data RunPosition { batch: Int, run: Int }
@@ -44,6 +50,8 @@ pub type Ledger {
   unit_models: Register<Text>,
   runs: Register<RunPosition>,
   batch_positions: Map<BatchKey, Int> = Map(),
+  // For each model and revision, this has the one copy of its design that its batches share.
+  designs: Map<(Text, Text), Frozen<Design>> = Map(),
   // For each drive's first serial and each test, this has the runs in order of time.
   schedules: Map<(Text, Text), List<RunPosition>> = Map(),
   // This has the same keys, so that a new run is only compared with its own drive's failures.
@@ -76,6 +84,10 @@ pub type Ledger {
       and batch.test == key.test
       and batch.revision == key.revision
       and is_design_of(batch, key.revision, @catalog)
+  }
+  claim every key, design in @designs {
+    @catalog.products.entries.get(key.0) is some(product)
+      and design.value == product.changes_in(key.1)
   }
   // Only a test that the model requires is run, so each failure is in its own model's report.
   claim every batch in @batches { @catalog.requires(batch.model.family, batch.test) }
@@ -155,7 +167,7 @@ internal spec fn Ledger.product_of(self, unit: Str) -> Product? {
 spec fn is_design_of(batch: Batch, revision: Str, plan: Catalog) -> Bool {
   plan.products.entries.get(batch.model.name) is some(product)
     and batch.model == product.model
-    and batch.design == product.changes_in(revision)
+    and batch.design.value == product.changes_in(revision)
 }
 
 internal spec fn Run.is_of(self, unit: Str, serials: Serials) -> Bool {
@@ -326,12 +338,11 @@ pub fn Ledger.add_run(edit self, take run: Run) fails Refusal {
   @runs.add(run.id, position)
   if position.batch == @batches.size {
     @batch_positions[key] = position.batch
-    @batches.push(Batch {
-      model: product.model,
-      revision: run.revision,
-      design: product.design_of(run.revision),
-      test: run.test,
-    })
+    design = @designs.get_or_insert_by(
+      (product.model.name, run.revision),
+      () => Frozen.of(product.design_of(run.revision)),
+    )
+    @batches.push(Batch { model: product.model, revision: run.revision, design, test: run.test })
   }
 
   @schedules.get_or_insert((@serials.first(run.unit), run.test), []).insert(slot, position)
