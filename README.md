@@ -161,6 +161,11 @@ These slips give no warning, and can qualify a model by mistake:
   unless their runs overlap.
 - A run's mistyped year or revision may be credited. A run on a first revision may start at any
   time in the past, and a unit may be on two tests at once under different revisions.
+- A mistyped year in a change or a fault is accepted if it's in the past. A change that's dated too
+  early is taken to be in revisions that came before it, so their runs keep credit that it should
+  void. A fault that's dated a year early costs no hours.
+- A file that's cut short in its last cell may still be valid. A fix of `ECO-12` becomes `ECO-1`,
+  and `nand,wear` in impacts.csv becomes `nand,`, which means harmless.
 - A file's only row is lost if it's joined to a header that ends in a column of your own, and none
   of its cells is then a valid time. That happens in a file that has no times, such as impacts.csv,
   if the time is mistyped, or if the row's only time is its first cell, as in
@@ -260,7 +265,8 @@ its newest serial, which is the one that it's retired under.
 - Only a listed drive is retired, just once, and under its newest serial. None of its runs ends after
   that, under any of its serials.
 - A kind of change that's listed as harmless is never also listed as affecting a test.
-- A fix affects the failed test and wasn't in the unit that failed, so taking it voids that run.
+- A fix affects the failed test, and wasn't in the revision of the run that the failure names, so
+  taking it voids that run.
 
 **Only tested:**
 - Against a slow model, on generated histories that go in through both the library and CSV files:
@@ -284,6 +290,8 @@ its newest serial, which is the one that it's retired under.
   or refused if they have more than two digits after the point.
 - By examples: the printed and JSON reports and plans, a header that has a time in it, the command's
   options and exit codes, and using the library from another project.
+- Through the built program: the time that a history of 1,000 changes takes, and a folder whose link
+  is switched back and forth on a real disk.
 
 **Checked as each record is added,** and tested by examples: the other refusals in NOTES.md, such as
 an unknown name or a time in the future.
