@@ -13,6 +13,7 @@ import ./src/plan
 import ./src/planner
 import ./src/refusals
 import ./src/report
+import ./src/run_log
 
 // Returns where each model stood at `as_of`.
 pub fn assess(lab: Ledger, as_of: Moment) -> Report {
@@ -41,7 +42,7 @@ pub type Change = designs.Change
 
 // The logs.
 pub type Ledger = ledger.Ledger
-pub type Run = ledger.Run
+pub type Run = run_log.Run
 pub type Outage = downtime.Outage
 pub type Finding = failures.Finding
 

@@ -1,7 +1,8 @@
 import ./catalog { Catalog, Release }
 import ./designs { Change }
-import ./ledger { Ledger, Run }
+import ./ledger { Ledger }
 import ./plan { Model, Requirement, Target }
+import ./run_log { Run }
 
 // Tests count time in hours from the start of 2026.
 pub fn hour(count: Int) -> Moment { Moment.from_seconds(1_767_225_600 + count * 3600) }

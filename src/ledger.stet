@@ -1,96 +1,54 @@
 // The lab's logs, each checked against the catalog and the other logs.
 // Each method either accepts its record, or fails with a Refusal and changes nothing. A record has
 // to come after those that it names, but needn't be in order of time.
-import csv
 import ./catalog { Catalog, Product }
 import ./credit { Retirements }
-import ./designs { Change, Design }
+import ./designs { Change }
 import ./downtime { Downtime, Outage }
 import ./failures { Failure, Finding, Investigation }
 import ./plan { Model }
 import ./refusals { Refusal }
 import ./register { Register }
+import ./run_log { Batch, Run, RunLog, RunPosition, has_no_overlaps, runs_in }
 import ./serials { Serials }
-
-// One unit's stay on one test. It names the revision, since a unit can be reflashed or reworked.
-pub data Run {
-  id: Text,
-  unit: Text,
-  revision: Text,
-  test: Text,
-  equipment: Text,
-  start: Moment,
-  end: Moment,
-}
-
-pub Run is csv.Csv { id as "run" }
-
-// All the runs of one test on one revision of one model. Either all count for a model, or none do.
-pub data Batch {
-  model: Model,
-  revision: Text,
-  design: Frozen<Design>,
-  test: Text,
-  runs: List<Run> = [],
-}
-
-data BatchKey { model: Text, revision: Text, test: Text }
-data RunPosition { batch: Int, run: Int }
 
 // A failure that was logged after the end of its run.
 data LateFailure { id: Text, at: Moment, run: RunPosition }
 
 pub type Ledger {
   internal readonly catalog: Catalog,
-  internal readonly batches: List<Batch> = [],
+  internal readonly runs: RunLog,
   internal readonly equipment: Register<Downtime>,
   internal readonly failures: Register<Failure>,
   internal readonly retirements: Retirements = Map(),
   internal readonly serials: Serials,
   unit_models: Register<Text>,
-  runs: Register<RunPosition>,
-  batch_positions: Map<BatchKey, Int> = Map(),
-  // For each model and revision, this has the one copy of its design that its batches share.
-  designs: Map<(Text, Text), Frozen<Design>> = Map(),
   // For each drive's first serial and each test, this has the runs in order of time.
   schedules: Map<(Text, Text), List<RunPosition>> = Map(),
   // This has the same keys, so that a new run is only compared with its own drive's failures.
   late_failures: Map<(Text, Text), List<LateFailure>> = Map(),
 }
-  claim every batch in @batches {
+  claim every batch in @runs.batches {
     every run in batch.runs { run.start <= run.end }
   }
   // Each run is in its unit's schedule, where it ends before the next one starts.
-  claim every key, schedule in @schedules { is_schedule(schedule, key, @batches, @serials) }
-  claim every b, batch in @batches {
+  claim every key, schedule in @schedules { is_schedule(schedule, key, @runs.batches, @serials) }
+  claim every b, batch in @runs.batches {
     every r, run in batch.runs {
       @schedules.get((@serials.first(run.unit), run.test)) is some(schedule)
         and schedule.any(position => position.batch == b and position.run == r)
     }
   }
-  // Each run is filed under its own test, its unit's model and its revision's design.
-  claim every batch in @batches {
+  // Each run is filed under its unit's model and its revision's design.
+  claim @runs.follows(@catalog)
+  claim every batch in @runs.batches {
     every run in batch.runs {
-      run.test == batch.test
-        and run.revision == batch.revision
-        and @equipment.entries.has(run.equipment)
+      @equipment.entries.has(run.equipment)
         and @unit_models.entries.get(run.unit) == batch.model.name
-        and is_design_of(batch, run.revision, @catalog)
     }
   }
-  claim every key, at in @batch_positions {
-    @batches.get(at) is some(batch)
-      and batch.model.name == key.model
-      and batch.test == key.test
-      and batch.revision == key.revision
-      and is_design_of(batch, key.revision, @catalog)
-  }
-  claim every key, design in @designs {
-    @catalog.products.entries.get(key.0) is some(product)
-      and design.value == product.changes_in(key.1)
-  }
   // Only a test that the model requires is run, so each failure is in its own model's report.
-  claim every batch in @batches { @catalog.requires(batch.model.family, batch.test) }
+  claim every batch in @runs.batches { @catalog.requires(batch.model.family, batch.test) }
   // A drive's serials are all listed, and of one model.
   claim every serial: Text { not @serials.has(serial) or @unit_models.entries.has(serial) }
   claim every serial, model in @unit_models.entries {
@@ -100,37 +58,31 @@ pub type Ledger {
   claim every unit, _ in @retirements {
     @unit_models.entries.has(unit) and not @serials.is_former(unit)
   }
-  claim every batch in @batches {
+  claim every batch in @runs.batches {
     every run in batch.runs {
       if @retirements.get(@serials.newest(run.unit)) is some(at) { run.end <= at }
-    }
-  }
-  // An id names just one run.
-  claim every id, position in @runs.entries { position.find_in(@batches)?.id == id }
-  claim every b, batch in @batches {
-    every r, run in batch.runs {
-      @runs.entries.get(run.id) is some(position) and position.batch == b and position.run == r
     }
   }
   // A failure has the test, the unit and the model of the run that it names.
   claim every id, failure in @failures.entries {
     failure.id == id
-      and @runs.entries.get(failure.run) is some(position)
-      and position.find_in(@batches) is some(run)
+      and @runs.positions.entries.get(failure.run) is some(position)
+      and position.find_in(@runs.batches) is some(run)
       and (failure.test, failure.unit) == (run.test, run.unit)
-      and failure.model == @batches[position.batch].model
+      and failure.model == @runs.batches[position.batch].model
   }
   // A failure is never under a run when its drive had begun that test again on another revision.
   claim every _, failure in @failures.entries {
-    @runs.entries.get(failure.run)?.find_in(@batches) is some(named) and every batch in @batches {
-      every run in batch.runs {
-        not run.is_retest_of(named, @serials) or failure.at <= run.start
+    @runs.positions.entries.get(failure.run)?.find_in(@runs.batches) is some(named)
+      and every batch in @runs.batches {
+        every run in batch.runs {
+          not run.is_retest_of(named, @serials) or failure.at <= run.start
+        }
       }
-    }
   }
   claim every _, failure in @failures.entries {
-    @runs.entries.get(failure.run) is some(position)
-      and position.find_in(@batches) is some(named)
+    @runs.positions.entries.get(failure.run) is some(position)
+      and position.find_in(@runs.batches) is some(named)
       and (failure.at <= named.end
         or (@late_failures.get((@serials.first(named.unit), named.test)) is some(known)
           and known.any(late => late.at == failure.at and late.run == position)))
@@ -141,7 +93,7 @@ pub type Ledger {
       failure.investigations[..at].all(other => other.at != given.at)
         and (if given.fix is some(fix) {
           @catalog.impacts.affects(fix, failure.test)
-            and not @batches[@runs.entries[failure.run].batch].design.has(fix)
+            and not @runs.batches[@runs.positions.entries[failure.run].batch].design.has(fix)
         })
     }
   }
@@ -153,61 +105,19 @@ pub type Ledger {
   claim every method except [add_unit] { identical(@unit_models, old @unit_models) }
   claim every method except [add_unit] { identical(@serials, old @serials) }
   claim every method except [add_equipment, add_fault] { identical(@equipment, old @equipment) }
-  claim every method except [add_run] { @batches == old @batches }
+  claim every method except [add_run] { identical(@runs, old @runs) }
   claim every method except [add_failure, add_investigation] { identical(@failures, old @failures) }
   claim every method except [add_retirement] { identical(@retirements, old @retirements) }
 
-internal spec fn Ledger.all_runs(self) -> [Run] { runs_in(@batches) }
-pub spec fn runs_in(batches: [Batch]) -> [Run] { batches.flat_map(batch => batch.runs) }
+internal spec fn Ledger.all_runs(self) -> [Run] { runs_in(@runs.batches) }
 
 internal spec fn Ledger.product_of(self, unit: Str) -> Product? {
   @catalog.products.entries.get(try @unit_models.entries.get(unit))
 }
 
-spec fn is_design_of(batch: Batch, revision: Str, plan: Catalog) -> Bool {
-  plan.products.entries.get(batch.model.name) is some(product)
-    and batch.model == product.model
-    and batch.design.value == product.changes_in(revision)
-}
-
-internal spec fn Run.is_of(self, unit: Str, serials: Serials) -> Bool {
-  serials.newest(@unit) == unit
-}
-
-internal spec fn Run.overlaps(self, other: Run, serials: Serials) -> Bool {
-  serials.newest(@unit) == serials.newest(other.unit)
-    and @test == other.test
-    and @start < other.end
-    and other.start < @end
-}
-
-// The same drive went back on the same test, on another revision.
-spec fn Run.is_retest_of(self, earlier: Run, serials: Serials) -> Bool {
-  serials.newest(@unit) == serials.newest(earlier.unit)
-    and @test == earlier.test
-    and @revision != earlier.revision
-    and earlier.end <= @start
-}
-
-pub spec fn has_no_overlaps(batches: [Batch], serials: Serials) -> Bool {
-  every b, batch in batches {
-    every r, run in batch.runs {
-      every c, other_batch in batches {
-        every s, other in other_batch.runs {
-          (b == c and r == s) or not run.overlaps(other, serials)
-        }
-      }
-    }
-  }
-}
-
 // A drive's runs of one test never overlap, so their sum counts no hour twice.
 pub proof fn runs_never_overlap(ledger: Ledger) {
-  claim has_no_overlaps(ledger.batches, ledger.serials)
-}
-
-spec fn RunPosition.find_in(self, batches: [Batch]) -> Run? {
-  (try batches.get(@batch)).runs.get(@run)
+  claim has_no_overlaps(ledger.runs.batches, ledger.serials)
 }
 
 // Every run is of this drive and test, and ends before the later ones start.
@@ -244,7 +154,7 @@ pub fn Ledger.new(take catalog: Catalog) -> Ledger {
     failures: Register.new(:failure),
     serials: Serials(),
     unit_models: Register.new(:unit),
-    runs: Register.new(:run),
+    runs: RunLog(),
   }
 }
 
@@ -312,7 +222,17 @@ pub fn Ledger.add_run(edit self, take run: Run) fails Refusal {
   }
 
   product = @catalog.products.get(@unit_models.get(run.unit))
+  @check_run(run, product)
+  slot = @free_slot(run)
+  @check_late_failures(run)
+  position = @runs.next_position(run, product.model)
+  key: (Text, Text) = (@serials.first(run.unit), run.test)
+  @runs.add(run, product, position)
+  @schedules.get_or_insert(key, []).insert(slot, position)
+}
 
+// Checks the run against everything but its drive's other runs and failures.
+fn Ledger.check_run(self, run: Run, product: Product) {
   // A failure in such a run wouldn't appear in its own model's report.
   if not @catalog.requires(product.model.family, run.test) { fail Refusal.not_required(run.test) }
   _ = @equipment.get(run.equipment)
@@ -326,61 +246,23 @@ pub fn Ledger.add_run(edit self, take run: Run) fails Refusal {
   if @retirements.get(newest) is some(at) and run.end > at {
     fail Refusal.run_after_retirement(run: run.id, unit: newest)
   }
-
-  slot = @free_slot(run)
-  @check_late_failures(run)
-  key = BatchKey { model: product.model.name, revision: run.revision, test: run.test }
-  position = match @batch_positions.get(key) {
-    some(batch) => RunPosition { batch, run: @batches[batch].runs.size }
-    none => RunPosition { batch: @batches.size, run: 0 }
-  }
-
-  @runs.add(run.id, position)
-  if position.batch == @batches.size {
-    @batch_positions[key] = position.batch
-    design = @designs.get_or_insert_by(
-      (product.model.name, run.revision),
-      () => Frozen.of(product.design_of(run.revision)),
-    )
-    @batches.push(Batch { model: product.model, revision: run.revision, design, test: run.test })
-  }
-
-  @schedules.get_or_insert((@serials.first(run.unit), run.test), []).insert(slot, position)
-  push_run(edit @batches, position.batch, run)
-
-  // The new run is where its position says, and the others haven't moved.
-  prove position.find_in(@batches) == old run
-  prove every other: RunPosition {
-    other.find_in(old @batches) is none or other.find_in(@batches) == other.find_in(old @batches)
-  }
-
-  // No other run is new, and each old id still names the same position.
-  prove every b, batch in @batches {
-    every r, other in batch.runs {
-      (b == position.batch and r == position.run) or (old @batches).get(b)?.runs.get(r) == other
-    }
-  }
-
-  prove every id, known in old @runs.entries { @runs.entries.get(id) == known }
-  prove @runs.entries.get((old run).id) == position
-}
-
-fn push_run(edit batches: List<Batch>, at: Int, take run: Run) {
-  claim is_permutation(runs_in(batches), runs_in(old batches) + [old run])
-
-  batches[at].runs.push(run)
 }
 
 // Returns the run's place in its unit's schedule. An overlap would count the same hours twice.
 fn Ledger.free_slot(self, run: Run) -> Int {
   claim if succeeds {
-    fits_at(result, run, @schedules.get((@serials.first(run.unit), run.test)) else [], @batches)
+    fits_at(
+      result,
+      run,
+      @schedules.get((@serials.first(run.unit), run.test)) else [],
+      @runs.batches,
+    )
   }
 
   schedule = @schedules.get((@serials.first(run.unit), run.test)) else return 0
-  slot = schedule.partition_point(position => @run_at(position).end <= run.start)
-  if schedule.get(slot) is some(next) and @run_at(next).start < run.end {
-    fail Refusal.runs_overlap(@run_at(next).id)
+  slot = schedule.partition_point(position => @runs.at(position).end <= run.start)
+  if schedule.get(slot) is some(next) and @runs.at(next).start < run.end {
+    fail Refusal.runs_overlap(@runs.at(next).id)
   }
 
   slot
@@ -390,14 +272,14 @@ fn Ledger.free_slot(self, run: Run) -> Int {
 fn Ledger.check_late_failures(self, run: Run) {
   claim if succeeds {
     every _, failure in @failures.entries {
-      @runs.entries.get(failure.run)?.find_in(@batches) is some(named)
+      @runs.positions.entries.get(failure.run)?.find_in(@runs.batches) is some(named)
         and (not run.is_retest_of(named, @serials) or failure.at <= run.start)
     }
   }
 
   known = @late_failures.get((@serials.first(run.unit), run.test)) else return
   for late in known {
-    named = @run_at(late.run)
+    named = @runs.at(late.run)
     if run.start < late.at and named.end <= run.start and named.revision != run.revision {
       fail Refusal.failure_after_retest(failure: late.id, retest: run.id)
     }
@@ -406,17 +288,13 @@ fn Ledger.check_late_failures(self, run: Run) {
 
 // Returns the drive's first retest on another revision, if that began before `at`.
 fn Ledger.retest_before(self, at: Moment, earlier: RunPosition) -> RunPosition? {
-  run = @run_at(earlier)
+  run = @runs.at(earlier)
   schedule = @schedules[(@serials.first(run.unit), run.test)]
-  begun = schedule[..schedule.partition_point(position => @run_at(position).start < at)]
-  since = begun[begun.partition_point(position => @run_at(position).start < run.end)..]
+  begun = schedule[..schedule.partition_point(position => @runs.at(position).start < at)]
+  since = begun[begun.partition_point(position => @runs.at(position).start < run.end)..]
 
   // One drive's runs of one test are in the same batch just when they're on the same revision.
   since.first_where(position => position.batch != earlier.batch)
-}
-
-fn Ledger.run_at(self, position: RunPosition) -> read Run {
-  @batches[position.batch].runs[position.run]
 }
 
 // From `at` on, the unit keeps its hours, but is never asked for more.
@@ -436,7 +314,7 @@ pub fn Ledger.add_retirement(edit self, unit: Str, at: Moment) fails Refusal {
   if at > @catalog.now { fail Refusal.retired_in_the_future(unit) }
   for requirement in @catalog.requirements {
     last = @schedules.get((@serials.first(unit), requirement.test))?.last() else continue
-    run = @run_at(last)
+    run = @runs.at(last)
     if run.end > at { fail Refusal.run_after_retirement(run: run.id, unit: unit) }
   }
 
@@ -456,15 +334,15 @@ pub fn Ledger.add_failure(edit self, id: Str, run_id: Str, at: Moment) fails Ref
 
   claim every name, before in old @failures.entries { @failures.entries.get(name) == before }
 
-  position = @runs.get(run_id)
-  run = copy @run_at(position)
+  position = @runs.positions.get(run_id)
+  run = copy @runs.at(position)
   @catalog.check_past(at)
   if at < run.start { fail Refusal.failure_before_run }
   if @retest_before(at, position) is some(retest) {
-    fail Refusal.failure_after_retest(failure: id, retest: @run_at(retest).id)
+    fail Refusal.failure_after_retest(failure: id, retest: @runs.at(retest).id)
   }
 
-  model = @batches[position.batch].model
+  model = @runs.batches[position.batch].model
   @failures.add(id, Failure { id, at, run: run.id, test: run.test, unit: run.unit, model })
   if at > run.end {
     edit known = @late_failures.get_or_insert((@serials.first(run.unit), run.test), [])
@@ -508,7 +386,7 @@ fn Ledger.checked_fix(self, failure: Failure, id: Str) -> Change {
     fail Refusal.fix_needs_no_retest(fix: id, test: failure.test)
   }
 
-  if @batches[@runs.get(failure.run).batch].design.has(fix) {
+  if @runs.batches[@runs.positions.get(failure.run).batch].design.has(fix) {
     fail Refusal.fix_was_in_failed_unit(id)
   }
 

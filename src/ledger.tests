@@ -28,11 +28,11 @@ test "a run has to name things that exist, at a time that's possible" {
   expect lab.add_run(run("S1", "wear", 2, 1)) fails :ends_before_start
   expect lab.add_run(run("S1", "wear", 0, 1001)) fails :in_the_future
   expect lab.add_run(run("S1", "wear", 99, 101, "B")) fails :run_before_revision("B")
-  expect lab.batches.is_empty()
+  expect lab.runs.batches.is_empty()
 
   lab.add_run(run("S1", "wear", 100, 1000, "B"))
   expect lab.add_run(Run { ..run("L1", "wear", 0, 1), id: "S1 wear 100" }) fails :duplicate(:run, _)
-  expect lab.batches.size == 1
+  expect lab.runs.batches.size == 1
 }
 
 test "a unit can't be logged on a test that only another family requires" {

@@ -9,10 +9,11 @@ import ./designs { Change }
 import ./downtime { Outage }
 import ./failures { Blocker, Finding }
 import ./helpers { example_files, hour }
-import ./ledger { Ledger, Run }
+import ./ledger { Ledger }
 import ./plan { Hours, Model, Requirement, Sharing, Target }
 import ./planner { Goal, Hold, Job, Plan, TestPlan, make_plan }
 import ./report { ModelReport, Progress, Status, TestReport, assess }
+import ./run_log { Run }
 import ./sheets
 
 // Models 0 to 2 are one family, and model 3 is another.

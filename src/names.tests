@@ -1,9 +1,10 @@
 // Whatever it names, two spellings that a reader would take for one name are never both accepted.
 import random
 import ./helpers { hour, release, run, sample_catalog }
-import ./ledger { Ledger, Run }
+import ./ledger { Ledger }
 import ./plan { Model, Requirement, Target }
 import ./refusals { Refusal, Subject }
+import ./run_log { Run }
 
 // Each line has the ways to write what a reader sees as one character.
 const glyphs: List<List<Text>> = [

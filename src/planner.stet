@@ -218,7 +218,8 @@ fn Candidate.bookings_for(
       invariant hours_in(bookings.map(booking => booking.job))
         == owed.top_ups[..at].sum(done => done.hours.units)
 
-      batch = ledger.batches[latest.get(top_up.unit) else panic("a sample has a run that counts")]
+      batch =
+        ledger.runs.batches[latest.get(top_up.unit) else panic("a sample has a run that counts")]
       job = Job {
         model: batch.model.name,
         unit: top_up.unit,
@@ -261,7 +262,7 @@ fn latest_batches(
     for run in results.evidence {
       // Each revision has more changes than the one before it.
       edit best = latest.get_or_insert(run.unit, at)
-      if ledger.batches[at].design.size > ledger.batches[best].design.size { best = at }
+      if ledger.runs.batches[at].design.size > ledger.runs.batches[best].design.size { best = at }
     }
   }
 

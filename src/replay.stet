@@ -3,16 +3,17 @@ import ./credit { Evidence }
 import ./designs { Change }
 import ./downtime { Downtime, Outage, sound_microseconds }
 import ./failures { Failure }
-import ./ledger { Ledger, Run }
+import ./ledger { Ledger }
 import ./plan { Model, Requirement }
 import ./rules
+import ./run_log { Run }
 
 // What a batch of runs has shown. `changes` are those in its design that affect its test.
 pub data Results { model: Model, changes: Set<Change>, test: Text, evidence: List<Evidence> }
 
 // Each batch has its results, with evidence for each of its runs that has started.
 pub spec fn is_replay(all_results: [Results], ledger: Ledger, as_of: Moment) -> Bool {
-  all_results.size == ledger.batches.size and every at, batch in ledger.batches {
+  all_results.size == ledger.runs.batches.size and every at, batch in ledger.runs.batches {
     results = all_results[at]
     (results.model, results.test) == (batch.model, batch.test)
       and ledger.catalog.impacts.are_relevant(results.changes, batch.test, batch.design)
@@ -24,7 +25,7 @@ pub fn replay(ledger: Ledger, as_of: Moment) -> List<Results> {
   claim is_replay(result, ledger, as_of)
 
   failures_by_run = ledger.failures.entries.values().group_by(failure => failure.run)
-  ledger.batches.map(batch => {
+  ledger.runs.batches.map(batch => {
     evidence = evidence_in(batch.runs, ledger, failures_by_run, as_of)
     changes = ledger.catalog.impacts.relevant(batch.test, batch.design)
     Results { model: batch.model, changes, test: batch.test, evidence }

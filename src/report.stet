@@ -8,12 +8,13 @@ import ./credit { Evidence, Owed, UnitHours }
 import ./designs { Change }
 import ./failures { Blocker }
 import ./fixes { Awaited }
-import ./ledger { Batch, Ledger, Run, has_no_overlaps, runs_in, runs_never_overlap }
+import ./ledger { Ledger, runs_never_overlap }
 import ./plan { Model, Requirement, Target }
 import ./replay { Results }
 import ./rules {
   has_unexplained_failure, is_right, is_safe, meets, owes_nothing, passes_on_own_units, supports,
 }
+import ./run_log { Batch, Run, has_no_overlaps, runs_in }
 import ./serials { Serials }
 
 pub type Status = blocked | conditionally_approved | qualified
@@ -188,7 +189,7 @@ pub fn samples_on(
   usable = replay.usable_evidence(results, requirement, model, changes)
   prove rules.shows(usable, runs, ledger, as_of) by {
     usable_runs_count(
-      results, ledger.batches.size, requirement, model, design, changes, ledger, as_of,
+      results, ledger.runs.batches.size, requirement, model, design, changes, ledger, as_of,
     )
   }
 

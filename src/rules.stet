@@ -3,10 +3,11 @@
 import ./catalog { Product }
 import ./credit { Evidence, Owed, UnitHours }
 import ./designs { Change }
-import ./ledger { Ledger, Run }
+import ./ledger { Ledger }
 import ./plan { Model, Requirement, Target }
 import ./planner { Job, Plan }
 import ./report { ModelReport, Progress, Status, TestReport }
+import ./run_log { Run }
 
 // A model that may ship has no unexplained failure or open defect in any test that it relies on,
 // and has enough different units with enough hours in every one of them.

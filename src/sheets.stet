@@ -4,9 +4,10 @@ import ./catalog { Catalog, Release }
 import ./designs { Change }
 import ./downtime { Outage }
 import ./failures { Finding }
-import ./ledger { Ledger, Run }
+import ./ledger { Ledger }
 import ./plan { Hours, Model, Requirement, Sharing, Target }
 import ./refusals { Refusal }
+import ./run_log { Run }
 
 pub const file_names: List<Text> = [
   "models.csv", "requirements.csv", "impacts.csv", "changes.csv", "units.csv", "equipment.csv",

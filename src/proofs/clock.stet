@@ -44,7 +44,7 @@ proof fn credit_fits(
     <= as_of.micros() - since.micros()
 
   own = counted.filter(run => run.is_of(unit, ledger.serials))
-  all_runs_are_apart(ledger.batches, ledger.serials)
+  all_runs_are_apart(ledger.runs.batches, ledger.serials)
   runs_never_overlap(ledger)
   prove are_apart(counted, ledger.serials)
 

@@ -13,14 +13,14 @@ proof fn usable_runs_count(
   ledger: Ledger,
   as_of: Moment,
 ) {
-  require replay.is_replay(all_results, ledger, as_of), 0 <= count <= ledger.batches.size
+  require replay.is_replay(all_results, ledger, as_of), 0 <= count <= ledger.runs.batches.size
   require ledger.catalog.impacts.are_relevant(changes, requirement.test, design)
   decreases count
 
   spec usable = all_results[..count]
     .filter(results => results.is_usable(requirement, model, changes))
     .flat_map(results => results.evidence)
-  spec counted = ledger.batches[..count]
+  spec counted = ledger.runs.batches[..count]
     .flat_map(batch => batch.runs)
     .filter(run => rules.counts(run, requirement, model, design, ledger, as_of))
 
@@ -28,14 +28,14 @@ proof fn usable_runs_count(
 
   if count > 0 {
     usable_runs_count(all_results, count - 1, requirement, model, design, changes, ledger, as_of)
-    runs = ledger.batches[count - 1].runs
+    runs = ledger.runs.batches[count - 1].runs
     is_usable = all_results[count - 1].is_usable(requirement, model, changes)
 
     if all_results[count - 1].test == requirement.test {
       designs.equal_changes_carry_credit(
         ledger.catalog.impacts,
         requirement.test,
-        ledger.batches[count - 1].design,
+        ledger.runs.batches[count - 1].design,
         all_results[count - 1].changes,
         design,
         changes,

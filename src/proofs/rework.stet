@@ -81,7 +81,7 @@ proof fn same_runs_count(
   design: [Change],
   as_of: Moment,
 ) {
-  require identical(before.catalog, after.catalog), before.batches == after.batches
+  require identical(before.catalog, after.catalog), before.runs.batches == after.runs.batches
   require every unit: Text {
     before.product_of(unit) is none or before.product_of(unit) == after.product_of(unit)
   }
