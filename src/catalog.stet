@@ -18,6 +18,10 @@ pub spec fn Product.has_clear_history(self) -> Bool {
   }
 }
 
+internal spec fn Product.has_revision(self, revision: Str) -> Bool {
+  revision == @first_revision or @releases.any(release => release.revision == revision)
+}
+
 pub type Catalog {
   internal readonly products: Register<Product>,
   internal readonly requirements: List<Requirement> = [],

@@ -9,11 +9,9 @@ import ./failures { Failure, Finding, Investigation }
 import ./plan { Model }
 import ./refusals { Refusal }
 import ./register { Register }
-import ./run_log { Batch, Run, RunLog, RunPosition, has_no_overlaps, runs_in }
+import ./run_log { Run, RunLog, has_no_overlaps, runs_in }
+import ./schedules { LateFailure, ScheduleKey, Schedules }
 import ./serials { Serials }
-
-// A failure that was logged after the end of its run.
-data LateFailure { id: Text, at: Moment, run: RunPosition }
 
 pub type Ledger {
   internal readonly catalog: Catalog,
@@ -23,22 +21,12 @@ pub type Ledger {
   internal readonly retirements: Retirements = Map(),
   internal readonly serials: Serials,
   unit_models: Register<Text>,
-  // For each drive's first serial and each test, this has the runs in order of time.
-  schedules: Map<(Text, Text), List<RunPosition>> = Map(),
-  // This has the same keys, so that a new run is only compared with its own drive's failures.
-  late_failures: Map<(Text, Text), List<LateFailure>> = Map(),
+  schedules: Schedules,
 }
   claim every batch in @runs.batches {
     every run in batch.runs { run.start <= run.end }
   }
-  // Each run is in its unit's schedule, where it ends before the next one starts.
-  claim every key, schedule in @schedules { is_schedule(schedule, key, @runs.batches, @serials) }
-  claim every b, batch in @runs.batches {
-    every r, run in batch.runs {
-      @schedules.get((@serials.first(run.unit), run.test)) is some(schedule)
-        and schedule.any(position => position.batch == b and position.run == r)
-    }
-  }
+  claim @schedules.are_of(@runs.batches, @serials)
   // Each run is filed under its unit's model and its revision's design.
   claim @runs.follows(@catalog)
   claim every batch in @runs.batches {
@@ -80,12 +68,16 @@ pub type Ledger {
         }
       }
   }
+  // Each late failure is in its drive's schedule, so that a new run is checked against it.
   claim every _, failure in @failures.entries {
     @runs.positions.entries.get(failure.run) is some(position)
       and position.find_in(@runs.batches) is some(named)
       and (failure.at <= named.end
-        or (@late_failures.get((@serials.first(named.unit), named.test)) is some(known)
-          and known.any(late => late.at == failure.at and late.run == position)))
+        or @schedules.late_failures_of(ScheduleKey(named.unit, named.test, @serials)).any(
+          late => late.at == failure.at
+            and late.batch == position.batch
+            and late.run_end == named.end
+        ))
   }
   // Only one finding can be the latest, and a fix always voids the run that failed.
   claim every _, failure in @failures.entries {
@@ -120,30 +112,6 @@ pub proof fn runs_never_overlap(ledger: Ledger) {
   claim has_no_overlaps(ledger.runs.batches, ledger.serials)
 }
 
-// Every run is of this drive and test, and ends before the later ones start.
-spec fn is_schedule(
-  schedule: [RunPosition],
-  key: (Text, Text),
-  batches: [Batch],
-  serials: Serials,
-) -> Bool {
-  every at, position in schedule {
-    position.find_in(batches) is some(run)
-      and serials.first(run.unit) == key.0
-      and run.test == key.1
-      and every before in 0..at {
-        schedule[before].find_in(batches) is some(earlier) and earlier.end <= run.start
-      }
-  }
-}
-
-spec fn fits_at(slot: Int, run: Run, schedule: [RunPosition], batches: [Batch]) -> Bool {
-  0 <= slot <= schedule.size and every at, position in schedule {
-    position.find_in(batches) is some(other)
-      and if at < slot { other.end <= run.start } else { run.end <= other.start }
-  }
-}
-
 pub fn Ledger.new(take catalog: Catalog) -> Ledger {
   claim identical(result.catalog, old catalog)
   claim every serial: Text { result.serials.newest(serial) == serial }
@@ -155,6 +123,7 @@ pub fn Ledger.new(take catalog: Catalog) -> Ledger {
     serials: Serials(),
     unit_models: Register.new(:unit),
     runs: RunLog(),
+    schedules: Schedules(),
   }
 }
 
@@ -223,12 +192,25 @@ pub fn Ledger.add_run(edit self, take run: Run) fails Refusal {
 
   product = @catalog.products.get(@unit_models.get(run.unit))
   @check_run(run, product)
-  slot = @free_slot(run)
-  @check_late_failures(run)
+  key = ScheduleKey(run.unit, run.test, @serials)
   position = @runs.next_position(run, product.model)
-  key: (Text, Text) = (@serials.first(run.unit), run.test)
+  slot = @schedules.slot_for(key, run, position.batch, @runs)
+  prove every _, failure in @failures.entries {
+    @runs.positions.entries.get(failure.run)?.find_in(@runs.batches) is some(named)
+      and (not run.is_retest_of(named, @serials) or failure.at <= run.start)
+  }
+
   @runs.add(run, product, position)
-  @schedules.get_or_insert(key, []).insert(slot, position)
+  @schedules.add_run(key, slot, position)
+  proof schedules.a_new_run_is_scheduled(
+    old @schedules,
+    @schedules,
+    slot,
+    position,
+    (old @runs).batches,
+    @runs.batches,
+    @serials,
+  )
 }
 
 // Checks the run against everything but its drive's other runs and failures.
@@ -248,55 +230,6 @@ fn Ledger.check_run(self, run: Run, product: Product) {
   }
 }
 
-// Returns the run's place in its unit's schedule. An overlap would count the same hours twice.
-fn Ledger.free_slot(self, run: Run) -> Int {
-  claim if succeeds {
-    fits_at(
-      result,
-      run,
-      @schedules.get((@serials.first(run.unit), run.test)) else [],
-      @runs.batches,
-    )
-  }
-
-  schedule = @schedules.get((@serials.first(run.unit), run.test)) else return 0
-  slot = schedule.partition_point(position => @runs.at(position).end <= run.start)
-  if schedule.get(slot) is some(next) and @runs.at(next).start < run.end {
-    fail Refusal.runs_overlap(@runs.at(next).id)
-  }
-
-  slot
-}
-
-// Refuses a retest that began before a failure which names an earlier run.
-fn Ledger.check_late_failures(self, run: Run) {
-  claim if succeeds {
-    every _, failure in @failures.entries {
-      @runs.positions.entries.get(failure.run)?.find_in(@runs.batches) is some(named)
-        and (not run.is_retest_of(named, @serials) or failure.at <= run.start)
-    }
-  }
-
-  known = @late_failures.get((@serials.first(run.unit), run.test)) else return
-  for late in known {
-    named = @runs.at(late.run)
-    if run.start < late.at and named.end <= run.start and named.revision != run.revision {
-      fail Refusal.failure_after_retest(failure: late.id, retest: run.id)
-    }
-  }
-}
-
-// Returns the drive's first retest on another revision, if that began before `at`.
-fn Ledger.retest_before(self, at: Moment, earlier: RunPosition) -> RunPosition? {
-  run = @runs.at(earlier)
-  schedule = @schedules[(@serials.first(run.unit), run.test)]
-  begun = schedule[..schedule.partition_point(position => @runs.at(position).start < at)]
-  since = begun[begun.partition_point(position => @runs.at(position).start < run.end)..]
-
-  // One drive's runs of one test are in the same batch just when they're on the same revision.
-  since.first_where(position => position.batch != earlier.batch)
-}
-
 // From `at` on, the unit keeps its hours, but is never asked for more.
 pub fn Ledger.add_retirement(edit self, unit: Str, at: Moment) fails Refusal {
   // Only this unit is retired, and no retirement is moved or lost.
@@ -313,7 +246,7 @@ pub fn Ledger.add_retirement(edit self, unit: Str, at: Moment) fails Refusal {
   if @retirements.has(unit) { fail Refusal.retired_twice(unit) }
   if at > @catalog.now { fail Refusal.retired_in_the_future(unit) }
   for requirement in @catalog.requirements {
-    last = @schedules.get((@serials.first(unit), requirement.test))?.last() else continue
+    last = @schedules.last_run(ScheduleKey(unit, requirement.test, @serials)) else continue
     run = @runs.at(last)
     if run.end > at { fail Refusal.run_after_retirement(run: run.id, unit: unit) }
   }
@@ -338,16 +271,14 @@ pub fn Ledger.add_failure(edit self, id: Str, run_id: Str, at: Moment) fails Ref
   run = copy @runs.at(position)
   @catalog.check_past(at)
   if at < run.start { fail Refusal.failure_before_run }
-  if @retest_before(at, position) is some(retest) {
-    fail Refusal.failure_after_retest(failure: id, retest: @runs.at(retest).id)
-  }
+  key = ScheduleKey(run.unit, run.test, @serials)
+  late = LateFailure { id, at, batch: position.batch, run_end: run.end }
+  is_late = at > run.end
+  if is_late { @schedules.check_failure(key, late, @runs) }
 
   model = @runs.batches[position.batch].model
   @failures.add(id, Failure { id, at, run: run.id, test: run.test, unit: run.unit, model })
-  if at > run.end {
-    edit known = @late_failures.get_or_insert((@serials.first(run.unit), run.test), [])
-    known.push(LateFailure { id, at, run: position })
-  }
+  if is_late { @schedules.add_failure(key, late) }
 }
 
 pub fn Ledger.add_investigation(

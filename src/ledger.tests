@@ -171,6 +171,18 @@ test "a run under a former serial can't end after the drive's retirement" {
   expect lab.add_run(run("S1", "shock", 0, 11)) fails :run_after_retirement("S1 shock 0", "W1")
 }
 
+test "a failure that comes after several retests is refused for the first of them" {
+  var lab = new_lab()
+  lab.add_run(run("S1", "wear", 230, 240, "B"))
+  lab.add_run(run("S1", "wear", 220, 230, "C"))
+  lab.add_run(run("S1", "wear", 210, 220))
+  lab.add_run(run("S1", "wear", 200, 210))
+  expect lab.add_failure("F1", "S1 wear 200", hour(250)) fails :failure_after_retest(
+    "F1",
+    "S1 wear 220",
+  )
+}
+
 data Logged { run: Run, at: Moment }
 
 // Only S1 is ever reworked, and its serials all end in 1.

@@ -97,6 +97,18 @@ pub spec fn RunPosition.find_in(self, batches: [Batch]) -> Run? {
   (try batches.get(@batch)).runs.get(@run)
 }
 
+// No run has moved, and none is new but the one at `position`.
+pub spec fn gains_only(position: RunPosition, before: [Batch], after: [Batch]) -> Bool {
+  (every other: RunPosition {
+    other.find_in(before) is none or other.find_in(after) == other.find_in(before)
+  })
+    and every b, batch in after {
+      every r, run in batch.runs {
+        (b == position.batch and r == position.run) or before.get(b)?.runs.get(r) == run
+      }
+    }
+}
+
 // Each batch has the model and the design that the catalog gives for its revision.
 pub spec fn RunLog.follows(self, catalog: Catalog) -> Bool {
   (every batch in @batches { is_design_of(batch, catalog) }) and every key, design in @designs {
@@ -130,23 +142,15 @@ fn batch_key(run: Run, model: Model) -> BatchKey {
 }
 
 pub fn RunLog.add(edit self, take run: Run, product: Product, position: RunPosition) fails Refusal {
+  proved require product.has_revision(run.revision)
   proved require position == @next_position(run, product.model)
 
   claim if succeeds {
     is_permutation(runs_in(@batches), runs_in(old @batches) + [old run])
   }
 
-  // The new run is where its position says, and the others haven't moved.
-  claim if succeeds { position.find_in(@batches) == old run }
-  claim every other: RunPosition {
-    other.find_in(old @batches) is none or other.find_in(@batches) == other.find_in(old @batches)
-  }
-
-  // No other run is new, and each old id still names the same position.
-  claim every b, batch in @batches {
-    every r, other in batch.runs {
-      (b == position.batch and r == position.run) or (old @batches).get(b)?.runs.get(r) == other
-    }
+  claim if succeeds {
+    position.find_in(@batches) == old run and gains_only(position, old @batches, @batches)
   }
 
   claim every id, known in old @positions.entries { @positions.entries.get(id) == known }
