@@ -2,14 +2,8 @@
 import file_details
 import sim
 import server/scenarios { CommandResult, read_file, run_command, start_command, write_file }
+import ./command/lab { refused, with_tool }
 import ./helpers { example_files }
-
-fn with_tool(scene: fn()) {
-  scenarios.run(main, autostart: false, () => {
-    for name, text in example_files() { write_file("lab/{name}", text) }
-    scene()
-  })
-}
 
 fn verdicts(arguments: Str) -> List<Text> {
   run_command(arguments).stdout
@@ -80,217 +74,6 @@ fn write_lab(rows: [(Str, [Str])]) {
 fn add_rows(name: Str, lines: [Str]) {
   before = read_file("lab/{name}") else panic("the lab has every file")
   write_file("lab/{name}", before + lines.join("\n") + "\n")
-}
-
-// m2 fails wear, and takes the fix on January 31. m1 has passed with that change by January 22.
-fn write_lab_with_tested_sibling(finding: Str, last_day_of_s2: Int = 22) {
-  write_lab([
-    ("models.csv", ["m1,f,1000,A", "m2,f,2000,A"]),
-    ("requirements.csv", ["f,wear,2,240,,,family"]),
-    ("impacts.csv", ["firmware,wear"]),
-    (
-      "changes.csv",
-      [
-        "ECO-1,firmware,m1,B,2026-01-11T00:00Z",
-        "ECO-1,firmware,m2,B,2026-01-31T00:00Z",
-      ],
-    ),
-    ("units.csv", ["S1,m1", "S2,m1", "L1,m2", "L2,m2"]),
-    (
-      "runs.csv",
-      [
-        "R1,L1,A,wear,rack,2026-01-01T00:00Z,2026-01-05T00:00Z",
-        "R2,L2,A,wear,rack,2026-01-01T00:00Z,2026-01-10T00:00Z",
-        "R3,S1,B,wear,rack,2026-01-12T00:00Z,2026-01-22T00:00Z",
-        "R4,S2,B,wear,rack,2026-01-12T00:00Z,2026-01-{last_day_of_s2}T00:00Z",
-      ],
-    ),
-    ("failures.csv", ["F1,R1,2026-01-05T00:00Z"]),
-    ("investigations.csv", ["F1,2026-01-10T00:00Z,{finding},ECO-1"]),
-  ])
-}
-
-test "a model can't qualify on a fix that only its sibling ran" with scenarios {
-  with_tool(() => {
-    write_lab_with_tested_sibling("model_defect")
-    expect run_command("lab --as-of 2026-02-01T00:00:00Z").stdout == """
-      As of 2026-02-01T00:00:00Z
-
-      m1, revision B: qualified
-        wear: 2 of 2 samples at 240 h
-          not counted: 312 h on designs that differ by ECO-1
-
-      m2, revision B: blocked
-        wear: 0 of 2 samples at 240 h
-          owed to qualify: 480 h
-            2 more units for 240 h
-          not counted: 312 h on designs that differ by ECO-1
-
-      """
-  })
-}
-
-test "a model that had a defect passes on its own units, which others may count" with scenarios {
-  with_tool(() => {
-    write_lab_with_tested_sibling("model_defect")
-    add_rows("runs.csv", [
-      "R5,L1,B,wear,rack,2026-02-01T00:00Z,2026-02-11T00:00Z",
-      "R6,L2,B,wear,rack,2026-02-01T00:00Z,2026-02-11T00:00Z",
-    ])
-    expect run_command("lab --as-of 2026-02-12T00:00:00Z").stdout == """
-      As of 2026-02-12T00:00:00Z
-
-      m1, revision B: qualified
-        wear: 4 of 2 samples at 240 h, counting runs of m2
-          not counted: 312 h on designs that differ by ECO-1
-
-      m2, revision B: qualified
-        wear: 2 of 2 samples at 240 h
-          not counted: 312 h on designs that differ by ECO-1
-
-      """
-  })
-}
-
-test "a later finding of another sort restores a model's sharing" with scenarios {
-  with_tool(() => {
-    write_lab_with_tested_sibling("model_defect")
-    add_rows("investigations.csv", ["F1,2026-02-01T00:00Z,family_defect,ECO-1"])
-    expect run_command("lab --as-of 2026-02-02T00:00:00Z").stdout == """
-      As of 2026-02-02T00:00:00Z
-
-      m1, revision B: qualified
-        wear: 2 of 2 samples at 240 h
-          not counted: 312 h on designs that differ by ECO-1
-
-      m2, revision B: qualified
-        wear: 2 of 2 samples at 240 h, counting runs of m1
-          not counted: 312 h on designs that differ by ECO-1
-
-      """
-  })
-}
-
-// m2 fails wear. It's found to be a defect on January 9, and the fix is named on January 16.
-fn write_lab_awaiting_fix() {
-  write_lab([
-    ("models.csv", ["m2,f,2000,A"]),
-    ("requirements.csv", ["f,wear,2,240,1,120,own", "f,power,1,24,,,own", "f,shock,1,48,,,own"]),
-    ("impacts.csv", ["firmware,wear", "firmware,power"]),
-    ("changes.csv", ["ECO-1,firmware,m2,B,2026-01-31T00:00Z"]),
-    ("units.csv", ["L1,m2", "L2,m2", "L3,m2", "L4,m2"]),
-    (
-      "runs.csv",
-      [
-        "R1,L1,A,wear,rack,2026-01-01T00:00Z,2026-01-05T00:00Z",
-        "R2,L2,A,wear,rack,2026-01-01T00:00Z,2026-01-10T00:00Z",
-        "R3,L3,A,wear,rack,2026-01-01T00:00Z,2026-01-11T00:00Z",
-        "R4,L4,A,power,rack,2026-01-01T00:00Z,2026-01-02T00:00Z",
-        "R5,L4,A,shock,rack,2026-01-03T00:00Z,2026-01-04T00:00Z",
-      ],
-    ),
-    ("failures.csv", ["F1,R1,2026-01-05T00:00Z"]),
-    (
-      "investigations.csv",
-      ["F1,2026-01-09T00:00Z,model_defect,", "F1,2026-01-16T00:00Z,model_defect,ECO-1"],
-    ),
-  ])
-}
-
-test "a defect's named fix shows the retest in each test that it affects" with scenarios {
-  with_tool(() => {
-    write_lab_awaiting_fix()
-    expect run_command("lab --as-of 2026-01-21T00:00:00Z").stdout == """
-      As of 2026-01-21T00:00:00Z
-
-      m2, revision A: blocked
-        wear: 1 of 2 samples at 240 h
-          blocked by failure F1 of L1 (m2): a defect, and this model hasn't taken ECO-1
-          owed for conditional approval after the fix: 120 h
-            1 more unit for 120 h
-          owed to qualify after the fix: 480 h
-            2 more units for 240 h
-          not counted: 96 h on units that failed
-        power: 1 of 1 sample at 24 h
-          owed to qualify after the fix: 24 h
-            1 more unit for 24 h
-        shock: 0 of 1 sample at 48 h
-          owed to qualify: 24 h
-            24 h more on L4
-
-      """
-  })
-}
-
-test "a defect with no fix yet owes the whole of its own test" with scenarios {
-  with_tool(() => {
-    write_lab_awaiting_fix()
-    expect run_command("lab --as-of 2026-01-13T00:00:00Z").stdout == """
-      As of 2026-01-13T00:00:00Z
-
-      m2, revision A: blocked
-        wear: 1 of 2 samples at 240 h
-          blocked by failure F1 of L1 (m2): a defect with no fix yet
-          owed for conditional approval after the fix: 120 h
-            1 more unit for 120 h
-          owed to qualify after the fix: 480 h
-            2 more units for 240 h
-          not counted: 96 h on units that failed
-        power: 1 of 1 sample at 24 h
-        shock: 0 of 1 sample at 48 h
-          owed to qualify: 24 h
-            24 h more on L4
-
-      """
-  })
-}
-
-test "a sibling that has the fix for a family defect lessens the retest" with scenarios {
-  with_tool(() => {
-    write_lab_with_tested_sibling("family_defect", last_day_of_s2: 19)
-    expect run_command("lab --as-of 2026-01-26T00:00:00Z").stdout == """
-      As of 2026-01-26T00:00:00Z
-
-      m1, revision B: blocked
-        wear: 1 of 2 samples at 240 h
-          owed to qualify: 72 h
-            72 h more on S2
-          not counted: 312 h on designs that differ by ECO-1
-
-      m2, revision A: blocked
-        wear: 0 of 2 samples at 240 h
-          blocked by failure F1 of L1 (m2): a defect, and this model hasn't taken ECO-1
-          owed to qualify after the fix: 72 h
-            72 h more on S2
-          not counted: 408 h on designs that differ by ECO-1
-          not counted: 96 h on units that failed
-
-      """
-  })
-}
-
-test "a target that would be met after the fix has no owed lines" with scenarios {
-  with_tool(() => {
-    write_lab_with_tested_sibling("family_defect")
-    output = run_command("lab --as-of 2026-01-26T00:00:00Z").stdout
-    expect output.contains("m2, revision A: blocked\n  wear: 0 of 2 samples")
-    expect not output.contains("owed")
-  })
-}
-
-test "--json keeps owed, and adds owed_after_fix in just the tests to repeat" with scenarios {
-  with_tool(() => {
-    write_lab_awaiting_fix()
-    output = json.parse(run_command("lab --json --as-of 2026-01-21T00:00:00Z").stdout)
-    tests = output.at("models").item(0).at("tests")
-    wear = tests.item(0)
-    expect wear.at("full").at("owed").at("unit_hours").float() == 24.0
-    expect wear.at("full").at("owed_after_fix").json()
-      == `{"top_ups":[],"new_units":2,"unit_hours":480.00}`
-    expect wear.at("conditional").at("owed_after_fix").at("unit_hours").float() == 120.0
-    expect tests.item(1).at("full").at("owed_after_fix").at("unit_hours").float() == 24.0
-    expect not tests.item(2).json().contains("owed_after_fix")
-  })
 }
 
 // S1 and S2 are stopped on January 3, and then both run the whole of wear.
@@ -418,15 +201,6 @@ test "the testing owed passes over a unit from the time that it's retired" with 
             1 more unit for 240 h
 
       """
-  })
-}
-
-test "so does the testing owed after the fix" with scenarios {
-  with_tool(() => {
-    write_lab_with_tested_sibling("family_defect", last_day_of_s2: 19)
-    add_rows("retirements.csv", ["S2,2026-01-20T00:00Z"])
-    expect run_command("lab --as-of 2026-01-26T00:00:00Z").stdout
-      .contains("owed to qualify after the fix: 240 h\n      1 more unit for 240 h\n")
   })
 }
 
@@ -799,10 +573,6 @@ fn write_wear_lab(targets: Str, rows: [(Str, [Str])]) {
     ("impacts.csv", ["nand,wear"]),
   ])
   for (name, lines) in rows { add_rows(name, lines) }
-}
-
-fn refused(message: Str) -> CommandResult {
-  CommandResult { exit_code: 1, stderr: "drivequal: {message}\n" }
 }
 
 test "a target of 1.000 hours is refused, since it may mean a thousand" with scenarios {
