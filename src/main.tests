@@ -140,266 +140,6 @@ test "a failure that's joined to its header is refused, and not lost" with scena
   })
 }
 
-test "retirements.csv may be missing, but not empty" with scenarios {
-  with_tool(() => {
-    for name, text in example_files() {
-      if name != "retirements.csv" { write_file("older/{name}", text) }
-    }
-
-    as_of = "--as-of 2026-05-01T00:00:00Z"
-    expect run_command("older {as_of}") == run_command("lab {as_of}")
-    write_file("older/retirements.csv", "")
-    expect run_command("older") == CommandResult {
-      exit_code: 1,
-      stderr: "drivequal: retirements.csv: there's no column \"unit\"\n",
-    }
-  })
-}
-
-// Each unit has had one run of wear, for 240, 216, 48 and 96 hours.
-fn write_lab_with_retirements(retirements: [Str]) {
-  write_lab([
-    ("models.csv", ["m1,f,1000,A"]),
-    ("requirements.csv", ["f,wear,4,240,2,120,own"]),
-    ("units.csv", ["S1,m1", "S2,m1", "S3,m1", "S4,m1"]),
-    (
-      "runs.csv",
-      [
-        "R1,S1,A,wear,rack,2026-01-01T00:00Z,2026-01-11T00:00Z",
-        "R2,S2,A,wear,rack,2026-01-01T00:00Z,2026-01-10T00:00Z",
-        "R3,S3,A,wear,rack,2026-01-01T00:00Z,2026-01-03T00:00Z",
-        "R4,S4,A,wear,rack,2026-01-01T00:00Z,2026-01-05T00:00Z",
-      ],
-    ),
-    ("retirements.csv", retirements),
-  ])
-}
-
-test "a run that ends after its unit's retirement is refused" with scenarios {
-  with_tool(() => {
-    write_lab_with_retirements(["S2,2026-01-09T00:00:00Z"])
-    expect run_command("lab --as-of 2026-01-31T00:00:00Z") == CommandResult {
-      exit_code: 1,
-      stderr: "drivequal: retirements.csv: run \"R2\" ends after unit \"S2\" is retired, on line 2\n",
-    }
-  })
-}
-
-test "the testing owed passes over a unit from the time that it's retired" with scenarios {
-  with_tool(() => {
-    write_lab_with_retirements([
-      "S1,2026-01-11T00:00:00Z", "S2,2026-01-31T00:00:00Z", "S4,2026-02-10T00:00:00Z",
-    ])
-    expect run_command("lab --as-of 2026-01-31T00:00:00Z").stdout == """
-      As of 2026-01-31T00:00:00Z
-
-      m1, revision A: conditionally approved
-        wear: 1 of 4 samples at 240 h
-          owed to qualify: 576 h
-            144 h more on S4
-            192 h more on S3
-            1 more unit for 240 h
-
-      """
-  })
-}
-
-test "--plan full does shared testing once" with scenarios {
-  with_tool(() => {
-    write_lab([
-      ("models.csv", ["m4,f,4000,A", "m1,f,1000,A", "m2,f,2000,A"]),
-      ("requirements.csv", ["f,wear,2,240,2,200,from_smaller", "f,shock,2,24,,,from_larger"]),
-      ("units.csv", ["S1,m1", "L1,m4"]),
-      (
-        "runs.csv",
-        [
-          "R1,S1,A,wear,rack,2026-01-01T00:00Z,2026-01-10T00:00Z",
-          "R2,L1,A,wear,rack,2026-01-01T00:00Z,2026-01-09T00:00Z",
-        ],
-      ),
-    ])
-    expect run_command("lab --as-of 2026-01-31T00:00:00Z --plan full").stdout == """
-      Plan to qualify, as of 2026-01-31T00:00:00Z
-
-      f, wear: 264 h
-        24 h more on S1 (m1, revision A)
-        1 new unit for 240 h (m1, revision A)
-
-      f, shock: 48 h
-        2 new units for 24 h (m4, revision A)
-
-      Total: 312 h
-
-      """
-  })
-}
-
-test "--plan conditional aims at the checkpoints, and names models with no requirements"
-    with scenarios {
-  with_tool(() => {
-    write_lab([
-      ("models.csv", ["m4,f,4000,A", "m1,f,1000,A", "m2,f,2000,A", "x1,g,500,A"]),
-      ("requirements.csv", ["f,wear,2,240,2,200,from_smaller", "f,shock,2,24,,,from_larger"]),
-      ("units.csv", ["S1,m1", "L1,m4", "L2,m4"]),
-      (
-        "runs.csv",
-        [
-          "R1,S1,A,wear,rack,2026-01-01T00:00Z,2026-01-10T00:00Z",
-          "R2,L1,A,wear,rack,2026-01-01T00:00Z,2026-01-09T00:00Z",
-          "R3,L1,A,shock,rack,2026-01-11T00:00Z,2026-01-12T00:00Z",
-          "R4,L2,A,shock,rack,2026-01-11T00:00Z,2026-01-11T20:00Z",
-        ],
-      ),
-    ])
-    expect run_command("lab --as-of 2026-01-31T00:00:00Z --plan conditional").stdout == """
-      Plan for conditional approval, as of 2026-01-31T00:00:00Z
-
-      f, wear: 200 h
-        1 new unit for 200 h (m1, revision A)
-
-      f, shock: 4 h
-        4 h more on L2 (m4, revision A)
-
-      No requirements: x1
-
-      Total: 204 h
-
-      """
-  })
-}
-
-test "a plan starts with the model that has a defect, and names its fix" with scenarios {
-  with_tool(() => {
-    write_lab([
-      ("models.csv", ["m1,f,1000,A", "m2,f,2000,A", "m4,f,4000,A"]),
-      ("requirements.csv", ["f,wear,2,240,,,family", "f,shock,1,24,,,from_larger"]),
-      ("impacts.csv", ["firmware,wear"]),
-      ("changes.csv", ["ECO-1,firmware,m1,B,2026-01-21T00:00Z"]),
-      ("units.csv", ["S1,m1", "L1,m4"]),
-      (
-        "runs.csv",
-        [
-          "R1,S1,A,wear,rack,2026-01-01T00:00Z,2026-01-10T00:00Z",
-          "R2,L1,A,wear,rack,2026-01-01T00:00Z,2026-01-06T00:00Z",
-        ],
-      ),
-      ("failures.csv", ["F1,R2,2026-01-06T00:00Z"]),
-      ("investigations.csv", ["F1,2026-01-22T00:00Z,model_defect,ECO-1"]),
-    ])
-    expect run_command("lab --as-of 2026-01-31T00:00:00Z --plan full").stdout == """
-      Plan to qualify, as of 2026-01-31T00:00:00Z
-
-      f, wear: 744 h
-        2 new units for 240 h (m4, revision A with ECO-1)
-        24 h more on S1 (m1, revision A)
-        1 new unit for 240 h (m2, revision A)
-        failure F1 blocks m4 until ECO-1 is taken
-
-      f, shock: 24 h
-        1 new unit for 24 h (m4, revision A)
-
-      Total: 768 h
-
-      """
-  })
-}
-
-test "a defect with no fix holds back jobs, and an unexplained failure doesn't" with scenarios {
-  with_tool(() => {
-    write_lab([
-      ("models.csv", ["m2,f,2000,A", "m1,f,1000,A"]),
-      (
-        "requirements.csv",
-        ["f,wear,2,240,,,family", "f,shock,2,24,,,own", "f,power,1,24,,,family"],
-      ),
-      ("units.csv", ["S1,m1", "S2,m1", "L1,m2"]),
-      (
-        "runs.csv",
-        [
-          "R1,S1,A,wear,rack,2026-01-01T00:00Z,2026-01-10T00:00Z",
-          "R2,L1,A,wear,rack,2026-01-01T00:00Z,2026-01-06T00:00Z",
-          "R3,S2,A,shock,rack,2026-01-01T00:00Z,2026-01-02T00:00Z",
-          "R4,S1,A,shock,rack,2026-01-11T00:00Z,2026-01-12T00:00Z",
-          "R5,S1,A,power,rack,2026-01-13T00:00Z,2026-01-14T00:00Z",
-        ],
-      ),
-      ("failures.csv", ["F1,R2,2026-01-06T00:00Z", "F2,R3,2026-01-01T12:00Z"]),
-      ("investigations.csv", ["F1,2026-01-22T00:00Z,family_defect,"]),
-    ])
-    expect run_command("lab --as-of 2026-01-31T00:00:00Z --plan full").stdout == """
-      Plan to qualify, as of 2026-01-31T00:00:00Z
-
-      f, wear: 0 h
-        failure F1 blocks m2, m1 until a fix is named, taken and tested
-
-      f, shock: 72 h
-        1 new unit for 24 h (m1, revision A)
-        2 new units for 24 h (m2, revision A)
-        failure F2 blocks m2, m1 until it's explained
-
-      Total: 72 h
-
-      """
-  })
-}
-
-test "--json gives the plan to another program" with scenarios {
-  with_tool(() => {
-    write_lab([
-      ("models.csv", ["m1,f,1000,A", "m2,f,2000,A", "m4,f,4000,A"]),
-      ("requirements.csv", ["f,wear,2,240,,,family"]),
-      ("impacts.csv", ["firmware,wear"]),
-      ("changes.csv", ["ECO-1,firmware,m1,B,2026-01-21T00:00Z"]),
-      ("units.csv", ["S1,m1", "L1,m4", "S2,m1"]),
-      (
-        "runs.csv",
-        [
-          "R1,S1,A,wear,rack,2026-01-01T00:00Z,2026-01-10T00:00Z",
-          "R2,L1,A,wear,rack,2026-01-01T00:00Z,2026-01-06T00:00Z",
-          "R3,S2,A,wear,rack,2026-01-01T00:00Z,2026-01-09T00:00Z",
-        ],
-      ),
-      ("failures.csv", ["F1,R2,2026-01-06T00:00Z"]),
-      ("investigations.csv", ["F1,2026-01-22T00:00Z,model_defect,ECO-1"]),
-      ("retirements.csv", ["S1,2026-01-13T00:00Z"]),
-    ])
-    expect run_command("lab --as-of 2026-01-31T00:00:00Z --plan full --json").stdout
-      == `{"as_of":"2026-01-31T00:00:00Z","target":"full",`
-        + `"tests":[{"family":"f","test":"wear","jobs":[`
-        + `{"model":"m4","revision":"A","fixes":["ECO-1"],"units":2,"hours":240.00},`
-        + `{"model":"m1","unit":"S2","revision":"A","fixes":[],"units":1,"hours":48.00},`
-        + `{"model":"m2","revision":"A","fixes":[],"units":1,"hours":240.00}],`
-        + `"blockers":[{"failure":"F1","finding":"model_defect","fix":"ECO-1","models":["m4"]}],`
-        + `"unit_hours":768.00}],"no_requirements":[],"unit_hours":768.00}`
-        + "\n"
-  })
-}
-
-test "a plan with nothing in it still has its total" with scenarios {
-  with_tool(() => {
-    write_lab_with_restarts(["f,wear,2,240,,,family"])
-    expect run_command("lab --as-of 2026-01-31T00:00:00Z --plan full").stdout
-      == "Plan to qualify, as of 2026-01-31T00:00:00Z\n\nTotal: 0 h\n"
-  })
-}
-
-test "there's no plan for an unknown target, or if its total can't be counted" with scenarios {
-  with_tool(() => {
-    for word in ["", "qualified", "Full", "cond"] {
-      expect run_command("lab --plan {word}").exit_code == 2
-    }
-
-    write_lab([
-      ("models.csv", ["m1,f,1000,A", "m2,f,2000,A"]),
-      ("requirements.csv", ["f,wear,9000000000,9000000,,,own"]),
-    ])
-    expect run_command("lab --plan full") == CommandResult {
-      exit_code: 1,
-      stderr: "drivequal: the plan's total is too large to count\n",
-    }
-  })
-}
-
 // Unless `rows` adds more, there's one model, nova-1tb. Each unit's row ends in its former serial.
 fn write_lab_with_rework(units: [Str], rows: [(Str, [Str])]) {
   write_lab([

@@ -27,6 +27,18 @@ pub data Lab {
   retirements: List<Text> = [],
 }
 
+// S1 and S2 are stopped on January 3, and then both run the whole of wear.
+pub const restarted = Lab {
+  requirements: ["f,wear,2,240,,,family"],
+  units: ["S1,m1", "S2,m1"],
+  runs: [
+    "R1,S1,A,wear,rack,2026-01-01T00:00Z,2026-01-03T00:00Z",
+    "R2,S2,A,wear,rack,2026-01-01T00:00Z,2026-01-03T00:00Z",
+    "R3,S1,A,wear,rack,2026-01-04T00:00Z,2026-01-14T00:00Z",
+    "R4,S2,A,wear,rack,2026-01-04T00:00Z,2026-01-14T00:00Z",
+  ],
+}
+
 pub fn header_of(file: Str) -> Text { example_files()[file].lines()[0] }
 
 // Replaces all the files in lab/.
