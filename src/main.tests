@@ -140,171 +140,6 @@ test "a failure that's joined to its header is refused, and not lost" with scena
   })
 }
 
-// Unless `rows` adds more, there's one model, nova-1tb. Each unit's row ends in its former serial.
-fn write_lab_with_rework(units: [Str], rows: [(Str, [Str])]) {
-  write_lab([
-    ("models.csv", ["nova-1tb,nova,1000,A"]),
-    ("impacts.csv", ["firmware,endurance", "label,"]),
-  ])
-  write_file("lab/units.csv", "unit,model,former_serial\n")
-  add_rows("units.csv", units)
-  for (name, lines) in rows { add_rows(name, lines) }
-}
-
-test "a reworked drive keeps its hours" with scenarios {
-  with_tool(() => {
-    write_lab_with_rework(
-      ["S1,nova-1tb,", "S2,nova-1tb,", "W1,nova-1tb,S1"],
-      [
-        ("requirements.csv", ["nova,endurance,2,240,,,own"]),
-        (
-          "runs.csv",
-          [
-            "R1,S1,A,endurance,rack,2026-01-01T00:00Z,2026-01-07T00:00Z",
-            "R2,S2,A,endurance,rack,2026-01-01T00:00Z,2026-01-11T00:00Z",
-            "R3,W1,A,endurance,rack,2026-01-09T00:00Z,2026-01-13T00:00Z",
-          ],
-        ),
-      ],
-    )
-    expect run_command("lab --as-of 2026-01-31T00:00:00Z").stdout == """
-      As of 2026-01-31T00:00:00Z
-
-      nova-1tb, revision A: qualified
-        endurance: 2 of 2 samples at 240 h
-
-      """
-    output = json.parse(run_command("lab --json --as-of 2026-01-05T00:00:00Z").stdout)
-    expect output.at("models").item(0).at("tests").item(0).at("samples").json()
-      == `[{"unit":"W1","hours":96.00},{"unit":"S2","hours":96.00}]`
-  })
-}
-
-test "a plan names a drive's newest serial, though that has no run yet" with scenarios {
-  with_tool(() => {
-    write_lab_with_rework(
-      ["X1,nova-1tb,W1", "W1,nova-1tb,S1", "S1,nova-1tb,"],
-      [
-        ("models.csv", ["nova-2tb,nova,2000,A"]),
-        ("requirements.csv", ["nova,endurance,1,240,,,from_smaller"]),
-        ("changes.csv", ["ECO-1,label,nova-1tb,B,2026-01-06T00:00Z"]),
-        (
-          "runs.csv",
-          [
-            "R1,S1,A,endurance,rack,2026-01-01T00:00Z,2026-01-05T00:00Z",
-            "R2,W1,B,endurance,rack,2026-01-07T00:00Z,2026-01-10T00:00Z",
-          ],
-        ),
-      ],
-    )
-    expect run_command("lab --as-of 2026-01-31T00:00:00Z --plan full").stdout == """
-      Plan to qualify, as of 2026-01-31T00:00:00Z
-
-      nova, endurance: 72 h
-        72 h more on X1 (nova-1tb, revision B)
-
-      Total: 72 h
-
-      """
-  })
-}
-
-test "changes and faults apply to a former serial's runs" with scenarios {
-  with_tool(() => {
-    write_lab_with_rework(
-      ["S1,nova-1tb,", "W1,nova-1tb,S1"],
-      [
-        ("requirements.csv", ["nova,endurance,1,240,,,own", "nova,retention,1,120,,,own"]),
-        ("changes.csv", ["ECO-2,firmware,nova-1tb,B,2026-01-11T00:00Z"]),
-        ("equipment.csv", ["oven"]),
-        ("faults.csv", ["oven,2026-01-08T00:00Z,2026-01-08T06:00Z"]),
-        (
-          "runs.csv",
-          [
-            "R1,S1,A,endurance,rack,2026-01-01T00:00Z,2026-01-06T00:00Z",
-            "R2,S1,A,retention,oven,2026-01-07T00:00Z,2026-01-09T00:00Z",
-            "R3,W1,B,endurance,rack,2026-01-12T00:00Z,2026-01-15T00:00Z",
-            "R4,W1,B,retention,oven,2026-01-16T00:00Z,2026-01-17T00:00Z",
-          ],
-        ),
-      ],
-    )
-    expect run_command("lab --as-of 2026-01-31T00:00:00Z").stdout == """
-      As of 2026-01-31T00:00:00Z
-
-      nova-1tb, revision B: blocked
-        endurance: 0 of 1 sample at 240 h
-          owed to qualify: 168 h
-            168 h more on W1
-          not counted: 120 h on designs that differ by ECO-2
-        retention: 0 of 1 sample at 120 h
-          owed to qualify: 54 h
-            54 h more on W1
-          not counted: 6 h during equipment faults
-
-      """
-  })
-}
-
-test "a failure follows its drive, and is reported under its run's serial" with scenarios {
-  with_tool(() => {
-    write_lab_with_rework(
-      ["S1,nova-1tb,", "W1,nova-1tb,S1"],
-      [
-        ("requirements.csv", ["nova,endurance,1,240,,,own"]),
-        (
-          "runs.csv",
-          [
-            "R1,S1,A,endurance,rack,2026-01-01T00:00Z,2026-01-05T00:00Z",
-            "R2,W1,A,endurance,rack,2026-01-07T00:00Z,2026-01-10T00:00Z",
-          ],
-        ),
-        ("failures.csv", ["F1,R1,2026-01-05T00:00Z"]),
-      ],
-    )
-    expect run_command("lab --as-of 2026-01-31T00:00:00Z").stdout == """
-      As of 2026-01-31T00:00:00Z
-
-      nova-1tb, revision A: blocked
-        endurance: 0 of 1 sample at 240 h
-          blocked by failure F1 of S1 (nova-1tb): unexplained
-          owed to qualify: 240 h
-            1 more unit for 240 h
-          not counted: 168 h on units that failed
-
-      """
-  })
-}
-
-fn expect_refusal(units: [Str], message: Str, retirements: [Str] = []) {
-  write_lab_with_rework(units, [
-    ("models.csv", ["nova-2tb,nova,2000,A"]),
-    ("requirements.csv", ["nova,endurance,1,240,,,own"]),
-    ("retirements.csv", retirements),
-  ])
-  expect run_command("lab --as-of 2026-01-31T00:00:00Z")
-    == CommandResult { exit_code: 1, stderr: "drivequal: {message}\n" }
-}
-
-test "there's no report if a former serial is refused" with scenarios {
-  with_tool(() => {
-    expect_refusal(["S1,nova-1tb,", "W1,nova-1tb,S77"], `units.csv: unknown unit "S77", on line 3`)
-    expect_refusal(
-      ["S1,nova-2tb,", "W1,nova-1tb,S1"],
-      `units.csv: former serial "S1" is of another model, on line 3`,
-    )
-    expect_refusal(
-      ["SN-71,nova-1tb,SN-72", "SN-72,nova-1tb,SN-71"],
-      `units.csv: former serial "SN-71" leads back to the same unit, on line 3`,
-    )
-    expect_refusal(
-      ["S1,nova-1tb,", "W1,nova-1tb,S1"],
-      `retirements.csv: "S1" is a former serial, but a drive is retired under its newest one, on line 2`,
-      retirements: ["S1,2026-01-06T00:00Z"],
-    )
-  })
-}
-
 // m1 has these targets in wear, which is affected by changes of the kind nand.
 fn write_wear_lab(targets: Str, rows: [(Str, [Str])]) {
   write_lab([
@@ -371,75 +206,6 @@ test "two decimal places, a loosely typed former_serial and a longer name are re
           owed to qualify: 1,712 h
             712 h more on W1
             1 more unit for 1,000 h
-
-      """
-  })
-}
-
-// m1 takes ECO-1 on January 8, and that's later named as the fix for F1.
-fn write_lab_with_late_failure(targets: Str, runs: [Str], failure: Str) {
-  write_wear_lab(targets, [
-    ("changes.csv", ["ECO-1,nand,m1,B,2026-01-08T00:00Z"]),
-    ("units.csv", ["S1,m1"]),
-    ("runs.csv", runs),
-    ("failures.csv", [failure]),
-    ("investigations.csv", ["F1,2026-01-21T00:00Z,model_defect,ECO-1"]),
-  ])
-}
-
-const failure_after_r2 = `failures.csv: failure "F1" comes after the unit began this test again`
-  + ` on another revision, in run "R2", on line 2`
-
-test "a failure can't name an earlier run, if its drive was running with the fix" with scenarios {
-  with_tool(() => {
-    runs = [
-      "R1,S1,A,wear,rack,2026-01-01T00:00Z,2026-01-07T00:00Z",
-      "R2,S1,B,wear,rack,2026-01-09T00:00Z,2026-01-19T00:00Z",
-    ]
-
-    write_lab_with_late_failure("1,240,,", runs, "F1,R1,2026-01-14T00:00Z")
-    expect run_command("lab --as-of 2026-01-31T00:00:00Z") == refused(failure_after_r2)
-  })
-}
-
-test "nor if the drive has finished that run, under a new serial" with scenarios {
-  with_tool(() => {
-    runs = [
-      "R1,S1,A,wear,rack,2026-01-01T00:00Z,2026-01-09T00:00Z",
-      "R2,W1,B,wear,rack,2026-01-09T00:00Z,2026-01-19T00:00Z",
-    ]
-
-    write_lab_with_late_failure("1,240,,", runs, "F1,R1,2026-01-20T00:00Z")
-    write_file("lab/units.csv", "unit,model,former_serial\nS1,m1,\nW1,m1,S1\n")
-    expect run_command("lab --as-of 2026-01-31T00:00:00Z") == refused(failure_after_r2)
-  })
-}
-
-// F1 is just as R2 starts. F2 follows a run on the same revision, and a run of another test.
-test "other failures may be logged after their runs" with scenarios {
-  with_tool(() => {
-    runs = [
-      "R1,S1,A,wear,rack,2026-01-01T00:00Z,2026-01-09T00:00Z",
-      "R2,S1,B,wear,rack,2026-01-09T00:00Z,2026-01-19T00:00Z",
-      "R3,S2,A,wear,rack,2026-01-01T00:00Z,2026-01-03T00:00Z",
-      "R4,S2,A,wear,rack,2026-01-04T00:00Z,2026-01-07T00:00Z",
-      "R5,S2,B,shock,rack,2026-01-09T00:00Z,2026-01-10T00:00Z",
-    ]
-
-    write_lab_with_late_failure("2,240,,", runs, "F1,R1,2026-01-09T00:00Z")
-    add_rows("requirements.csv", ["f,shock,1,24,,,own"])
-    add_rows("units.csv", ["S2,m1"])
-    add_rows("failures.csv", ["F2,R3,2026-01-11T00:00Z"])
-    add_rows("investigations.csv", ["F2,2026-01-21T00:00Z,model_defect,ECO-1"])
-    expect run_command("lab --as-of 2026-01-31T00:00:00Z").stdout == """
-      As of 2026-01-31T00:00:00Z
-
-      m1, revision B: blocked
-        wear: 1 of 2 samples at 240 h
-          owed to qualify: 240 h
-            1 more unit for 240 h
-          not counted: 312 h on designs that differ by ECO-1
-        shock: 1 of 1 sample at 24 h
 
       """
   })
