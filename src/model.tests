@@ -690,12 +690,12 @@ test "replaying the logs to any moment gives what was true at that moment" (seed
   expect_history(history[history.size - 1].to_ledger(), history)
 }
 
-test "so does replaying the logs of a lab that has many defects" (seed: u64) {
+test "replaying a lab that has many defects gives what was true at each moment" (seed: u64) {
   history = draw_history(seed, is_troubled: true)
   expect_history(history[history.size - 1].to_ledger(), history)
 }
 
-test "so does replaying them from CSV files" (seed: u64) {
+test "replaying the logs from CSV files gives what was true at each moment" (seed: u64) {
   history = draw_history(seed)
   world = history[history.size - 1]
   files = world.to_sheets()
