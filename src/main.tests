@@ -1,5 +1,5 @@
 // The command's options and exit codes, on the example's files. command/ has its other tests.
-import server/scenarios { CommandResult, run_command, start_command, write_file }
+import server/scenarios { CommandResult, remove_file, run_command, start_command, write_file }
 import ./command/lab { refused, with_tool }
 
 fn verdicts(arguments: Str) -> List<Text> {
@@ -45,6 +45,16 @@ test "there's no report if a record is refused or a file is missing" with scenar
     expect run_command("x") == CommandResult {
       exit_code: 2,
       stderr: "drivequal: \"x/models.csv\": no such file or folder\n",
+    }
+  })
+}
+
+test "a missing failures.csv is an error, and not a log with no failures" with scenarios {
+  with_tool(() => {
+    remove_file("lab/failures.csv")
+    expect run_command("lab --as-of 2026-01-31T00:00:00Z") == CommandResult {
+      exit_code: 2,
+      stderr: "drivequal: \"lab/failures.csv\": no such file or folder\n",
     }
   })
 }

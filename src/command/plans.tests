@@ -73,6 +73,37 @@ test "--plan conditional aims at the checkpoints, and names models with no requi
   })
 }
 
+test "a top-up is on its unit's latest revision, and a new unit on its model's" with scenarios {
+  with_tool(() => {
+    lab = Lab {
+      requirements: ["f,wear,2,240,,,own"],
+      impacts: ["label,"],
+      changes: [
+        "ECO-1,label,m1,Z,2026-01-02T00:00Z",
+        "ECO-2,label,m1,B,2026-01-03T00:00Z",
+        "ECO-3,label,m1,C,2026-01-21T00:00Z",
+      ],
+      units: ["S1,m1"],
+      runs: [
+        "R1,S1,Z,wear,rack,2026-01-04T00:00Z,2026-01-05T00:00Z",
+        "R2,S1,B,wear,rack,2026-01-05T00:00Z,2026-01-07T00:00Z",
+        "R3,S1,A,wear,rack,2026-01-07T00:00Z,2026-01-10T00:00Z",
+      ],
+    }
+
+    expect lab.run_as_of("2026-01-31", "--plan full").stdout == """
+      Plan to qualify, as of 2026-01-31T00:00:00Z
+
+      f, wear: 336 h
+        96 h more on S1 (m1, revision B)
+        1 new unit for 240 h (m1, revision C)
+
+      Total: 336 h
+
+      """
+  })
+}
+
 test "a plan starts with the model that has a defect, and names its fix" with scenarios {
   with_tool(() => {
     var lab = largest_has_defect

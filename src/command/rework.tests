@@ -145,3 +145,34 @@ test "there's no report if a former serial is refused" with scenarios {
     )
   })
 }
+
+test "runs that overlap under a drive's two serials are refused" with scenarios {
+  with_tool(() => {
+    lab = Lab {
+      requirements: ["f,wear,1,240,,,own"],
+      unit_header: "unit,model,former_serial",
+      units: ["S1,m1,", "W1,m1,S1"],
+      runs: [
+        "R1,S1,A,wear,rack,2026-01-01T00:00Z,2026-01-07T00:00Z",
+        "R2,W1,A,wear,rack,2026-01-06T00:00Z,2026-01-11T00:00Z",
+      ],
+    }
+
+    expect lab.run_as_of("2026-01-31")
+      == refused(`runs.csv: the unit was already on this test then, in run "R1", on line 3`)
+  })
+}
+
+test "two units can't have the same former serial" with scenarios {
+  with_tool(() => {
+    lab = Lab {
+      requirements: ["f,wear,2,240,,,own"],
+      unit_header: "unit,model,former_serial",
+      units: ["S1,m1,", "W1,m1,S1", "W2,m1,S1"],
+      runs: ["R1,S1,A,wear,rack,2026-01-01T00:00Z,2026-01-11T00:00Z"],
+    }
+
+    expect lab.run_as_of("2026-01-31")
+      == refused(`units.csv: two units have the former serial "S1", on line 4`)
+  })
+}
