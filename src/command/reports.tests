@@ -150,7 +150,8 @@ test "--json gives every part of a test's report" with scenarios {
         + `"owed":{"top_ups":[],"new_units":0,"unit_hours":0.00},`
         + `"owed_after_fix":{"top_ups":[],"new_units":1,"unit_hours":120.00}},`
         + `"samples":[{"unit":"S1","hours":210.00}],`
-        + `"blockers":[{"failure":"F1","unit":"S2","model":"m1","finding":"model_defect","fix":"ECO-1"}],`
+        + `"blockers":[{"failure":"F1","unit":"S2","model":"m1",`
+        + `"finding":"model_defect","fix":"ECO-1"}],`
         + `"audit":{"shared_from":[],"invalidated_by":[],"hours_lost_to_faults":12.00,`
         + `"hours_lost_to_changes":0.00,"hours_lost_to_failures":90.00}}]}]}`
         + "\n"
