@@ -31,10 +31,11 @@ pub fn explain(
     if not results.is_offered(requirement, model) or results.evidence.is_empty() { continue }
     if results.changes == current {
       usable.extend(results.evidence)
-      if results.model != model { donors.add(results.model.name) }
+      if results.batch.model != model { donors.add(results.batch.model.name) }
     } else {
       voided.extend(results.evidence)
-      edit span = voided_spans.get_or_insert(results.model.name, Span { oldest: at, newest: at })
+      edit span =
+        voided_spans.get_or_insert(results.batch.model.name, Span { oldest: at, newest: at })
       if results.changes.size < all_results[span.oldest].changes.size { span.oldest = at }
       if results.changes.size > all_results[span.newest].changes.size { span.newest = at }
     }

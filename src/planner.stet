@@ -8,9 +8,10 @@ import ./failures { Finding }
 import ./fixes { Awaited }
 import ./ledger { Ledger }
 import ./plan { Hours, Model, Requirement, Target }
-import ./replay { Results }
+import ./replay { Replay }
 import ./report
 import ./rules { hours_in, spares_retired_units }
+import ./run_log { Batch }
 
 // Which of a requirement's targets to plan for.
 pub type Goal = full | conditional
@@ -59,15 +60,15 @@ data Booking { job: Job, model: Model, changes: Set<Change> }
 pub fn make_plan(ledger: Ledger, goal: Goal, as_of: Moment) -> Plan fails TooManyHours {
   claim if succeeds { rules.is_sound_plan(result, ledger, as_of) }
 
-  results = replay.replay(ledger, as_of)
+  replay = Replay(ledger, as_of)
   requirements = ledger.catalog.requirements
   candidates =
-    ledger.catalog.products.entries.values().map(product => candidate_for(product, ledger, as_of))
+    ledger.catalog.products.entries.values().map(product => candidate_for(product, replay))
 
   var tests = List<TestPlan>(), unit_hours: Hours = 0
   for requirement in requirements {
     family = candidates.filter(candidate => candidate.product.model.family == requirement.family)
-    test = plan_test(requirement, goal, family, ledger, results, as_of)
+    test = plan_test(requirement, goal, family, replay)
     unit_hours = unit_hours.checked_add(test.unit_hours) else fail TooManyHours {}
     if not test.jobs.is_empty() or not test.blockers.is_empty() { tests.push(test) }
   }
@@ -79,9 +80,9 @@ pub fn make_plan(ledger: Ledger, goal: Goal, as_of: Moment) -> Plan fails TooMan
   Plan { as_of: time.Timestamp.of(as_of), target: goal, tests, no_requirements, unit_hours }
 }
 
-fn candidate_for(product: Product, ledger: Ledger, as_of: Moment) -> Candidate {
-  present = product.design_at(as_of)
-  awaited = fixes.awaited_by(product.model, present, ledger, as_of)
+fn candidate_for(product: Product, replay: Replay) -> Candidate {
+  present = product.design_at(replay.as_of)
+  awaited = fixes.awaited_by(product.model, present, replay.ledger, replay.as_of)
   Candidate { product, awaited, present, fixed: present + awaited.named }
 }
 
@@ -97,45 +98,43 @@ fn plan_test(
   requirement: Requirement,
   goal: Goal,
   family: [Candidate],
-  ledger: Ledger,
-  results: [Results],
-  as_of: Moment,
+  replay: Replay,
 ) -> TestPlan {
-  proved require replay.is_replay(results, ledger, as_of)
-
   claim if succeeds { result.unit_hours.units == hours_in(result.jobs) }
-  claim if succeeds { spares_retired_units(result.jobs, ledger, as_of) }
+  claim if succeeds {
+    spares_retired_units(result.jobs, replay.ledger, replay.as_of)
+  }
 
   target = goal.target_in(requirement)
   var booked = List<Booking>(), unit_hours: Hours = 0
-  for candidate in in_turn(family, requirement, ledger, as_of) {
+  for candidate in in_turn(family, requirement, replay) {
     invariant unit_hours.units == hours_in(booked.map(booking => booking.job))
-    invariant spares_retired_units(booked.map(booking => booking.job), ledger, as_of)
+    invariant spares_retired_units(booked.map(booking => booking.job), replay.ledger, replay.as_of)
 
     // Whatever its fix turns out to be, it will void any testing that's done before it.
     if candidate.awaited.tests_with_no_fix.has(requirement.test) { continue }
-    applied = replay.requirement_for(requirement, candidate.product.model, ledger, as_of)
-    owed = candidate.owed_after(booked, applied, target, ledger, results, as_of)
+    applied = replay.requirement_for(requirement, candidate.product.model)
+    owed = candidate.owed_after(booked, applied, target, replay)
     unit_hours = unit_hours.checked_add(owed.unit_hours) else fail TooManyHours {}
-    booked += candidate.bookings_for(owed, applied, target, ledger, results, as_of)
+    booked += candidate.bookings_for(owed, applied, target, replay)
   }
 
   jobs = booked.map(booking => booking.job)
-  blockers = holds_in(requirement.test, family, ledger, as_of)
+  blockers = holds_in(requirement.test, family, replay)
   TestPlan { family: requirement.family, test: requirement.test, jobs, blockers, unit_hours }
 }
 
-fn holds_in(test: Str, family: [Candidate], ledger: Ledger, as_of: Moment) -> List<Hold> {
+fn holds_in(test: Str, family: [Candidate], replay: Replay) -> List<Hold> {
   var holds = List<Hold>()
-  for _, failure in ledger.failures.entries {
+  for _, failure in replay.ledger.failures.entries {
     if failure.test != test { continue }
     var models = List<Text>()
     for Candidate { product, present, .. } in family {
-      if failure.blocks(product.model, present, as_of) { models.push(product.model.name) }
+      if failure.blocks(product.model, present, replay.as_of) { models.push(product.model.name) }
     }
 
     if models.is_empty() { continue }
-    found = failure.conclusion(as_of)
+    found = failure.conclusion(replay.as_of)
     fix: Text? = if found.finding == :unexplained { none } else { found.fix?.id }
     holds.push(Hold { failure: failure.id, finding: found.finding, fix, models })
   }
@@ -144,16 +143,11 @@ fn holds_in(test: Str, family: [Candidate], ledger: Ledger, as_of: Moment) -> Li
 }
 
 // The models that can take the least credit go first, so that the others can count their jobs.
-fn in_turn(
-  family: [Candidate],
-  requirement: Requirement,
-  ledger: Ledger,
-  as_of: Moment,
-) -> List<Candidate> {
+fn in_turn(family: [Candidate], requirement: Requirement, replay: Replay) -> List<Candidate> {
   keyed = family.map(candidate => {
     model = candidate.product.model
     size = if requirement.sharing == :from_larger { -model.capacity_gb } else { model.capacity_gb }
-    ((not replay.has_own_defect(model, requirement.test, ledger, as_of), size), candidate)
+    ((not replay.has_own_defect(model, requirement.test), size), candidate)
   })
 
   keyed.sorted_by(((key, _)) => key).map(((_, candidate)) => candidate)
@@ -165,21 +159,17 @@ fn Candidate.owed_after(
   booked: [Booking],
   requirement: Requirement,
   target: Target,
-  ledger: Ledger,
-  results: [Results],
-  as_of: Moment,
+  replay: Replay,
 ) -> Owed {
-  proved require replay.is_replay(results, ledger, as_of)
-
   claim result.new_units >= 0
   claim result.unit_hours.units
     == result.top_ups.sum(top_up => top_up.hours.units) + result.new_units * target.hours.units
   claim every top_up in result.top_ups {
-    not credit.is_retired(top_up.unit, ledger.retirements, as_of)
+    not credit.is_retired(top_up.unit, replay.ledger.retirements, replay.as_of)
   }
 
   model = @product.model
-  changes = ledger.catalog.impacts.relevant(requirement.test, @fixed)
+  changes = replay.ledger.catalog.impacts.relevant(requirement.test, @fixed)
   counted = booked.filter(
     booking => requirement.sharing.allows(booking.model, model) and booking.changes == changes
   )
@@ -188,9 +178,14 @@ fn Candidate.owed_after(
   places = target.samples - counted.sum(booking => booking.job.units)
   if places <= 0 { return Owed { top_ups: [], new_units: 0, unit_hours: 0 } }
   topped_up = Set.of(counted.filter_map(booking => booking.job.unit))
-  others = report.samples_on(@fixed, ledger, results, requirement, model, as_of)
+  others = report.samples_on(replay, requirement, model, @fixed)
     .filter(sample => not topped_up.has(sample.unit))
-  credit.owed(others, Target { samples: places, hours: target.hours }, ledger.retirements, as_of)
+  credit.owed(
+    others,
+    Target { samples: places, hours: target.hours },
+    replay.ledger.retirements,
+    replay.as_of,
+  )
 }
 
 fn Candidate.bookings_for(
@@ -198,9 +193,7 @@ fn Candidate.bookings_for(
   owed: Owed,
   requirement: Requirement,
   target: Target,
-  ledger: Ledger,
-  results: [Results],
-  as_of: Moment,
+  replay: Replay,
 ) -> List<Booking> {
   spec top_up_hours = owed.top_ups.sum(top_up => top_up.hours.units)
 
@@ -210,16 +203,15 @@ fn Candidate.bookings_for(
     booking.job.unit is none or owed.top_ups.any(top_up => booking.job.unit == top_up.unit)
   }
 
-  changes = ledger.catalog.impacts.relevant(requirement.test, @fixed)
+  changes = replay.ledger.catalog.impacts.relevant(requirement.test, @fixed)
   var bookings = List<Booking>()
   if not owed.top_ups.is_empty() {
-    latest = latest_batches(requirement, @product.model, changes, ledger, results)
+    latest = latest_batches(requirement, @product.model, changes, replay)
     for at, top_up in owed.top_ups {
       invariant hours_in(bookings.map(booking => booking.job))
         == owed.top_ups[..at].sum(done => done.hours.units)
 
-      batch =
-        ledger.runs.batches[latest.get(top_up.unit) else panic("a sample has a run that counts")]
+      batch = latest.get(top_up.unit) else panic("a sample has a run that counts")
       job = Job {
         model: batch.model.name,
         unit: top_up.unit,
@@ -233,10 +225,11 @@ fn Candidate.bookings_for(
   }
 
   if owed.new_units > 0 {
-    needed = @awaited.named.filter(fix => ledger.catalog.impacts.affects(fix, requirement.test))
+    needed =
+      @awaited.named.filter(fix => replay.ledger.catalog.impacts.affects(fix, requirement.test))
     job = Job {
       model: @product.model.name,
-      revision: @product.revision_at(as_of),
+      revision: @product.revision_at(replay.as_of),
       fixes: needed.map(fix => fix.id).sorted(),
       units: owed.new_units,
       hours: target.hours,
@@ -253,16 +246,15 @@ fn latest_batches(
   requirement: Requirement,
   model: Model,
   changes: Set<Change>,
-  ledger: Ledger,
-  all_results: [Results],
-) -> Map<Text, Int> {
-  var latest = Map<Text, Int>()
-  for at, results in all_results {
+  replay: Replay,
+) -> Map<Text, read Batch> {
+  var latest = Map<Text, read Batch>()
+  for results in replay.results {
     if not results.is_offered(requirement, model) or results.changes != changes { continue }
     for run in results.evidence {
       // Each revision has more changes than the one before it.
-      edit best = latest.get_or_insert(run.unit, at)
-      if ledger.runs.batches[at].design.size > ledger.runs.batches[best].design.size { best = at }
+      edit best = latest.get_or_insert(run.unit, results.batch)
+      if results.batch.design.size > best.design.size { best = results.batch }
     }
   }
 

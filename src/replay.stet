@@ -6,30 +6,43 @@ import ./failures { Failure }
 import ./ledger { Ledger }
 import ./plan { Model, Requirement }
 import ./rules
-import ./run_log { Run }
+import ./run_log { Batch, Run }
 
 // What a batch of runs has shown. `changes` are those in its design that affect its test.
-pub data Results { model: Model, changes: Set<Change>, test: Text, evidence: List<Evidence> }
+pub data Results { batch: read Batch, changes: Set<Change>, evidence: List<Evidence> }
 
-// Each batch has its results, with evidence for each of its runs that has started.
-pub spec fn is_replay(all_results: [Results], ledger: Ledger, as_of: Moment) -> Bool {
-  all_results.size == ledger.runs.batches.size and every at, batch in ledger.runs.batches {
-    results = all_results[at]
-    (results.model, results.test) == (batch.model, batch.test)
-      and ledger.catalog.impacts.are_relevant(results.changes, batch.test, batch.design)
-      and rules.shows(results.evidence, batch.runs.filter(run => run.start <= as_of), ledger, as_of)
-  }
+// The lab as it stood at one moment.
+pub type Replay {
+  pub readonly ledger: read Ledger,
+  pub readonly as_of: Moment,
+  pub readonly results: List<Results>,
 }
+  // Each batch has its results, with evidence for each of its runs that has started.
+  claim @results.size == @ledger.runs.batches.size
+  claim every at, batch in @ledger.runs.batches {
+    results = @results[at]
+    results.batch == batch
+      and @ledger.catalog.impacts.are_relevant(results.changes, batch.test, batch.design)
+      and rules.shows(
+        results.evidence,
+        batch.runs.filter(run => run.start <= @as_of),
+        @ledger,
+        @as_of,
+      )
+  }
 
-pub fn replay(ledger: Ledger, as_of: Moment) -> List<Results> {
-  claim is_replay(result, ledger, as_of)
+pub fn Replay.new(ledger: Ledger, as_of: Moment) -> Replay {
+  claim identical(result.ledger, ledger) and result.as_of == as_of
 
   failures_by_run = ledger.failures.entries.values().group_by(failure => failure.run)
-  ledger.runs.batches.map(batch => {
+  var results = List<Results>()
+  for batch in ledger.runs.batches {
     evidence = evidence_in(batch.runs, ledger, failures_by_run, as_of)
     changes = ledger.catalog.impacts.relevant(batch.test, batch.design)
-    Results { model: batch.model, changes, test: batch.test, evidence }
-  })
+    results.push(Results { batch, changes, evidence })
+  }
+
+  Replay { ledger, as_of, results }
 }
 
 // Matches each run with the faults of its equipment, and with its own failures.
@@ -106,27 +119,22 @@ fn cutoff(run: Run, failures: [Failure], as_of: Moment) -> Moment {
 
 // Returns the requirement as it applies to this model. A model with a defect of its own takes no
 // credit in that test, since a sibling that never had the defect can't show that it's gone.
-pub fn requirement_for(
-  requirement: Requirement,
-  model: Model,
-  ledger: Ledger,
-  as_of: Moment,
-) -> Requirement {
-  claim result == rules.as_applied(requirement, model, ledger, as_of)
+pub fn Replay.requirement_for(self, requirement: Requirement, model: Model) -> Requirement {
+  claim result == rules.as_applied(requirement, model, @ledger, @as_of)
 
-  has_defect = has_own_defect(model, requirement.test, ledger, as_of)
+  has_defect = @has_own_defect(model, requirement.test)
   if has_defect { Requirement { ..requirement, sharing: :own } } else { requirement }
 }
 
-pub fn has_own_defect(model: Model, test: Str, ledger: Ledger, as_of: Moment) -> Bool {
-  ledger.failures.entries.any(
-    (_, failure) => failure.test == test and failure.is_own_defect(model, as_of)
+pub fn Replay.has_own_defect(self, model: Model, test: Str) -> Bool {
+  @ledger.failures.entries.any(
+    (_, failure) => failure.test == test and failure.is_own_defect(model, @as_of)
   )
 }
 
 // Says whether these results would count for the model, if the designs agreed.
 pub fn Results.is_offered(self, requirement: Requirement, model: Model) -> Bool {
-  @test == requirement.test and requirement.sharing.allows(@model, model)
+  @batch.test == requirement.test and requirement.sharing.allows(@batch.model, model)
 }
 
 pub spec fn Results.is_usable(
@@ -135,7 +143,9 @@ pub spec fn Results.is_usable(
   model: Model,
   changes: Set<Change>,
 ) -> Bool {
-  @test == requirement.test and requirement.sharing.allows(@model, model) and @changes == changes
+  @batch.test == requirement.test
+    and requirement.sharing.allows(@batch.model, model)
+    and @changes == changes
 }
 
 // `changes` are those in the model's design that affect the test.

@@ -5,7 +5,7 @@ fn wear_evidence(lab: Ledger, model: Str, as_of: Int) -> List<Evidence> {
   product = lab.catalog.products.get(model)
   wear = lab.catalog.requirements[0]
   changes = lab.catalog.impacts.relevant("wear", product.design_at(hour(as_of)))
-  usable_evidence(replay(lab, hour(as_of)), wear, product.model, changes)
+  usable_evidence(Replay(lab, hour(as_of)).results, wear, product.model, changes)
 }
 
 fn wear_units(lab: Ledger, model: Str, as_of: Int) -> List<Text> {

@@ -10,7 +10,7 @@ import ./failures { Blocker }
 import ./fixes { Awaited }
 import ./ledger { Ledger, runs_never_overlap }
 import ./plan { Model, Requirement, Target }
-import ./replay { Results }
+import ./replay { Replay, Results, usable_evidence }
 import ./rules {
   has_unexplained_failure, is_right, is_safe, meets, owes_nothing, passes_on_own_units, supports,
 }
@@ -56,19 +56,14 @@ pub fn assess(ledger: Ledger, as_of: Moment) -> Report {
     every test in report.tests { passes_on_own_units(test, products[at].model, ledger, as_of) }
   }
 
-  results = replay.replay(ledger, as_of)
-  models = ledger.catalog.products.entries.values()
-    .map(product => assess_model(ledger, results, product, as_of))
+  replay = Replay(ledger, as_of)
+  models = ledger.catalog.products.entries.values().map(product => assess_model(replay, product))
   Report { as_of, models }
 }
 
-fn assess_model(
-  ledger: Ledger,
-  results: [Results],
-  product: Product,
-  as_of: Moment,
-) -> ModelReport {
-  proved require replay.is_replay(results, ledger, as_of)
+fn assess_model(replay: Replay, product: Product) -> ModelReport {
+  spec ledger = replay.ledger
+  spec as_of = replay.as_of
 
   claim is_safe(result, product, ledger, as_of)
   claim is_right(result, product, ledger, as_of)
@@ -77,10 +72,10 @@ fn assess_model(
   claim every test in result.tests { passes_on_own_units(test, product.model, ledger, as_of) }
 
   model = product.model
-  awaited = fixes.awaited_by(model, product.design_at(as_of), ledger, as_of)
-  tests = ledger.catalog.requirements
+  awaited = fixes.awaited_by(model, product.design_at(replay.as_of), replay.ledger, replay.as_of)
+  tests = replay.ledger.catalog.requirements
     .filter(requirement => requirement.family == model.family)
-    .map(requirement => assess_test(ledger, results, requirement, product, awaited, as_of))
+    .map(requirement => assess_test(replay, requirement, product, awaited))
   proof retests_need_a_blocker(tests, product, ledger, as_of)
 
   // These steps keep the proof that a qualified model owes nothing from needing a long search.
@@ -93,7 +88,7 @@ fn assess_model(
   prove tests.any(test => test.status == :blocked) or tests.all(test => rules.has_no_retest(test))
   ModelReport {
     model: model.name,
-    revision: product.revision_at(as_of),
+    revision: product.revision_at(replay.as_of),
     status: worst_status(tests),
     tests,
   }
@@ -106,16 +101,20 @@ fn worst_status(tests: [TestReport]) -> Status {
 }
 
 fn assess_test(
-  ledger: Ledger,
-  results: [Results],
+  replay: Replay,
   requirement: Requirement,
   product: Product,
   awaited: Awaited,
-  as_of: Moment,
 ) -> TestReport {
-  proved require replay.is_replay(results, ledger, as_of)
-  proved require awaited.is_right(product.model, product.changes_by(as_of), ledger, as_of)
+  proved require awaited.is_right(
+    product.model,
+    product.changes_by(replay.as_of),
+    replay.ledger,
+    replay.as_of,
+  )
 
+  spec ledger = replay.ledger
+  spec as_of = replay.as_of
   spec changes = product.changes_by(as_of)
   spec rule = rules.as_applied(requirement, product.model, ledger, as_of)
   spec runs = rules.counted_runs(rule, product.model, changes, ledger, as_of)
@@ -139,18 +138,17 @@ fn assess_test(
   }
 
   model = product.model
-  design = product.design_at(as_of)
-  applied = replay.requirement_for(requirement, model, ledger, as_of)
-  samples = samples_on(design, ledger, results, applied, model, as_of)
-  after_fix = samples_after_fix(awaited, design, ledger, results, applied, model, as_of)
-  full = progress(samples, after_fix, requirement.full, ledger, as_of)
-  conditional =
-    requirement.conditional.map(target => progress(samples, after_fix, target, ledger, as_of))
+  design = product.design_at(replay.as_of)
+  applied = replay.requirement_for(requirement, model)
+  samples = samples_on(replay, applied, model, design)
+  after_fix = samples_after_fix(replay, applied, model, design, awaited)
+  full = progress(replay, samples, after_fix, requirement.full)
+  conditional = requirement.conditional.map(target => progress(replay, samples, after_fix, target))
 
   var blockers = List<Blocker>()
-  for _, failure in ledger.failures.entries {
-    if failure.test == requirement.test and failure.blocks(model, design, as_of) {
-      blockers.push(failure.blocker(as_of))
+  for _, failure in replay.ledger.failures.entries {
+    if failure.test == requirement.test and failure.blocks(model, design, replay.as_of) {
+      blockers.push(failure.blocker(replay.as_of))
     }
   }
 
@@ -166,31 +164,27 @@ fn assess_test(
     conditional,
     samples,
     blockers,
-    audit: audit.explain(results, ledger.catalog.impacts, applied, model, design),
+    audit: audit.explain(replay.results, replay.ledger.catalog.impacts, applied, model, design),
   }
 }
 
 // Returns the samples that the model has in this test, if its design is `design`.
 pub fn samples_on(
-  design: [Change],
-  ledger: Ledger,
-  results: [Results],
+  replay: Replay,
   requirement: Requirement,
   model: Model,
-  as_of: Moment,
+  design: [Change],
 ) -> List<UnitHours> {
-  proved require replay.is_replay(results, ledger, as_of)
-
+  spec ledger = replay.ledger
+  spec as_of = replay.as_of
   spec runs = rules.counted_runs(requirement, model, design, ledger, as_of)
 
   claim rules.are_samples_of(result, runs, ledger, as_of)
 
-  changes = ledger.catalog.impacts.relevant(requirement.test, design)
-  usable = replay.usable_evidence(results, requirement, model, changes)
+  changes = replay.ledger.catalog.impacts.relevant(requirement.test, design)
+  usable = usable_evidence(replay.results, requirement, model, changes)
   prove rules.shows(usable, runs, ledger, as_of) by {
-    usable_runs_count(
-      results, ledger.runs.batches.size, requirement, model, design, changes, ledger, as_of,
-    )
+    usable_runs_count(replay, ledger.runs.batches.size, requirement, model, design, changes)
   }
 
   samples = credit.samples_in(usable)
@@ -201,17 +195,16 @@ pub fn samples_on(
 // Returns the samples that the model would have once it took the fixes that it's waiting for, or
 // none if they aren't known to affect this test.
 fn samples_after_fix(
-  awaited: Awaited,
-  design: [Change],
-  ledger: Ledger,
-  results: [Results],
+  replay: Replay,
   requirement: Requirement,
   model: Model,
-  as_of: Moment,
+  design: [Change],
+  awaited: Awaited,
 ) -> List<UnitHours>? {
-  proved require replay.is_replay(results, ledger, as_of)
-  proved require awaited.is_right(model, design, ledger, as_of)
+  proved require awaited.is_right(model, design, replay.ledger, replay.as_of)
 
+  spec ledger = replay.ledger
+  spec as_of = replay.as_of
   spec named = rules.named_fixes(model, design, ledger, as_of)
   spec runs = rules.counted_runs(requirement, model, design + named, ledger, as_of)
 
@@ -225,7 +218,7 @@ fn samples_after_fix(
 
   // Whatever the fix turns out to be, it has to affect the test that failed.
   if awaited.tests_with_no_fix.has(requirement.test) { return List<UnitHours>() }
-  if not awaited.named.any(fix => ledger.catalog.impacts.affects(fix, requirement.test)) {
+  if not awaited.named.any(fix => replay.ledger.catalog.impacts.affects(fix, requirement.test)) {
     return none
   }
 
@@ -237,7 +230,7 @@ fn samples_after_fix(
     ledger,
     as_of,
   )
-  samples_on(design + awaited.named, ledger, results, requirement, model, as_of)
+  samples_on(replay, requirement, model, design + awaited.named)
 }
 
 table test_status(has_blocker: Bool, meets_full: Bool, meets_conditional: Bool) -> Status {
@@ -248,12 +241,14 @@ table test_status(has_blocker: Bool, meets_full: Bool, meets_conditional: Bool) 
 }
 
 fn progress(
+  replay: Replay,
   samples: [UnitHours],
   after_fix: List<UnitHours>?,
   target: Target,
-  ledger: Ledger,
-  as_of: Moment,
 ) -> Progress {
+  spec ledger = replay.ledger
+  spec as_of = replay.as_of
+
   claim result.is_met() == meets(samples, target)
   claim result.is_met() == (result.owed.top_ups.is_empty() and result.owed.new_units == 0)
   claim if credit.has_each_unit_once(samples) {
@@ -269,8 +264,10 @@ fn progress(
   Progress {
     target,
     finished: credit.count_finished(samples, target),
-    owed: credit.owed(samples, target, ledger.retirements, as_of),
-    owed_after_fix: after_fix.map(left => credit.owed(left, target, ledger.retirements, as_of)),
+    owed: credit.owed(samples, target, replay.ledger.retirements, replay.as_of),
+    owed_after_fix: after_fix.map(
+      left => credit.owed(left, target, replay.ledger.retirements, replay.as_of)
+    ),
   }
 }
 

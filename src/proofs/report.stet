@@ -4,20 +4,21 @@ part of report
 // In the first `count` batches, the evidence that a model may use is that of the runs which count
 // for it.
 proof fn usable_runs_count(
-  all_results: [Results],
+  replay: Replay,
   count: Int,
   requirement: Requirement,
   model: Model,
   design: [Change],
   changes: Set<Change>,
-  ledger: Ledger,
-  as_of: Moment,
 ) {
-  require replay.is_replay(all_results, ledger, as_of), 0 <= count <= ledger.runs.batches.size
+  spec ledger = replay.ledger
+  spec as_of = replay.as_of
+
+  require 0 <= count <= ledger.runs.batches.size
   require ledger.catalog.impacts.are_relevant(changes, requirement.test, design)
   decreases count
 
-  spec usable = all_results[..count]
+  spec usable = replay.results[..count]
     .filter(results => results.is_usable(requirement, model, changes))
     .flat_map(results => results.evidence)
   spec counted = ledger.runs.batches[..count]
@@ -27,16 +28,16 @@ proof fn usable_runs_count(
   claim rules.shows(usable, counted, ledger, as_of)
 
   if count > 0 {
-    usable_runs_count(all_results, count - 1, requirement, model, design, changes, ledger, as_of)
+    usable_runs_count(replay, count - 1, requirement, model, design, changes)
     runs = ledger.runs.batches[count - 1].runs
-    is_usable = all_results[count - 1].is_usable(requirement, model, changes)
+    is_usable = replay.results[count - 1].is_usable(requirement, model, changes)
 
-    if all_results[count - 1].test == requirement.test {
+    if replay.results[count - 1].batch.test == requirement.test {
       designs.equal_changes_carry_credit(
         ledger.catalog.impacts,
         requirement.test,
         ledger.runs.batches[count - 1].design,
-        all_results[count - 1].changes,
+        replay.results[count - 1].changes,
         design,
         changes,
       )
