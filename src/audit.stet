@@ -1,9 +1,8 @@
 // Explains a model's credit for one test: where it came from, and why other hours don't count.
 // Nothing here affects a model's status.
 import ./credit { Evidence }
-import ./designs { Change, Impacts }
-import ./plan { Hours, Model, Requirement, total_hours }
-import ./replay { Results }
+import ./plan { Hours, total_hours }
+import ./viewpoint { Viewpoint }
 
 // An hour that's lost for several reasons is put under the first of them.
 pub data Audit {
@@ -17,27 +16,27 @@ pub data Audit {
 // The positions of two of one model's results.
 data Span { oldest: Int, newest: Int }
 
-pub fn explain(
-  all_results: [Results],
-  impacts: Impacts,
-  requirement: Requirement,
-  model: Model,
-  design: [Change],
-) -> Audit {
-  current = impacts.relevant(requirement.test, design)
+pub fn explain(view: Viewpoint) -> Audit {
+  all_results = view.results()
+  current = view.relevant_changes
   var usable = List<Evidence>(), voided = List<Evidence>()
   var donors = Set<Text>(), voided_spans = Map<Text, Span>()
   for at, results in all_results {
-    if not results.is_offered(requirement, model) or results.evidence.is_empty() { continue }
-    if results.changes == current {
-      usable.extend(results.evidence)
-      if results.batch.model != model { donors.add(results.batch.model.name) }
-    } else {
-      voided.extend(results.evidence)
-      edit span =
-        voided_spans.get_or_insert(results.batch.model.name, Span { oldest: at, newest: at })
-      if results.changes.size < all_results[span.oldest].changes.size { span.oldest = at }
-      if results.changes.size > all_results[span.newest].changes.size { span.newest = at }
+    if results.evidence.is_empty() { continue }
+    donor = results.batch.model
+    match view.standing_of(donor, results.relevant_changes) {
+      :not_offered => {}
+      :counts => {
+        usable.extend(results.evidence)
+        if donor != view.model { donors.add(donor.name) }
+      }
+      :voided => {
+        voided.extend(results.evidence)
+        edit span = voided_spans.get_or_insert(donor.name, Span { oldest: at, newest: at })
+        size = results.relevant_changes.size
+        if size < all_results[span.oldest].relevant_changes.size { span.oldest = at }
+        if size > all_results[span.newest].relevant_changes.size { span.newest = at }
+      }
     }
   }
 
@@ -46,10 +45,10 @@ pub fn explain(
   var change_ids = Set<Text>()
   for _, Span { oldest, newest } in voided_spans {
     for change in current {
-      if not all_results[oldest].changes.has(change) { change_ids.add(change.id) }
+      if not all_results[oldest].relevant_changes.has(change) { change_ids.add(change.id) }
     }
 
-    for change in all_results[newest].changes {
+    for change in all_results[newest].relevant_changes {
       if not current.has(change) { change_ids.add(change.id) }
     }
   }

@@ -8,10 +8,10 @@ import ./failures { Finding }
 import ./fixes { Awaited }
 import ./ledger { Ledger }
 import ./plan { Hours, Model, Requirement, Target }
-import ./replay { Replay }
-import ./report
+import ./replay { Replay, Results }
 import ./rules { hours_in, spares_retired_units }
 import ./run_log { Batch }
+import ./viewpoint { Viewpoint }
 
 // Which of a requirement's targets to plan for.
 pub type Goal = full | conditional
@@ -55,7 +55,7 @@ TooManyHours is Shown {
 data Candidate { product: Product, awaited: Awaited, present: Design, fixed: Design }
 
 // A job, with the model that its runs will be of, and their changes that affect the test.
-data Booking { job: Job, model: Model, changes: Set<Change> }
+data Booking { job: Job, model: Model, relevant_changes: Set<Change> }
 
 pub fn make_plan(ledger: Ledger, goal: Goal, as_of: Moment) -> Plan fails TooManyHours {
   claim if succeeds { rules.is_sound_plan(result, ledger, as_of) }
@@ -113,10 +113,10 @@ fn plan_test(
 
     // Whatever its fix turns out to be, it will void any testing that's done before it.
     if candidate.awaited.tests_with_no_fix.has(requirement.test) { continue }
-    applied = replay.requirement_for(requirement, candidate.product.model)
-    owed = candidate.owed_after(booked, applied, target, replay)
+    view = Viewpoint(replay, requirement, candidate.product.model, candidate.fixed)
+    owed = owed_after(booked, view, target)
     unit_hours = unit_hours.checked_add(owed.unit_hours) else fail TooManyHours {}
-    booked += candidate.bookings_for(owed, applied, target, replay)
+    booked += candidate.bookings_for(owed, view, target)
   }
 
   jobs = booked.map(booking => booking.job)
@@ -153,48 +153,32 @@ fn in_turn(family: [Candidate], requirement: Requirement, replay: Replay) -> Lis
   keyed.sorted_by(((key, _)) => key).map(((_, candidate)) => candidate)
 }
 
-// Returns what the model would owe, if it had taken its fixes and the booked jobs had been run.
-fn Candidate.owed_after(
-  self,
-  booked: [Booking],
-  requirement: Requirement,
-  target: Target,
-  replay: Replay,
-) -> Owed {
+// Returns what the model would owe, if the booked jobs had been run.
+fn owed_after(booked: [Booking], view: Viewpoint, target: Target) -> Owed {
   claim result.new_units >= 0
   claim result.unit_hours.units
     == result.top_ups.sum(top_up => top_up.hours.units) + result.new_units * target.hours.units
   claim every top_up in result.top_ups {
-    not credit.is_retired(top_up.unit, replay.ledger.retirements, replay.as_of)
+    not credit.is_retired(top_up.unit, view.replay.ledger.retirements, view.replay.as_of)
   }
 
-  model = @product.model
-  changes = replay.ledger.catalog.impacts.relevant(requirement.test, @fixed)
-  counted = booked.filter(
-    booking => requirement.sharing.allows(booking.model, model) and booking.changes == changes
-  )
+  counted =
+    booked.filter(booking => view.standing_of(booking.model, booking.relevant_changes) == :counts)
 
   // Each job takes its units to the target's hours, so each of them fills one of its places.
   places = target.samples - counted.sum(booking => booking.job.units)
   if places <= 0 { return Owed { top_ups: [], new_units: 0, unit_hours: 0 } }
   topped_up = Set.of(counted.filter_map(booking => booking.job.unit))
-  others = report.samples_on(replay, requirement, model, @fixed)
-    .filter(sample => not topped_up.has(sample.unit))
+  others = view.samples().filter(sample => not topped_up.has(sample.unit))
   credit.owed(
     others,
     Target { samples: places, hours: target.hours },
-    replay.ledger.retirements,
-    replay.as_of,
+    view.replay.ledger.retirements,
+    view.replay.as_of,
   )
 }
 
-fn Candidate.bookings_for(
-  self,
-  owed: Owed,
-  requirement: Requirement,
-  target: Target,
-  replay: Replay,
-) -> List<Booking> {
+fn Candidate.bookings_for(self, owed: Owed, view: Viewpoint, target: Target) -> List<Booking> {
   spec top_up_hours = owed.top_ups.sum(top_up => top_up.hours.units)
 
   claim hours_in(result.map(booking => booking.job))
@@ -203,10 +187,10 @@ fn Candidate.bookings_for(
     booking.job.unit is none or owed.top_ups.any(top_up => booking.job.unit == top_up.unit)
   }
 
-  changes = replay.ledger.catalog.impacts.relevant(requirement.test, @fixed)
+  relevant_changes = view.relevant_changes
   var bookings = List<Booking>()
   if not owed.top_ups.is_empty() {
-    latest = latest_batches(requirement, @product.model, changes, replay)
+    latest = latest_batches(view)
     for at, top_up in owed.top_ups {
       invariant hours_in(bookings.map(booking => booking.job))
         == owed.top_ups[..at].sum(done => done.hours.units)
@@ -220,41 +204,36 @@ fn Candidate.bookings_for(
         hours: top_up.hours,
       }
 
-      bookings.push(Booking { job, model: batch.model, changes })
+      bookings.push(Booking { job, model: batch.model, relevant_changes })
     }
   }
 
   if owed.new_units > 0 {
-    needed =
-      @awaited.named.filter(fix => replay.ledger.catalog.impacts.affects(fix, requirement.test))
+    impacts = view.replay.ledger.catalog.impacts
+    needed = @awaited.named.filter(fix => impacts.affects(fix, view.requirement.test))
     job = Job {
       model: @product.model.name,
-      revision: @product.revision_at(replay.as_of),
+      revision: @product.revision_at(view.replay.as_of),
       fixes: needed.map(fix => fix.id).sorted(),
       units: owed.new_units,
       hours: target.hours,
     }
 
-    bookings.push(Booking { job, model: @product.model, changes })
+    bookings.push(Booking { job, model: @product.model, relevant_changes })
   }
 
   bookings
 }
 
 // For each unit with a run that counts, finds the batch of the latest revision on which it has one.
-fn latest_batches(
-  requirement: Requirement,
-  model: Model,
-  changes: Set<Change>,
-  replay: Replay,
-) -> Map<Text, read Batch> {
+fn latest_batches(view: Viewpoint) -> Map<Text, read Batch> {
   var latest = Map<Text, read Batch>()
-  for results in replay.results {
-    if not results.is_offered(requirement, model) or results.changes != changes { continue }
-    for run in results.evidence {
+  for Results { batch, relevant_changes, evidence } in view.results() {
+    if view.standing_of(batch.model, relevant_changes) != :counts { continue }
+    for run in evidence {
       // Each revision has more changes than the one before it.
-      edit best = latest.get_or_insert(run.unit, results.batch)
-      if results.batch.design.size > best.design.size { best = results.batch }
+      edit best = latest.get_or_insert(run.unit, batch)
+      if batch.design.size > best.design.size { best = batch }
     }
   }
 

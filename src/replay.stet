@@ -1,48 +1,84 @@
-// Replays the logs up to a moment, and finds the evidence that each model may use.
+// Replays the logs up to a moment, and finds what each run had shown by then.
 import ./credit { Evidence }
 import ./designs { Change }
 import ./downtime { Downtime, Outage, sound_microseconds }
 import ./failures { Failure }
 import ./ledger { Ledger }
-import ./plan { Model, Requirement }
+import ./plan { Model }
 import ./rules
 import ./run_log { Batch, Run }
 
-// What a batch of runs has shown. `changes` are those in its design that affect its test.
-pub data Results { batch: read Batch, changes: Set<Change>, evidence: List<Evidence> }
+// What a batch of runs has shown.
+pub data Results {
+  batch: read Batch,
+  relevant_changes: Set<Change>,  // These are the changes in its design that affect its test.
+  evidence: List<Evidence>,
+}
 
 // The lab as it stood at one moment.
 pub type Replay {
   pub readonly ledger: read Ledger,
   pub readonly as_of: Moment,
-  pub readonly results: List<Results>,
+  results_by_test: Map<Text, List<Results>>,
 }
-  // Each batch has its results, with evidence for each of its runs that has started.
-  claim @results.size == @ledger.runs.batches.size
-  claim every at, batch in @ledger.runs.batches {
-    results = @results[at]
-    results.batch == batch
-      and @ledger.catalog.impacts.are_relevant(results.changes, batch.test, batch.design)
-      and rules.shows(
-        results.evidence,
-        batch.runs.filter(run => run.start <= @as_of),
-        @ledger,
-        @as_of,
-      )
+  claim every test: Text {
+    are_results_of(
+      @results_by_test.get(test) else [],
+      batches_of(test, @ledger.runs.batches),
+      @ledger,
+      @as_of,
+    )
   }
+
+pub spec fn batches_of(test: Str, batches: [Batch]) -> [Batch] {
+  batches.filter(batch => batch.test == test)
+}
+
+// Each batch has its results, with evidence for each of its runs that has started.
+pub spec fn are_results_of(
+  all_results: [Results],
+  batches: [Batch],
+  ledger: Ledger,
+  as_of: Moment,
+) -> Bool {
+  all_results.size == batches.size and every at, batch in batches {
+    results = all_results[at]
+    results.batch == batch
+      and ledger.catalog.impacts.are_relevant(results.relevant_changes, batch.test, batch.design)
+      and rules.shows(results.evidence, batch.runs.filter(run => run.start <= as_of), ledger, as_of)
+  }
+}
 
 pub fn Replay.new(ledger: Ledger, as_of: Moment) -> Replay {
   claim identical(result.ledger, ledger) and result.as_of == as_of
 
   failures_by_run = ledger.failures.entries.values().group_by(failure => failure.run)
-  var results = List<Results>()
-  for batch in ledger.runs.batches {
+  var results_by_test = Map<Text, List<Results>>()
+  for at, batch in ledger.runs.batches {
+    invariant every test: Text {
+      are_results_of(
+        results_by_test.get(test) else [],
+        batches_of(test, ledger.runs.batches[..at]),
+        ledger,
+        as_of,
+      )
+    }
+
     evidence = evidence_in(batch.runs, ledger, failures_by_run, as_of)
-    changes = ledger.catalog.impacts.relevant(batch.test, batch.design)
-    results.push(Results { batch, changes, evidence })
+    relevant_changes = ledger.catalog.impacts.relevant(batch.test, batch.design)
+    results_by_test.get_or_insert(batch.test, [])
+      .push(Results { batch, relevant_changes, evidence })
   }
 
-  Replay { ledger, as_of, results }
+  Replay { ledger, as_of, results_by_test }
+}
+
+pub fn Replay.results_in(self, test: Str) -> [Results] {
+  from self
+
+  claim are_results_of(result, batches_of(test, @ledger.runs.batches), @ledger, @as_of)
+
+  @results_by_test.get(test) else []
 }
 
 // Matches each run with the faults of its equipment, and with its own failures.
@@ -117,58 +153,10 @@ fn cutoff(run: Run, failures: [Failure], as_of: Moment) -> Moment {
   end
 }
 
-// Returns the requirement as it applies to this model. A model with a defect of its own takes no
-// credit in that test, since a sibling that never had the defect can't show that it's gone.
-pub fn Replay.requirement_for(self, requirement: Requirement, model: Model) -> Requirement {
-  claim result == rules.as_applied(requirement, model, @ledger, @as_of)
-
-  has_defect = @has_own_defect(model, requirement.test)
-  if has_defect { Requirement { ..requirement, sharing: :own } } else { requirement }
-}
-
 pub fn Replay.has_own_defect(self, model: Model, test: Str) -> Bool {
   @ledger.failures.entries.any(
     (_, failure) => failure.test == test and failure.is_own_defect(model, @as_of)
   )
-}
-
-// Says whether these results would count for the model, if the designs agreed.
-pub fn Results.is_offered(self, requirement: Requirement, model: Model) -> Bool {
-  @batch.test == requirement.test and requirement.sharing.allows(@batch.model, model)
-}
-
-pub spec fn Results.is_usable(
-  self,
-  requirement: Requirement,
-  model: Model,
-  changes: Set<Change>,
-) -> Bool {
-  @batch.test == requirement.test
-    and requirement.sharing.allows(@batch.model, model)
-    and @changes == changes
-}
-
-// `changes` are those in the model's design that affect the test.
-pub fn usable_evidence(
-  all_results: [Results],
-  requirement: Requirement,
-  model: Model,
-  changes: Set<Change>,
-) -> List<Evidence> {
-  // A model gets the runs of this test that it may share and that no change has voided, once each.
-  claim result
-    == all_results
-      .filter(results => results.is_usable(requirement, model, changes))
-      .flat_map(results => results.evidence)
-
-  var usable = List<Evidence>()
-  for results in all_results {
-    if results.is_offered(requirement, model) and results.changes == changes {
-      usable.extend(results.evidence)
-    }
-  }
-
-  usable
 }
 
 // The sound time up to a run's cutoff is just the time that the rules say it has earned.

@@ -2,20 +2,21 @@
 part proofs/clock, proofs/report, proofs/rework
 
 import json { Json }
-import ./audit { Audit }
+import ./audit { Audit, explain }
 import ./catalog { Product }
-import ./credit { Evidence, Owed, UnitHours }
+import ./credit { Owed, UnitHours }
 import ./designs { Change }
 import ./failures { Blocker }
 import ./fixes { Awaited }
 import ./ledger { Ledger, runs_never_overlap }
 import ./plan { Model, Requirement, Target }
-import ./replay { Replay, Results, usable_evidence }
+import ./replay { Replay }
 import ./rules {
   has_unexplained_failure, is_right, is_safe, meets, owes_nothing, passes_on_own_units, supports,
 }
 import ./run_log { Batch, Run, has_no_overlaps, runs_in }
 import ./serials { Serials }
+import ./viewpoint { Viewpoint }
 
 pub type Status = blocked | conditionally_approved | qualified
 
@@ -139,9 +140,9 @@ fn assess_test(
 
   model = product.model
   design = product.design_at(replay.as_of)
-  applied = replay.requirement_for(requirement, model)
-  samples = samples_on(replay, applied, model, design)
-  after_fix = samples_after_fix(replay, applied, model, design, awaited)
+  view = Viewpoint(replay, requirement, model, design)
+  samples = view.samples()
+  after_fix = samples_after_fix(view, awaited)
   full = progress(replay, samples, after_fix, requirement.full)
   conditional = requirement.conditional.map(target => progress(replay, samples, after_fix, target))
 
@@ -157,80 +158,37 @@ fn assess_test(
     full.is_met(),
     conditional is some(early) and early.is_met(),
   )
-  TestReport {
-    test: requirement.test,
-    status,
-    full,
-    conditional,
-    samples,
-    blockers,
-    audit: audit.explain(replay.results, replay.ledger.catalog.impacts, applied, model, design),
-  }
-}
-
-// Returns the samples that the model has in this test, if its design is `design`.
-pub fn samples_on(
-  replay: Replay,
-  requirement: Requirement,
-  model: Model,
-  design: [Change],
-) -> List<UnitHours> {
-  spec ledger = replay.ledger
-  spec as_of = replay.as_of
-  spec runs = rules.counted_runs(requirement, model, design, ledger, as_of)
-
-  claim rules.are_samples_of(result, runs, ledger, as_of)
-
-  changes = replay.ledger.catalog.impacts.relevant(requirement.test, design)
-  usable = usable_evidence(replay.results, requirement, model, changes)
-  prove rules.shows(usable, runs, ledger, as_of) by {
-    usable_runs_count(replay, ledger.runs.batches.size, requirement, model, design, changes)
-  }
-
-  samples = credit.samples_in(usable)
-  proof samples_follow_runs(samples, usable, runs, ledger, as_of)
-  samples
+  audit = explain(view)
+  TestReport { test: requirement.test, status, full, conditional, samples, blockers, audit }
 }
 
 // Returns the samples that the model would have once it took the fixes that it's waiting for, or
 // none if they aren't known to affect this test.
-fn samples_after_fix(
-  replay: Replay,
-  requirement: Requirement,
-  model: Model,
-  design: [Change],
-  awaited: Awaited,
-) -> List<UnitHours>? {
-  proved require awaited.is_right(model, design, replay.ledger, replay.as_of)
+fn samples_after_fix(view: Viewpoint, awaited: Awaited) -> List<UnitHours>? {
+  spec ledger = view.replay.ledger
+  spec as_of = view.replay.as_of
+  spec named = rules.named_fixes(view.model, view.design, ledger, as_of)
+  spec runs = rules.counted_runs(view.requirement, view.model, view.design + named, ledger, as_of)
 
-  spec ledger = replay.ledger
-  spec as_of = replay.as_of
-  spec named = rules.named_fixes(model, design, ledger, as_of)
-  spec runs = rules.counted_runs(requirement, model, design + named, ledger, as_of)
+  proved require awaited.is_right(view.model, view.design, ledger, as_of)
 
-  claim if rules.lacks_a_fix(requirement.test, model, design, ledger, as_of) {
+  claim if rules.lacks_a_fix(view.requirement.test, view.model, view.design, ledger, as_of) {
     result is some(left) and left.is_empty()
-  } else if named.any(fix => ledger.catalog.impacts.affects(fix, requirement.test)) {
+  } else if named.any(fix => ledger.catalog.impacts.affects(fix, view.requirement.test)) {
     result is some(left) and rules.are_samples_of(left, runs, ledger, as_of)
   } else {
     result is none
   }
 
   // Whatever the fix turns out to be, it has to affect the test that failed.
-  if awaited.tests_with_no_fix.has(requirement.test) { return List<UnitHours>() }
-  if not awaited.named.any(fix => replay.ledger.catalog.impacts.affects(fix, requirement.test)) {
-    return none
-  }
+  if awaited.tests_with_no_fix.has(view.requirement.test) { return List<UnitHours>() }
+  impacts = view.replay.ledger.catalog.impacts
+  if not awaited.named.any(fix => impacts.affects(fix, view.requirement.test)) { return none }
 
-  proof only_members_matter(
-    design + awaited.named,
-    design + named,
-    requirement,
-    model,
-    ledger,
-    as_of,
-  )
-  samples_on(replay, requirement, model, design + awaited.named)
+  prove every fix in awaited.named { named.has(fix) }
+  fixed = view.design + awaited.named
+  proof only_members_matter(fixed, view.design + named, view.requirement, view.model, ledger, as_of)
+  view.with_design(fixed).samples()
 }
 
 table test_status(has_blocker: Bool, meets_full: Bool, meets_conditional: Bool) -> Status {

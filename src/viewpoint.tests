@@ -4,8 +4,9 @@ import ./helpers { hour, release, run, sample_catalog, sample_ledger }
 fn wear_evidence(lab: Ledger, model: Str, as_of: Int) -> List<Evidence> {
   product = lab.catalog.products.get(model)
   wear = lab.catalog.requirements[0]
-  changes = lab.catalog.impacts.relevant("wear", product.design_at(hour(as_of)))
-  usable_evidence(Replay(lab, hour(as_of)).results, wear, product.model, changes)
+  replay = Replay(lab, hour(as_of))
+  design = product.design_at(hour(as_of))
+  Viewpoint(replay, wear, product.model, design).usable_evidence()
 }
 
 fn wear_units(lab: Ledger, model: Str, as_of: Int) -> List<Text> {
