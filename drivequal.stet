@@ -9,10 +9,10 @@ import ./src/designs
 import ./src/downtime
 import ./src/failures
 import ./src/ledger
-import ./src/plan
 import ./src/planner
 import ./src/refusals
 import ./src/report
+import ./src/requirements
 import ./src/run_log
 
 // Returns where each model stood at `as_of`.
@@ -32,11 +32,11 @@ pub fn make_plan(lab: Ledger, goal: Goal, as_of: Moment) -> Plan fails TooManyHo
 
 // The models and what they have to pass.
 pub type Catalog = catalog.Catalog
-pub type Model = plan.Model
-pub type Requirement = plan.Requirement
-pub type Target = plan.Target
-pub type Hours = plan.Hours
-pub type Sharing = plan.Sharing
+pub type Model = requirements.Model
+pub type Requirement = requirements.Requirement
+pub type Target = requirements.Target
+pub type Hours = requirements.Hours
+pub type Sharing = requirements.Sharing
 pub type Release = catalog.Release
 pub type Change = designs.Change
 

@@ -1,7 +1,7 @@
 // Explains a model's credit for one test: where it came from, and why other hours don't count.
 // Nothing here affects a model's status.
 import ./credit { Evidence }
-import ./plan { Hours, total_hours }
+import ./requirements { Hours, total_hours }
 import ./viewpoint { Viewpoint }
 
 // An hour that's lost for several reasons is put under the first of them.

@@ -1,9 +1,9 @@
 // The models, what they have to pass, and how their designs have changed.
 // Each method either accepts its record, or fails with a Refusal and changes nothing.
 import ./designs { Change, Design, Impacts }
-import ./plan { Model, Requirement }
 import ./refusals { Refusal }
 import ./register { Register, check_name, check_spelling }
+import ./requirements { Model, Requirement }
 
 // A model took `change` as part of `revision`. One revision may bring several changes.
 pub data Release { change: Change, revision: Text, at: Moment }

@@ -1,5 +1,5 @@
 import ./helpers { hour, release, sample_catalog }
-import ./plan { Target }
+import ./requirements { Target }
 
 test "revisions follow their times, and each has all the changes so far" {
   var sample = sample_catalog()

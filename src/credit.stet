@@ -1,5 +1,5 @@
 // Turns runs into samples, and works out what a target still lacks.
-import ./plan { Hours, Target, total_hours }
+import ./requirements { Hours, Target, total_hours }
 
 // What one run has shown. Its time is split by whether the equipment was sound or faulty. From here
 // on, a unit goes by its newest serial.

@@ -16,7 +16,7 @@ test "a change invalidates only the tests that the table lists" {
   expect invalidating("vibration", [], [sticker, flash]) == []
 }
 
-test "a retest counts until the next change that affects it" {
+test "a run on a changed design counts until the next change that affects it" {
   expect invalidating("endurance", [flash], [flash, sticker]) == []
   expect invalidating("endurance", [flash], [flash, sticker, more_flash]) == [more_flash]
 }

@@ -1,6 +1,6 @@
 // Failures, what their investigations found, and which models they block.
 import ./designs { Change }
-import ./plan { Model }
+import ./requirements { Model }
 
 pub type Finding =
   | unexplained    // This includes "no fault found".

@@ -1,7 +1,7 @@
 // Finds the fixes that a model has to take, for all the defects that block it.
 import ./designs { Change }
 import ./ledger { Ledger }
-import ./plan { Model }
+import ./requirements { Model }
 import ./rules
 
 pub data Awaited { named: List<Change> = [], tests_with_no_fix: Set<Text> = Set() }

@@ -1,7 +1,7 @@
 import ./catalog { Catalog, Release }
 import ./designs { Change }
 import ./ledger { Ledger }
-import ./plan { Model, Requirement, Target }
+import ./requirements { Model, Requirement, Target }
 import ./run_log { Run }
 
 // Tests count time in hours from the start of 2026.

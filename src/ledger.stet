@@ -6,9 +6,9 @@ import ./credit { Retirements }
 import ./designs { Change }
 import ./downtime { Downtime, Outage }
 import ./failures { Failure, Finding, Investigation }
-import ./plan { Model }
 import ./refusals { Refusal }
 import ./register { Register }
+import ./requirements { Model }
 import ./run_log { Run, RunLog, has_no_overlaps, runs_in }
 import ./schedules { LateFailure, ScheduleKey, Schedules }
 import ./serials { Serials }

@@ -86,7 +86,7 @@ test "a failure follows its run, and a finding follows its failure" {
   expect lab.add_investigation("F1", hour(30), :external) fails :findings_tie
 }
 
-test "a fix has to be new to the failed unit, and has to force a retest" {
+test "a fix has to be new to the failed unit, and has to void its run" {
   var lab = new_lab()
   lab.add_run(run("S1", "wear", 100, 120, "B"))
   lab.add_failure("F1", "S1 wear 100", hour(110))

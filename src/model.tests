@@ -10,7 +10,7 @@ import ./downtime { Outage }
 import ./failures { Blocker, Finding }
 import ./helpers { example_files, hour }
 import ./ledger { Ledger }
-import ./plan { Hours, Model, Requirement, Sharing, Target }
+import ./requirements as plan { Hours, Model, Requirement, Sharing, Target }
 import ./planner { Goal, Hold, Job, Plan, TestPlan, make_plan }
 import ./report { ModelReport, Progress, Status, TestReport, assess }
 import ./run_log { Run }
@@ -851,7 +851,7 @@ test "the histories have the odd cases" {
   }
 }
 
-test "the troubled histories have the odd retests" {
+test "the troubled histories have the odd cases of awaited fixes" {
   var worlds = List<World>()
   for seed in 0..20 { worlds += draw_history(u64(seed), is_troubled: true) }
 

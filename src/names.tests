@@ -2,8 +2,8 @@
 import random
 import ./helpers { hour, release, run, sample_catalog }
 import ./ledger { Ledger }
-import ./plan { Model, Requirement, Target }
 import ./refusals { Refusal, Subject }
+import ./requirements { Model, Requirement, Target }
 import ./run_log { Run }
 
 // Each line has the ways to write what a reader sees as one character.

@@ -7,7 +7,7 @@ import ./designs { Change, Design }
 import ./failures { Finding }
 import ./fixes { Awaited }
 import ./ledger { Ledger }
-import ./plan { Hours, Model, Requirement, Target }
+import ./requirements as plan { Hours, Model, Requirement, Target }
 import ./replay { Replay, Results }
 import ./rules { hours_in, spares_retired_units }
 import ./run_log { Batch }

@@ -35,7 +35,7 @@ pub type Refusal =
   | failure_after_retest(failure: Text, retest: Text)
   | finding_before_failure
   | findings_tie
-  | fix_needs_no_retest(fix: Text, test: Text)
+  | fix_needs_no_retest(fix: Text, test: Text)  // The fix doesn't affect the failed test.
   | fix_was_in_failed_unit(Text)
   | retired_twice(Text)
   | retired_in_the_future(Text)

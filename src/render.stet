@@ -2,9 +2,9 @@
 import time
 import ./audit { Audit }
 import ./failures { Blocker }
-import ./plan { Hours }
 import ./planner { Hold, Job, Plan, TestPlan }
 import ./report { ModelReport, Progress, Report, TestReport }
+import ./requirements { Hours }
 
 pub fn text(report: Report) -> Text {
   var lines: List<Text> = ["As of {time.Timestamp.of(report.as_of)}"]

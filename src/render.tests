@@ -3,7 +3,7 @@ import ./helpers { hour, release, run, sample_catalog, sample_ledger }
 
 test "the report says what blocks each model, what it owes and what it lost" {
   var sample = sample_catalog()
-  sample.add_model(plan.Model { name: "new", family: "borealis", capacity_gb: 1000 }, "A")
+  sample.add_model(requirements.Model { name: "new", family: "borealis", capacity_gb: 1000 }, "A")
   sample.add_release("small", release("ECO-1", "firmware", "B", 100))
   var lab = sample_ledger(sample)
   lab.add_run(run("S1", "wear", 0, 30))

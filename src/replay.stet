@@ -4,7 +4,7 @@ import ./designs { Change }
 import ./downtime { Downtime, Outage, sound_microseconds }
 import ./failures { Failure }
 import ./ledger { Ledger }
-import ./plan { Model }
+import ./requirements { Model }
 import ./rules
 import ./run_log { Batch, Run }
 

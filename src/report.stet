@@ -9,8 +9,8 @@ import ./designs { Change }
 import ./failures { Blocker }
 import ./fixes { Awaited }
 import ./ledger { Ledger, runs_never_overlap }
-import ./plan { Model, Requirement, Target }
 import ./replay { Replay }
+import ./requirements { Model, Requirement, Target }
 import ./rules {
   has_unexplained_failure, is_right, is_safe, meets, owes_nothing, passes_on_own_units, supports,
 }
@@ -77,7 +77,7 @@ fn assess_model(replay: Replay, product: Product) -> ModelReport {
   tests = replay.ledger.catalog.requirements
     .filter(requirement => requirement.family == model.family)
     .map(requirement => assess_test(replay, requirement, product, awaited))
-  proof retests_need_a_blocker(tests, product, ledger, as_of)
+  proof defects_block_a_test(tests, product, ledger, as_of)
 
   // These steps keep the proof that a qualified model owes nothing from needing a long search.
   prove every test in tests {
@@ -86,7 +86,8 @@ fn assess_model(replay: Replay, product: Product) -> ModelReport {
       or (owed.top_ups.size == 0 and owed.new_units == 0 and owed.unit_hours == 0)
   }
 
-  prove tests.any(test => test.status == :blocked) or tests.all(test => rules.has_no_retest(test))
+  prove tests.any(test => test.status == :blocked)
+    or tests.all(test => rules.shows_nothing_after_fix(test))
   ModelReport {
     model: model.name,
     revision: product.revision_at(replay.as_of),
@@ -95,7 +96,7 @@ fn assess_model(replay: Replay, product: Product) -> ModelReport {
   }
 }
 
-// With no requirements there's no evidence, so a forgotten plan can't qualify a model.
+// With no requirements there's no evidence, so forgetting them can't qualify a model.
 fn worst_status(tests: [TestReport]) -> Status {
   if tests.is_empty() or tests.any(test => test.status == :blocked) { return :blocked }
   if tests.all(test => test.status == :qualified) { :qualified } else { :conditionally_approved }
@@ -116,26 +117,26 @@ fn assess_test(
 
   spec ledger = replay.ledger
   spec as_of = replay.as_of
-  spec changes = product.changes_by(as_of)
+  spec whole_design = product.changes_by(as_of)
   spec rule = rules.as_applied(requirement, product.model, ledger, as_of)
-  spec runs = rules.counted_runs(rule, product.model, changes, ledger, as_of)
+  spec runs = rules.counted_runs(rule, product.model, whole_design, ledger, as_of)
 
   claim if has_unexplained_failure(ledger, requirement.test, as_of) { result.status == :blocked }
-  claim if rules.has_open_defect(ledger, requirement.test, product.model, changes, as_of) {
+  claim if rules.has_open_defect(ledger, requirement.test, product.model, whole_design, as_of) {
     result.status == :blocked
   }
 
   claim result.status == :blocked or supports(result, requirement, result.status)
   claim rules.follows_from_samples(result, requirement, ledger, as_of)
-  claim rules.lists_blockers(result, product.model, changes, ledger, as_of)
-  claim rules.shows_retest(result, rule, product.model, changes, ledger, as_of)
+  claim rules.lists_blockers(result, product.model, whole_design, ledger, as_of)
+  claim rules.shows_testing_after_fix(result, rule, product.model, whole_design, ledger, as_of)
   claim rules.are_samples_of(result.samples, runs, ledger, as_of)
   claim passes_on_own_units(result, product.model, ledger, as_of) by {
-    samples_are_shared(result.samples, rule, product.model, changes, ledger, as_of)
+    samples_are_shared(result.samples, rule, product.model, whole_design, ledger, as_of)
   }
 
   claim rules.fits_on_the_clock(result, ledger, as_of) by {
-    samples_fit(result, rule, product.model, changes, ledger, as_of)
+    samples_fit(result, rule, product.model, whole_design, ledger, as_of)
   }
 
   model = product.model

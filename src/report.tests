@@ -1,6 +1,6 @@
 import ./downtime { Outage }
 import ./helpers { hour, release, run, sample_catalog, sample_ledger }
-import ./plan { Model }
+import ./requirements { Model }
 
 // By hour 100, the small model has done all the testing that both models need.
 fn tested_lab(sample: catalog.Catalog) -> Ledger {
@@ -49,7 +49,7 @@ test "an unexplained failure blocks even a model that takes no credit from the o
   expect statuses(lab, 300) == [:qualified, :blocked]
 }
 
-test "after a defect, a model needs the fix and a retest, which may use the unit that failed" {
+test "after a defect, a model needs the fix and a new run, which may use the unit that failed" {
   var sample = sample_catalog()
   sample.add_release("small", release("ECO-1", "firmware", "B", 200))
   var lab = tested_lab(sample)

@@ -4,9 +4,9 @@ import ./catalog { Product }
 import ./credit { Evidence, Owed, UnitHours }
 import ./designs { Change }
 import ./ledger { Ledger }
-import ./plan { Model, Requirement, Target }
 import ./planner { Job, Plan }
 import ./report { ModelReport, Progress, Status, TestReport }
+import ./requirements { Model, Requirement, Target }
 import ./run_log { Run }
 
 // A model that may ship has no unexplained failure or open defect in any test that it relies on,
@@ -72,8 +72,8 @@ pub spec fn meets(samples: [UnitHours], target: Target) -> Bool {
   samples.count(sample => sample.hours >= target.hours) >= target.samples
 }
 
-// The report has each test that the model's family requires, with the samples, blockers and retest
-// that the ledger gives it. The model has the worst of their statuses.
+// The report has each test that the model's family requires, with the samples, blockers and testing
+// owed that the ledger gives it. The model has the worst of their statuses.
 pub spec fn is_right(report: ModelReport, product: Product, ledger: Ledger, as_of: Moment) -> Bool {
   (model, design) = (product.model, product.changes_by(as_of))
   required = ledger.catalog.requirements.filter(requirement => requirement.family == model.family)
@@ -85,7 +85,7 @@ pub spec fn is_right(report: ModelReport, product: Product, ledger: Ledger, as_o
       are_samples_of(test.samples, runs, ledger, as_of)
         and follows_from_samples(test, required[at], ledger, as_of)
         and lists_blockers(test, model, design, ledger, as_of)
-        and shows_retest(test, applied, model, design, ledger, as_of)
+        and shows_testing_after_fix(test, applied, model, design, ledger, as_of)
     })
     and (report.status == :qualified)
       == (has_tests and report.tests.all(test => test.status == :qualified))
@@ -157,7 +157,7 @@ pub spec fn is_least(
 
 // A test that has a defect with no fix yet will start again with no samples. Any other that a named
 // fix affects will have the samples of the design that has every named fix.
-pub spec fn shows_retest(
+pub spec fn shows_testing_after_fix(
   report: TestReport,
   requirement: Requirement,
   model: Model,
@@ -175,7 +175,7 @@ pub spec fn shows_retest(
         and owes_after_fix(report, samples, ledger, as_of)
     }
   } else {
-    has_no_retest(report)
+    shows_nothing_after_fix(report)
   }
 }
 
@@ -218,14 +218,17 @@ pub spec fn shows_owed_after_fix(
   shown.owed_after_fix is some(owed) and is_least(owed, samples, shown.target, ledger, as_of)
 }
 
-pub spec fn has_no_retest(report: TestReport) -> Bool {
+pub spec fn shows_nothing_after_fix(report: TestReport) -> Bool {
   report.full.owed_after_fix is none and report.conditional?.owed_after_fix is none
 }
 
 pub spec fn owes_nothing(report: ModelReport) -> Bool {
   every test in report.tests {
     owed = test.full.owed
-    owed.top_ups.size == 0 and owed.new_units == 0 and owed.unit_hours == 0 and has_no_retest(test)
+    owed.top_ups.size == 0
+      and owed.new_units == 0
+      and owed.unit_hours == 0
+      and shows_nothing_after_fix(test)
   }
 }
 

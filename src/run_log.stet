@@ -2,9 +2,9 @@
 import csv
 import ./catalog { Catalog, Product }
 import ./designs { Design }
-import ./plan { Model }
 import ./refusals { Refusal }
 import ./register { Register }
+import ./requirements { Model }
 import ./serials { Serials }
 
 // One unit's stay on one test. It names the revision, since a unit can be reflashed or reworked.

@@ -5,8 +5,8 @@ import ./designs { Change }
 import ./downtime { Outage }
 import ./failures { Finding }
 import ./ledger { Ledger }
-import ./plan { Hours, Model, Requirement, Sharing, Target }
 import ./refusals { Refusal }
+import ./requirements { Hours, Model, Requirement, Sharing, Target }
 import ./reworks { Rework, Reworks }
 import ./rows { Columns, each_row }
 import ./run_log { Run }

@@ -4,8 +4,8 @@ part proofs/viewpoint
 import ./credit { Evidence, UnitHours }
 import ./designs { Change }
 import ./ledger { Ledger }
-import ./plan { Model, Requirement }
 import ./replay { Replay, Results, are_results_of, batches_of }
+import ./requirements { Model, Requirement }
 import ./rules
 import ./run_log { Batch, Run, runs_in }
 

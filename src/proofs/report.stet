@@ -43,7 +43,7 @@ proof fn only_members_matter(
 }
 
 // Each defect is in a test that its family requires, so it blocks one of the model's tests.
-proof fn retests_need_a_blocker(
+proof fn defects_block_a_test(
   tests: [TestReport],
   product: Product,
   ledger: Ledger,

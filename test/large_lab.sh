@@ -73,7 +73,7 @@ expect_lines 199 'owed to qualify: 4,000 h$'
 expect_lines 20000 '^  2 h more on U[0-9]*-100 '
 expect_lines 1 '^Total: 520,000 h$'
 
-# 2,000 failures in T0 are one family defect. Only M0 has the fix, and it hasn't been retested.
+# 2,000 failures in T0 are one family defect. Only M0 has the fix, and it has no runs with it.
 awk 'BEGIN {
   for (unit = 0; unit < 2000; unit++) {
     printf "F%d,R%d,2026-01-20T00:00Z\n", unit, unit * 100 + 1 >> "lab/failures.csv"
