@@ -33,3 +33,38 @@ test "runs that haven't started aren't mentioned" {
   early = audit_of_large_wear(50)
   expect early.shared_from == [] and early.invalidated_by == []
 }
+
+// Returns the changes that the large model's report lists as voiding a small unit's run. The unit
+// had the changes `tested`, and the large model has `current`. Each is named for its kind.
+fn listed_in(test: Str, tested: [Str], current: [Str]) -> List<Text> {
+  var sample = sample_catalog()
+  for (model, ids) in [("small", tested), ("large", current)] {
+    for n, id in ids {
+      sample.add_release(model, release(id, id.cut(' ').0, "B{n}", n))
+    }
+  }
+
+  var lab = sample_ledger(sample)
+  lab.add_run(run("S1", test, 10, 20, lab.catalog.products.get("small").revision_at(hour(10))))
+  report = assess(lab, hour(20)).models[1].tests.first_where(shown => shown.test == test)
+    else panic("the family requires this test")
+  report.audit.invalidated_by
+}
+
+test "a change is listed only under the tests that it affects" {
+  expect listed_in("wear", [], ["label", "firmware"]) == ["firmware"]
+  expect listed_in("shock", [], ["label", "firmware"]) == []
+}
+
+test "a run on a changed design counts until the next change that affects it" {
+  expect listed_in("wear", ["firmware 1"], ["firmware 1", "label"]) == []
+  expect listed_in("wear", ["firmware 1"], ["firmware 1", "label", "firmware 2"]) == ["firmware 2"]
+}
+
+test "a run doesn't count for a model that lacks a change which the unit had" {
+  expect listed_in("wear", ["firmware"], []) == ["firmware"]
+}
+
+test "two models may take the same changes in different orders" {
+  expect listed_in("wear", ["firmware 1", "firmware 2"], ["firmware 2", "firmware 1"]) == []
+}

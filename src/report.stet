@@ -131,6 +131,9 @@ fn assess_test(
   claim rules.lists_blockers(result, product.model, whole_design, ledger, as_of)
   claim rules.shows_testing_after_fix(result, rule, product.model, whole_design, ledger, as_of)
   claim rules.are_samples_of(result.samples, runs, ledger, as_of)
+  claim result.audit.invalidated_by.all(
+    id => rules.voids_credit(id, rule, product.model, whole_design, ledger, as_of)
+  )
   claim passes_on_own_units(result, product.model, ledger, as_of) by {
     samples_are_shared(result.samples, rule, product.model, whole_design, ledger, as_of)
   }

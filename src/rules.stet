@@ -73,7 +73,8 @@ pub spec fn meets(samples: [UnitHours], target: Target) -> Bool {
 }
 
 // The report has each test that the model's family requires, with the samples, blockers and testing
-// owed that the ledger gives it. The model has the worst of their statuses.
+// owed that the ledger gives it, and lists no change that didn't void credit. The model has the
+// worst of their statuses.
 pub spec fn is_right(report: ModelReport, product: Product, ledger: Ledger, as_of: Moment) -> Bool {
   (model, design) = (product.model, product.changes_by(as_of))
   required = ledger.catalog.requirements.filter(requirement => requirement.family == model.family)
@@ -86,6 +87,9 @@ pub spec fn is_right(report: ModelReport, product: Product, ledger: Ledger, as_o
         and follows_from_samples(test, required[at], ledger, as_of)
         and lists_blockers(test, model, design, ledger, as_of)
         and shows_testing_after_fix(test, applied, model, design, ledger, as_of)
+        and test.audit.invalidated_by.all(
+          id => voids_credit(id, applied, model, design, ledger, as_of)
+        )
     })
     and (report.status == :qualified)
       == (has_tests and report.tests.all(test => test.status == :qualified))
@@ -309,6 +313,29 @@ pub spec fn counts(
     and ledger.product_of(run.unit) is some(donor)
     and requirement.sharing.allows(donor.model, model)
     and ledger.catalog.impacts.carries(run.test, donor.changes_in(run.revision), design)
+}
+
+// The change with this id affects the test, and is in just one of two designs: `design`, and that
+// of a run which has started, of this test, on a unit whose credit the model may share.
+pub spec fn voids_credit(
+  id: Str,
+  requirement: Requirement,
+  model: Model,
+  design: [Change],
+  ledger: Ledger,
+  as_of: Moment,
+) -> Bool {
+  any run in ledger.all_runs() {
+    run.start <= as_of
+      and run.test == requirement.test
+      and ledger.product_of(run.unit) is some(donor)
+      and requirement.sharing.allows(donor.model, model)
+      and any change: Change {
+        change.id == id
+          and ledger.catalog.impacts.affects(change, run.test)
+          and donor.changes_in(run.revision).has(change) != design.has(change)
+      }
+  }
 }
 
 pub spec fn counted_runs(
