@@ -1,37 +1,71 @@
 # drivequal
 
-Replays a drive maker's test runs, failures and design changes. It reports each model as blocked,
-conditionally approved or qualified, with the testing that it still owes. It's a Stet library, with
-a small command that reads a folder of CSV files.
+drivequal tells a drive maker's quality team which models are ready to ship. Sample units are tested
+for weeks while engineers keep changing the design, so it's hard to know which hours still count.
+The program replays the lab's test runs, failures and design changes. It reports each model as
+blocked, conditionally approved or qualified, with the testing that it still owes.
 
-    stet build
-    tmp/main example                               # where each model stands now
-    tmp/main example --as-of 2026-03-01T00:00:00Z  # where it stood then
-    tmp/main example --json                        # for programs, with each unit's hours
-    tmp/main example --plan full                   # one work order that would qualify every model
-    tmp/main example --plan conditional            # or that would get each conditional approval
+It's a Stet library, with a small command that reads a folder of CSV files.
 
-The first report ends like this:
+## Getting a report
+Run `stet build` in this folder, and then give the command a folder of records, such as example/:
 
-    atlas-4tb, revision C: conditionally approved
-      endurance: 0 of 2 samples at 1,000 h
-        owed to qualify: 368 h
-          40 h more on A4-001
-          328 h more on A4-002
-        not counted: 2,016 h on designs that differ by ECO-11
-        not counted: 96 h during equipment faults
-      vibration: 2 of 2 samples at 6 h
+```console
+$ tmp/main example --as-of 2026-05-01T00:00:00Z
+As of 2026-05-01T00:00:00Z
 
-    borealis-512, revision A: blocked
-      retention: 2 of 3 samples at 500 h
-        blocked by failure F2 of B5-003 (borealis-512): unexplained
-        owed to qualify: 500 h
-          1 more unit for 500 h
-        not counted: 504 h on units that failed
+atlas-1tb, revision B: qualified
+  endurance: 2 of 2 samples at 1,000 h
+  vibration: 2 of 2 samples at 6 h, counting runs of atlas-4tb
 
-The command exits with 0 after any report or plan, even if models are blocked. It exits with 1 for a
-refused record or a total that's too large to count, 2 for a wrong option, an unreadable file or
-files that changed while they were being read, and 3 if output was lost.
+atlas-2tb, revision B: qualified
+  endurance: 2 of 2 samples at 1,000 h, counting runs of atlas-1tb
+  vibration: 2 of 2 samples at 6 h, counting runs of atlas-4tb
+
+atlas-4tb, revision C: conditionally approved
+  endurance: 0 of 2 samples at 1,000 h
+    owed to qualify: 368 h
+      40 h more on A4-001
+      328 h more on A4-002
+    not counted: 2,016 h on designs that differ by ECO-11
+    not counted: 96 h during equipment faults
+  vibration: 2 of 2 samples at 6 h
+
+borealis-512, revision A: blocked
+  retention: 2 of 3 samples at 500 h
+    blocked by failure F2 of B5-003 (borealis-512): unexplained
+    owed to qualify: 500 h
+      1 more unit for 500 h
+    not counted: 504 h on units that failed
+```
+
+Leave out `--as-of` to see where each model stands now. Add `--json` to get the report for another
+program, with each unit's hours.
+
+To report on your own lab, copy example/ and replace its rows, as [The files](#the-files) describes.
+Before you rely on the answer, read
+[Slips that can qualify a model by mistake](#slips-that-can-qualify-a-model-by-mistake).
+
+## Getting a plan
+In the report each model owes its testing alone, so shared testing is owed several times over.
+`--plan full` prints one work order that would qualify every model:
+
+```console
+$ tmp/main example --as-of 2026-05-01T00:00:00Z --plan full
+Plan to qualify, as of 2026-05-01T00:00:00Z
+
+atlas, endurance: 368 h
+  40 h more on A4-001 (atlas-4tb, revision B)
+  328 h more on A4-002 (atlas-4tb, revision B)
+
+borealis, retention: 500 h
+  1 new unit for 500 h (borealis-512, revision A)
+  failure F2 blocks borealis-512 until it's explained
+
+Total: 868 h
+```
+
+`--plan conditional` plans for conditional approval instead. Both work with `--json`.
 
 ## How it decides
 A model is **qualified** when every test has its samples, each of which has survived the full hours.
@@ -39,8 +73,10 @@ It's **conditionally approved** when every unfinished test has reached its condi
 Otherwise, or while a failure stands against it, it's **blocked**.
 
 A run counts for a model if its unit is of that model, or of one that it may share with, and the
-unit had the same changes as the model has, of those that affect the test.
+unit had the same changes as the model has, of those that affect the test. A run earns nothing
+during its equipment's faults, or after its first failure.
 
+### Failures
 | A failure's latest finding | Blocks | Is the unit a sample? |
 |-|-|-|
 | none, or `unexplained` | every model that requires the test | no |
@@ -52,18 +88,18 @@ While a failure's latest finding is `model_defect`, the model that failed treats
 as `own`, both before and after it takes the fix. Its other tests are unaffected, and other models
 may still count its sound units.
 
-While defects block a model, the report gives its testing owed **after the fix**:
+While defects block a model, the report gives its testing owed **after the fix**. An unexplained
+failure isn't a defect.
 - In a test where one of those defects has no fix yet, that's the whole target, on new units. The
   fix may add other tests once it's named.
 - In any other test that one of their named fixes affects, it's what the model would owe if it took
   all of those fixes now. A sibling that has them may lessen that, where sharing allows.
 
-In those tests, the printed lines are headed "owed for conditional approval after the fix" and "owed
-to qualify after the fix", and a target that would be met has none. In JSON and the library, `full`
-and `conditional` have `owed_after_fix` there, beside `owed` and of the same shape. Statuses,
-samples, hours not counted and `owed` always describe the present design. An unexplained failure
-isn't a defect.
+The lines for those tests say "after the fix", and a target that would be met has none. In JSON and
+the library, `full` and `conditional` have `owed_after_fix` there, of the same shape as `owed`.
+Statuses, samples, hours not counted and `owed` always describe the present design.
 
+### Retired and reworked drives
 From the time that a unit is **retired**, it's never topped up. It keeps its hours, and counts
 toward any target that they meet.
 
@@ -73,22 +109,7 @@ in one test, and a failure in one counts against the drive. Top-ups and the JSON
 name the newest serial, even if it has no run yet. A new serial has no date, so that holds for any
 `--as-of`. A failure is reported under the serial that its run was logged with.
 
-## The plan
-In the report each model owes its testing alone, so shared testing is owed several times over.
-`--plan` prints one work order in its place, and works with `--as-of` and `--json`:
-
-    Plan to qualify, as of 2026-05-01T00:00:00Z
-
-    atlas, endurance: 368 h
-      40 h more on A4-001 (atlas-4tb, revision B)
-      328 h more on A4-002 (atlas-4tb, revision B)
-
-    borealis, retention: 500 h
-      1 new unit for 500 h (borealis-512, revision A)
-      failure F2 blocks borealis-512 until it's explained
-
-    Total: 868 h
-
+### How a plan is made
 Each of a family's tests is planned like this. One with no checkpoint always uses its full target.
 1. Its models take turns, beginning with those that have a `model_defect` of their own in that test.
    Within each group the smallest goes first, or the largest under `from_larger`. Equal capacities
@@ -99,22 +120,12 @@ Each of a family's tests is planned like this. One with no checkpoint always use
 3. A model that's blocked in this test by a defect with no fix yet adds nothing. An unexplained
    failure holds back no jobs, though it still has to be explained.
 
-**A plan gives no dates, and isn't always the least possible.** It knows nothing of how much the
-equipment can hold, and one unit may be in several jobs. No model looks ahead, so a later model's
-jobs may make an earlier one's unnecessary.
-
 In JSON a job's `hours` are for each unit, `unit` is only on a top-up, and a blocker's `fix` is only
 on a defect that has one.
 
 ## The files
-The files have these columns. Cells in *italics* may be blank. Times need a zone, as in
-`2026-03-01T08:00:00Z` or `2026-03-01T16:00:00+08:00`. Start from a copy of example/. All have to be
-there except retirements.csv, so if that one is misnamed, it's ignored with no warning.
-
-A file may have other columns, such as notes. A quoted cell may hold commas and quotes, but a cell
-that spans lines is refused in any column, since stray quotes such as ditto marks could hide rows.
-So is a column whose name is a valid time, since that's what a row looks like when it has lost its
-line break and joined the header.
+The folder needs all of these files except retirements.csv. Cells in *italics* may be blank. Times
+need a zone, as in `2026-03-01T08:00:00Z` or `2026-03-01T16:00:00+08:00`.
 
 | File | Columns | Notes |
 |-|-|-|
@@ -130,6 +141,13 @@ line break and joined the header.
 | investigations.csv | failure, time, finding, *fix* | The fix is a change in changes.csv. |
 | retirements.csv | unit, time | A unit is retired once, and none of its runs may end after that. A failure may still be logged later. |
 
+A column's name may be in any case, and have spaces around it. A file may have columns of your own,
+such as notes, and a quoted cell may hold commas and quotes.
+
+Every first revision is taken to be its family's original design. If a capacity was launched with
+some changes already in it, give it a made-up first revision, and list those changes under its real
+one.
+
 A former serial has a row of its own, earlier or later in the file, and may have a former serial too:
 
     unit,model,former_serial
@@ -137,28 +155,40 @@ A former serial has a row of its own, earlier or later in the file, and may have
     W1,nova-1tb,S1
     X1,nova-1tb,W1
 
-It's refused if it isn't listed, is of another model, leads back to the same unit, or is named by two
-units. So is its retirement, since a drive is retired under its newest serial.
+### What's refused
+The command refuses a record that's unclear, and says which file it's in. NOTES.md has the refusals
+that aren't given here.
+- A cell that spans lines is refused in any column, since stray quotes such as ditto marks could
+  hide rows.
+- A column whose name is a valid time is refused, since that's what a row looks like when it has
+  lost its line break and joined the header.
+- In units.csv, a misspelled `former_serial` such as `Former Serial` is refused. That's any other
+  name that comes to `formerserial`, once we ignore case and all but the letters a to z and digits.
+- A former serial is refused if it isn't listed, is of another model, leads back to the same unit,
+  or is named by two units. So is its retirement, since a drive is retired under its newest serial.
+- A failure may be logged after its run has ended, but not after a *retest* has begun. That's a run
+  of the same drive and test, under any serial, on another revision, which starts at or after that
+  end. The message names the retest. A failure at the very moment that it starts is accepted.
 
-A column's name may be in any case, and have spaces around it. In units.csv, any other name that
-comes to `formerserial`, once we ignore case and everything but the letters a to z and digits, is
-refused. `Former Serial` is one. **Other names are taken for columns of your own,** so
-`former_serials`, `fromer_serial` and `old_serial` are ignored with no warning.
+### Exit codes
+| Code | Meaning |
+|-|-|
+| 0 | It printed a report or a plan, even if models are blocked. |
+| 1 | A record was refused, or a total is too large to count. |
+| 2 | An option is wrong, a file can't be read, or the files changed while they were being read. |
+| 3 | Output was lost. |
 
-A failure may be logged after its run has ended. But it's refused if its drive, under any serial,
-began a run of the same test on another revision, at or after that end and before the failure's
-time. The message names that later run. A failure at the very moment that it starts is accepted.
-
-Every first revision is taken to be its family's original design. If a capacity was launched with
-some changes already in it, give it a made-up first revision, and list those changes under its real
-one. Otherwise it can take credit from runs on the old design.
-
-These slips give no warning, and can qualify a model by mistake:
+## Limits and warnings
+### Slips that can qualify a model by mistake
+**The command gives no warning of any of these.**
 - A misspelled kind or a missing row in impacts.csv keeps credit. No file lists the kinds, so
   `nnad,endurance` declares a new one, and a `nand` change then keeps its endurance credit.
-- A `former_serial` that's left out, or whose column has other letters or digits in its name, leaves
-  one drive as two units. One that names the wrong unit of the same model joins two drives' hours,
-  unless their runs overlap.
+- A `former_serial` that's left out leaves one drive as two units. So does a column named
+  `former_serials`, `fromer_serial` or `old_serial`, since a name with other letters or digits is
+  taken for one of your own. A `former_serial` that names the wrong unit of the same model joins two
+  drives' hours, unless their runs overlap.
+- A capacity whose first revision already had changes in it can take credit from runs on the old
+  design, unless you list those changes as "The files" describes.
 - A run's mistyped year or revision may be credited. A run on a first revision may start at any
   time in the past, and a unit may be on two tests at once under different revisions.
 - A mistyped year in a change or a fault is accepted if it's in the past. A change that's dated too
@@ -171,30 +201,33 @@ These slips give no warning, and can qualify a model by mistake:
   if the time is mistyped, or if the row's only time is its first cell, as in
   `time,failure,run,notes2026-01-06T00:00:00Z,F1,R1,…`. In a file with more rows, the others are
   then too short, and are refused.
+- An export that stays half finished, because it has paused or died between two files or two rows,
+  is reported as it stands. To avoid that, write each export to a new folder, and then switch a link
+  to it.
 
-### Updating the files
+### Files that change during a report
 The command answers from the files as they all stood at one moment. It reads each twice, and
 compares its contents, size, times and identity, and where the folder's path leads. If it sees that
 one of its files was changed, added or removed, or that a link was switched, it prints no report or
 plan, and exits with 2. Run it again. Other files in the folder don't matter.
 
-This check can miss:
-- **An export that stays half finished throughout,** such as one that has paused or died between
-  two files or two rows. The folder really holds that, so it's reported, and can qualify a model by
-  mistake. To avoid it, write each export to a new folder, and then switch a link to that.
+Besides an export that stays half finished, this check can miss:
 - Changes that are undone and made again in step with the two readings, too quickly to alter a
   file's times. Some disks keep those only to 2 s. Likewise a link that's switched and switched back
   within the reading of one file, both times.
 - A change that a network drive hides, by giving its cached copy of a file.
 
+### Other limits
+- A plan gives no dates, and isn't always the least possible. It knows nothing of how much the
+  equipment can hold, and one unit may be in several jobs. No model looks ahead, so a later model's
+  jobs may make an earlier one's unnecessary.
+- A misnamed retirements.csv is ignored with no warning, so retired units may be asked for more.
+
 ## The library
 Fill a `Catalog` with the models and requirements, and a `Ledger` with the logs and retirements.
-Then call `assess` for the report, or `make_plan`. Each `add_` method fails with a `Refusal` if its
-record is unclear. If a failure clashes with a later run on another revision, whichever is added
-last is refused. Add a reworked drive's serials oldest first, as in
-`lab.add_unit("W1", "nova-1tb", former_serial: "S1")`, before or after the former serial's runs.
-The library uses no files and no clock, and drivequal.stet lists what it offers.
-In your own project, run `stet add DIR lab/drivequal`, where DIR is this folder, and then write:
+Then call `assess` for the report, or `make_plan`. The library uses no files and no clock, and
+drivequal.stet lists what it offers. In your own project, run `stet add DIR lab/drivequal`, where
+DIR is this folder, and then write:
 
 ```stet
 import lab/drivequal { Catalog, Ledger, Model, Requirement, Run, Target }
@@ -218,11 +251,18 @@ fn main() {
 }
 ```
 
-## What's proved, and what's tested
-The proofs start at the library's `add_` methods and stop at the `Report` or the `Plan`, so reading
-the files and printing are only tested. They don't rule out a crash, or say how long a call takes.
+Each `add_` method fails with a `Refusal` if its record is unclear. If a failure clashes with a
+retest, whichever is added last is refused. Add a reworked drive's serials oldest first, as in
+`lab.add_unit("W1", "nova-1tb", former_serial: "S1")`, before or after the former serial's runs.
 
-**Proved of the report,** for any records and any `--as-of` time (src/rules.stet):
+## What's proved, and what's only tested
+The proofs start at the library's `add_` methods and stop at the `Report` or the `Plan`. **Reading
+the files and printing are only tested,** and so is most of the plan. The proofs don't rule out a
+crash, or say how long a call takes. `stet prove --thorough` checks them, and
+`stet test --thorough --scripts` runs the tests.
+
+### Proved of the report
+These hold for any records and any `--as-of` time. src/rules.stet states them.
 - A run counts for a model just when it's of the same test, on a unit that the model may share, and
   on a design that differs by no change that affects the test. Credit never leaves its family.
 - A model with a defect of its own has only its own units as samples in that test.
@@ -246,12 +286,17 @@ the files and printing are only tested. They don't rule out a crash, or say how 
 - The testing owed after the fix is given in just the tests that "How it decides" names, and never
   for a qualified model. It follows the same rules, as if the model had taken every named fix. Where
   a defect has no fix yet, it's the whole target.
+- Each change that's listed under "not counted" affects the test, and is in just one of two designs:
+  the model's, and that of a run which it could otherwise count. That the list leaves none out is
+  only tested.
 
-**Proved of the plan:** no job names a serial that's been retired, and the totals are the sums of the
-jobs' hours. Which jobs and blockers it has is only tested. That includes naming a reworked drive by
-its newest serial, which is the one that it's retired under.
+### Proved of the plan
+No job names a serial that's been retired, and the totals are the sums of the jobs' hours. Which
+jobs and blockers a plan has is only tested. That includes naming a reworked drive by its newest
+serial, which is the one that it's retired under.
 
-**Proved of the records** (src/catalog.stet, src/ledger.stet):
+### Proved of the records
+src/catalog.stet, src/ledger.stet and the types that they hold state these.
 - A record that's accepted is kept, and never replaces or removes another. One that's refused
   changes nothing.
 - A drive's runs of one test never overlap, under any of its serials.
@@ -260,38 +305,31 @@ its newest serial, which is the one that it's retired under.
   newest serial of one drive. A drive's serials are all listed, and of one model.
 - A run is never taken for one of another test, model or design. A failure has its run's test, unit
   and model.
-- A failure is never under a run when its drive, under any serial, had already begun that test again
-  on another revision. That other late failures are accepted is only tested.
+- A failure is never under a run when its drive, under any serial, had already begun a retest.
+  That other late failures are accepted is only tested.
 - Only a listed drive is retired, just once, and under its newest serial. None of its runs ends after
   that, under any of its serials.
 - A kind of change that's listed as harmless is never also listed as affecting a test.
 - A fix affects the failed test, and wasn't in the revision of the run that the failure names, so
   taking it voids that run.
 
-**Only tested:**
-- Against a slow model, on generated histories that go in through both the library and CSV files:
-  that valid records are accepted, reading the files, the hours not counted and where credit came
-  from, a blocker's details, the revision's name, and the order of the units to top up. The model
-  also checks the rest of the report, and the whole of both plans.
-- On the same histories: that once its fixes are added to the records, a model owes just what the
-  earlier report said it would.
-- On the same histories: that once the named fixes and a plan's runs are added to the records, no
-  model owes testing toward that target, except in a test where it awaited an unnamed fix. And that
-  a plan asks for no more hours than the report's models owe between them, after any fixes.
-- On generated files with stray quotes and line breaks: that every logged failure is read unless
-  its file is refused, and that a cell which spans lines is refused.
-- On generated updates, made before each of the command's file operations in turn: that it gives
-  the answer for records which the folder held at one moment, or says that the files changed.
-- On generated lists of units: that former serials are read in any order, and that loops are refused.
-- On runs, failures and reworks in any order: that a run or a failure is refused for a retest just
-  when the two clash, and that the retest is named.
-- On generated spellings: that names which look alike are refused, and that others are accepted.
-  That a heading which comes to `formerserial` is read or refused. That hours are read as written,
-  or refused if they have more than two digits after the point.
-- By examples: the printed and JSON reports and plans, a header that has a time in it, the command's
-  options and exit codes, and using the library from another project.
-- Through the built program: the time that a history of 1,000 changes takes, and a folder whose link
-  is switched back and forth on a real disk.
-
-**Checked as each record is added,** and tested by examples: the other refusals in NOTES.md, such as
-an unknown name or a time in the future.
+### Only tested
+- A slow model checks the whole report and both plans, on generated histories that go in through
+  the library and through CSV files. No proof covers that valid records are accepted, the hours not
+  counted, where credit came from, a blocker's details, the revision's name, or the order of top-ups.
+- On the same histories, a model that takes its named fixes owes just what the report said it would.
+  Once a plan has also been run, no model owes testing toward that target, except in a test where it
+  awaited an unnamed fix. A plan asks for no more hours than the models owe, after any fixes.
+- In generated files with stray quotes and line breaks, every logged failure is read unless its file
+  is refused, and a cell that spans lines is refused.
+- With generated updates before each of its file operations, the command answers for records that
+  the folder held at one moment, or says that the files changed.
+- In generated lists of units, former serials are read in any order, and loops are refused.
+- With runs, failures and reworks in any order, a run or a failure is refused for a retest just when
+  the two clash, and the retest is named.
+- On generated spellings, names that look alike are refused and others are accepted, `former_serial`
+  is read or refused, and hours are read as written or refused for their decimal places.
+- Examples check the printed and JSON output, the options and exit codes, and the other refusals
+  here and in NOTES.md, which are checked as each record is read or added.
+- Scripts run this page's examples, a large lab, a history of 1,000 changes against a time limit,
+  and a folder whose link is switched back and forth on a real disk.
