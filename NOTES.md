@@ -32,8 +32,7 @@ These are the ones that neither SPEC.md nor README.md gives.
 - One refused record stops the whole report, whatever `--as-of` is.
 - A name that isn't listed is refused. So is one that looks like an earlier one of its sort: they
   differ only in case, in invisible characters, in the width of a character, or in the kind of dash
-  or space. Letters that merely resemble each other, such as O and 0 or a Latin and a Cyrillic A,
-  make different names.
+  or space.
 - A time in the future is refused, apart from a fault's end and `--as-of`.
 - A model's revisions follow one another by time, with no branches or ties. A change has one kind.
 - A run is refused if it starts before its revision existed, or is of a test that its family doesn't
@@ -61,8 +60,7 @@ These are the ones that neither SPEC.md nor README.md gives.
 - A unit that failed can be a sample again once a change has voided the run in which it failed.
 
 ### Testing owed and plans
-- The testing owed assumes that units which have started can go back on test as they were, unless
-  they're retired. That includes another capacity's, and one that has failed a different test.
+- The testing owed may top up another capacity's unit, or one that has failed a different test.
 - A report or a plan as of a time before a unit's retirement may still top it up.
 - A top-up's revision is the latest by its model's history, even if the run on it earned nothing, or
   the unit was later reflashed to an older one.

@@ -189,6 +189,9 @@ that aren't given here.
   drives' hours, unless their runs overlap.
 - A capacity whose first revision already had changes in it can take credit from runs on the old
   design, unless you list those changes as "The files" describes.
+- Serials whose letters merely resemble each other are different units, as with O and 0, a Latin and
+  a Cyrillic A, or a dash and the Japanese long-vowel mark. A drive that's listed and logged under
+  both is two samples.
 - A run's mistyped year or revision may be credited. A run on a first revision may start at any
   time in the past, and a unit may be on two tests at once under different revisions.
 - A mistyped year in a change or a fault is accepted if it's in the past. A change that's dated too
@@ -218,10 +221,21 @@ Besides an export that stays half finished, this check can miss:
 - A change that a network drive hides, by giving its cached copy of a file.
 
 ### Other limits
+- A model can qualify on the surviving units of a sibling that has a `model_defect`, even if most of
+  that sibling's units failed. Its report does give the hours "on units that failed".
+- A fix can't be named until some model has taken it, since it has to be in changes.csv with a time
+  that's past. Until then, a plan may ask for hours in other tests that the fix will void.
+- A run's hours after an `external` failure don't count, and no "not counted" line mentions them.
+- A plan or a report may ask for a drive as it was before its rework or reflash. So one drive can be
+  topped up on two revisions, which the report shows as the same line under two models.
 - A plan gives no dates, and isn't always the least possible. It knows nothing of how much the
   equipment can hold, and one unit may be in several jobs. No model looks ahead, so a later model's
   jobs may make an earlier one's unnecessary.
 - A misnamed retirements.csv is ignored with no warning, so retired units may be asked for more.
+- A lab with 200,000 runs takes under a second, but some shapes take longer. We measured about 4 s
+  when all those runs are one unit's and are listed newest first, 7 s when their rack has 10,000
+  faults, and 10 s for 480 models that share 40 tests. A history of 1,000 changes, with 8 models and
+  20 tests, takes about 1.1 GB of memory.
 
 ## The library
 Fill a `Catalog` with the models and requirements, and a `Ledger` with the logs and retirements.
