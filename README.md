@@ -74,7 +74,8 @@ Otherwise, or while a failure stands against it, it's **blocked**.
 
 A run counts for a model if its unit is of that model, or of one that it may share with, and the
 unit had the same changes as the model has, of those that affect the test. A run earns nothing
-during its equipment's faults, or after its first failure.
+during its equipment's faults, or after its first failure. The testing owed *tops up* the units
+that are furthest along before it asks for new ones.
 
 ### Failures
 | A failure's latest finding | Blocks | Is the unit a sample? |
@@ -110,7 +111,7 @@ name the newest serial, even if it has no run yet. A new serial has no date, so 
 `--as-of`. A failure is reported under the serial that its run was logged with.
 
 ### How a plan is made
-Each of a family's tests is planned like this. One with no checkpoint always uses its full target.
+Each of a family's tests is planned like this. One with no conditional target uses its full one.
 1. Its models take turns, beginning with those that have a `model_defect` of their own in that test.
    Within each group the smallest goes first, or the largest under `from_larger`. Equal capacities
    go in listed order.
@@ -131,9 +132,9 @@ need a zone, as in `2026-03-01T08:00:00Z` or `2026-03-01T16:00:00+08:00`.
 |-|-|-|
 | models.csv | model, family, capacity_gb, first_revision | |
 | requirements.csv | family, test, samples, hours, *conditional_samples*, *conditional_hours*, sharing | Hours are for each sample, and have at most two digits after the point, so `1.000` is refused. Sharing is `own`, `from_larger`, `from_smaller` or `family`. |
-| impacts.csv | kind, *test* | A row for each test that a kind of change invalidates. A harmless kind has a blank. A kind that has both is refused. |
-| changes.csv | change, kind, model, revision, time | A row for each model that takes the change, with the revision that results. |
-| units.csv | unit, model, *former_serial* | The serial that the drive had before rework. This column may be left out. |
+| impacts.csv | kind, *test* | List each test that a kind of change invalidates, or a blank if it's harmless. A kind that has both is refused. |
+| changes.csv | change, kind, model, revision, time | List each model that takes the change, with the revision that results. |
+| units.csv | unit, model, *former_serial* | The former serial is the drive's before rework. Its column may be left out. |
 | equipment.csv | equipment | |
 | runs.csv | run, unit, revision, test, equipment, start, end | Log a run in progress up to its last readout. |
 | faults.csv | equipment, start, *end* | A fault with no end is still going on. |
@@ -148,7 +149,7 @@ Every first revision is taken to be its family's original design. If a capacity 
 some changes already in it, give it a made-up first revision, and list those changes under its real
 one.
 
-A former serial has a row of its own, earlier or later in the file, and may have a former serial too:
+A former serial has a row of its own, anywhere in the file, and may have a former serial too:
 
     unit,model,former_serial
     S1,nova-1tb,
@@ -214,11 +215,10 @@ compares its contents, size, times and identity, and where the folder's path lea
 one of its files was changed, added or removed, or that a link was switched, it prints no report or
 plan, and exits with 2. Run it again. Other files in the folder don't matter.
 
-Besides an export that stays half finished, this check can miss:
-- Changes that are undone and made again in step with the two readings, too quickly to alter a
-  file's times. Some disks keep those only to 2 s. Likewise a link that's switched and switched back
-  within the reading of one file, both times.
-- A change that a network drive hides, by giving its cached copy of a file.
+Besides a half-finished export, this check can miss a change that a network drive hides behind its
+cache. It can also miss changes that are undone and made again in step with the two readings, too
+quickly to alter a file's times, which some disks keep only to 2 s. The same goes for a link that's
+switched and switched back within the reading of one file, both times.
 
 ### Other limits
 - A model can qualify on the surviving units of a sibling that has a `model_defect`, even if most of
@@ -276,74 +276,56 @@ crash, or say how long a call takes. `stet prove --thorough` checks them, and
 `stet test --thorough --scripts` runs the tests.
 
 ### Proved of the report
-These hold for any records and any `--as-of` time. src/rules.stet states them.
-- A run counts for a model just when it's of the same test, on a unit that the model may share, and
-  on a design that differs by no change that affects the test. Credit never leaves its family.
-- A model with a defect of its own has only its own units as samples in that test.
-- A run earns exactly its time on test, less any time during its equipment's faults. It earns
-  nothing after its first failure, even an external one, or after the time of the report.
+These hold for any records and any `--as-of` time, and src/rules.stet states them.
+- A run counts for a model just when "How it decides" says so. Credit never leaves its family, and a
+  model with a defect of its own has only its own units as samples in that test.
+- A run earns exactly its time on test, less its equipment's faults, up to its first failure or the
+  time of the report.
 - Each drive that has earned at least 0.01 h in the runs that count is one sample, under its newest
-  serial. The hours of all its serials are added up, and then rounded down to 0.01 h.
-- A drive that failed in a run that counts is no sample, unless the failure was found to be external.
-- Adding a new serial leaves every drive with just the hours that it had.
+  serial, unless it failed in one and that wasn't found to be external. Its hours are added up and
+  then rounded down to 0.01 h, and a new serial doesn't change them.
 - No sample has more hours than have passed since the drive first went on that test.
-- The failures that block a model are just those in the table of findings above. So an unexplained
-  one blocks every model that requires the test, and a family defect blocks each of the family's
-  models that lacks the fix.
+- The failures that block a model are just those in the table of findings.
 - A model is qualified, or conditionally approved, just when it has requirements, nothing blocks it,
-  and its samples meet the targets for that status. A qualified model owes nothing toward its full
-  targets.
-- The testing owed toward a target, full or conditional, would meet it with no unit or hour to
-  spare, and its total adds up. It tops up the units that are furthest along, once each, before it
-  asks for new ones.
-- A retired unit is never topped up. Retiring one changes no sample, blocker or status.
-- The testing owed after the fix is given in just the tests that "How it decides" names, and never
-  for a qualified model. It follows the same rules, as if the model had taken every named fix. Where
-  a defect has no fix yet, it's the whole target.
+  and its samples meet those targets. A qualified model owes nothing toward its full targets.
+- The testing owed would meet its target with no unit or hour to spare, and its total adds up. It
+  tops up the units that are furthest along, once each, and never a retired one. Retiring a unit
+  changes no sample, blocker or status.
+- The testing owed after the fix is just as "Failures" describes, and a qualified model has none.
 - Each change that's listed under "not counted" affects the test, and is in just one of two designs:
   the model's, and that of a run which it could otherwise count. That the list leaves none out is
   only tested.
 
 ### Proved of the plan
-No job names a serial that's been retired, and the totals are the sums of the jobs' hours. Which
-jobs and blockers a plan has is only tested. That includes naming a reworked drive by its newest
-serial, which is the one that it's retired under.
+No job names a retired serial, and the totals are the sums of the jobs' hours. Which jobs and
+blockers a plan has is only tested, including that it names a drive by its newest serial.
 
 ### Proved of the records
-src/catalog.stet, src/ledger.stet and the types that they hold state these.
-- A record that's accepted is kept, and never replaces or removes another. One that's refused
-  changes nothing.
+- A record that's accepted is kept, and never replaces another. One that's refused changes nothing.
 - A drive's runs of one test never overlap, under any of its serials.
 - No two units have names that look alike. Which names look alike is only tested.
-- Two serials are two drives unless `former_serial` joins them. A new serial takes over from the
-  newest serial of one drive. A drive's serials are all listed, and of one model.
+- Two serials are two drives unless `former_serial` joins them. A new serial takes over from one
+  drive's newest, and a drive's serials are all listed, and of one model.
 - A run is never taken for one of another test, model or design. A failure has its run's test, unit
   and model.
-- A failure is never under a run when its drive, under any serial, had already begun a retest.
-  That other late failures are accepted is only tested.
-- Only a listed drive is retired, just once, and under its newest serial. None of its runs ends after
-  that, under any of its serials.
+- No failure is accepted after a retest has begun. That other late failures are accepted is only
+  tested.
+- Only a listed drive is retired, just once, under its newest serial. None of its runs ends later.
 - A kind of change that's listed as harmless is never also listed as affecting a test.
-- A fix affects the failed test, and wasn't in the revision of the run that the failure names, so
-  taking it voids that run.
+- A fix affects the failed test, and wasn't in the failed run's revision, so taking it voids that
+  run.
 
 ### Only tested
-- A slow model checks the whole report and both plans, on generated histories that go in through
-  the library and through CSV files. No proof covers that valid records are accepted, the hours not
-  counted, where credit came from, a blocker's details, the revision's name, or the order of top-ups.
-- On the same histories, a model that takes its named fixes owes just what the report said it would.
-  Once a plan has also been run, no model owes testing toward that target, except in a test where it
-  awaited an unnamed fix. A plan asks for no more hours than the models owe, after any fixes.
-- In generated files with stray quotes and line breaks, every logged failure is read unless its file
-  is refused, and a cell that spans lines is refused.
-- With generated updates before each of its file operations, the command answers for records that
-  the folder held at one moment, or says that the files changed.
-- In generated lists of units, former serials are read in any order, and loops are refused.
-- With runs, failures and reworks in any order, a run or a failure is refused for a retest just when
-  the two clash, and the retest is named.
-- On generated spellings, names that look alike are refused and others are accepted, `former_serial`
-  is read or refused, and hours are read as written or refused for their decimal places.
-- Examples check the printed and JSON output, the options and exit codes, and the other refusals
-  here and in NOTES.md, which are checked as each record is read or added.
-- Scripts run this page's examples, a large lab, a history of 1,000 changes against a time limit,
-  and a folder whose link is switched back and forth on a real disk.
+- A slow model checks the whole report and both plans, on generated histories that go in through the
+  library and through CSV files. That covers what the proofs leave out: that valid records are
+  accepted, the hours not counted, where credit came from, a blocker's details, the revision's name
+  and the order of top-ups.
+- On the same histories, a model that takes its named fixes owes just what the report said. Running
+  a plan then leaves nothing owed toward its target, except where a fix was unnamed. A plan asks for
+  no more hours than the models owe between them, after any fixes.
+- Generated inputs check that stray quotes and line breaks never lose a failure, and that updates
+  during a report never mix two moments' records. They also check the rules on former serials,
+  retests, names that look alike and decimal places.
+- Examples check the printed and JSON output, the options, the exit codes and the other refusals.
+- Scripts run this page's examples, a large lab, a long history of changes against a time limit, and
+  a folder whose link keeps switching on a real disk.
