@@ -277,8 +277,9 @@ crash, or say how long a call takes. `stet prove --thorough` checks them, and
 
 ### Proved of the report
 These hold for any records and any `--as-of` time, and src/rules.stet states them.
-- A run counts for a model just when "How it decides" says so. Credit never leaves its family, and a
-  model with a defect of its own has only its own units as samples in that test.
+- A run counts for a model just when it's of the same test, on a unit that the model may share, and
+  on a design that differs by no change that affects the test. Credit never leaves its family.
+- A model with a defect of its own has only its own units as samples in that test.
 - A run earns exactly its time on test, less its equipment's faults, up to its first failure or the
   time of the report.
 - Each drive that has earned at least 0.01 h in the runs that count is one sample, under its newest
@@ -308,8 +309,8 @@ blockers a plan has is only tested, including that it names a drive by its newes
   drive's newest, and a drive's serials are all listed, and of one model.
 - A run is never taken for one of another test, model or design. A failure has its run's test, unit
   and model.
-- No failure is accepted after a retest has begun. That other late failures are accepted is only
-  tested.
+- A failure is never under a run when its drive had already begun a retest. That other late failures
+  are accepted is only tested.
 - Only a listed drive is retired, just once, under its newest serial. None of its runs ends later.
 - A kind of change that's listed as harmless is never also listed as affecting a test.
 - A fix affects the failed test, and wasn't in the failed run's revision, so taking it voids that
