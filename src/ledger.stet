@@ -251,6 +251,11 @@ pub fn Ledger.add_retirement(edit self, unit: Str, at: Moment) fails Refusal {
     if run.end > at { fail Refusal.run_after_retirement(run: run.id, unit: unit) }
   }
 
+  // This step keeps the proof that no run ends after a retirement from needing a long search.
+  prove every batch in @runs.batches {
+    every run in batch.runs { not run.is_of(unit, @serials) or run.end <= at }
+  }
+
   @retirements[unit] = at
 }
 
